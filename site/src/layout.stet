@@ -1,0 +1,165 @@
+// How three numbers become the characters of a code, and how they're read back.
+import ./alphabet { Alphabet, is_code_character }
+import ./checksum { Checksum, Method, slip_fails, swap_fails, swapped }
+import ./dating { Dating }
+import ./digits { Radix, Width, digits_of, number_from, room }
+
+pub table Part | title: Str {
+  place        | "Place"
+  date         | "Date"
+  serial       | "Serial"
+}
+
+pub type Order = List<Part>
+  where it.size == 3 and it[0] != it[1] and it[0] != it[2] and it[1] != it[2]
+
+pub type PlaceWidth = Int where 1 <= it <= 2
+pub type SerialWidth = Int where 1 <= it <= 4
+
+pub data Layout {
+  alphabet: Alphabet,
+  order: Order,
+  place_width: PlaceWidth,
+  dating: Dating,
+  serial_width: SerialWidth,
+  check: Method?,
+}
+
+// The number that each part holds.
+pub data Numbers { place: Int, stamp: Int, serial: Int }
+
+// Why some characters aren't a code at all.
+pub type Fault = stray_character | wrong_length(Int) | failed_check | garbled_date
+
+pub fn Layout.width(self, part: Part) -> Width {
+  match part {
+    :place => @place_width
+    :date => @dating.width()
+    :serial => @serial_width
+  }
+}
+
+fn Layout.radix(self, part: Part) -> Radix {
+  claim result <= @alphabet.size()
+
+  if part == :date { @dating.radix(@alphabet.size()) } else { @alphabet.size() }
+}
+
+// How many different numbers a part can hold.
+pub fn Layout.room_in(self, part: Part) -> Int { room(@radix(part), @width(part)) }
+
+pub fn Layout.start(self, part: Part) -> Int {
+  if part == @order[0] { return 0 }
+  if part == @order[1] { @width(@order[0]) } else { @width(@order[0]) + @width(@order[1]) }
+}
+
+pub fn Layout.payload_length(self) -> Int { @place_width + @dating.width() + @serial_width }
+
+pub fn Layout.length(self) -> Int {
+  @payload_length() + (if @check is none { 0 } else { 1 })
+}
+
+// Returns none for the check character.
+pub fn Layout.part_at(self, position: Int) -> Part? {
+  @order.first_where(part => @start(part) <= position < @start(part) + @width(part))
+}
+
+pub fn Layout.checksum(self) -> Checksum? {
+  Checksum { method: try @check, radix: @alphabet.size() }
+}
+
+fn Numbers.of_part(self, part: Part) -> Int {
+  match part {
+    :place => @place
+    :date => @stamp
+    :serial => @serial
+  }
+}
+
+pub fn Layout.holds(self, numbers: Numbers) -> Bool {
+  0 <= numbers.place < @room_in(:place)
+    and 0 <= numbers.stamp < @room_in(:date)
+    and 0 <= numbers.serial < @room_in(:serial)
+}
+
+fn Layout.digits(self, numbers: Numbers, part: Part) -> List<Int> {
+  require @holds(numbers)
+
+  digits_of(numbers.of_part(part), @radix(part), @width(part))
+}
+
+fn Layout.number_in(self, word: [Int], part: Part) -> Int? {
+  number_from(word[@start(part)..@start(part) + @width(part)], @radix(part))
+}
+
+// The value of each character of the code.
+fn Layout.word(self, numbers: Numbers) -> List<Int> {
+  require @holds(numbers)
+  claim result.size == @length()
+  claim every value in result { 0 <= value < @alphabet.size() }
+  claim every part: Part { @number_in(result, part) == numbers.of_part(part) }
+  claim if @checksum() is some(checksum) { checksum.passes(result) }
+
+  payload = @digits(numbers, @order[0]) + @digits(numbers, @order[1]) + @digits(numbers, @order[2])
+  checksum = @checksum() else return payload
+  payload + [checksum.check_value(payload)]
+}
+
+pub fn Layout.write(self, numbers: Numbers) -> List<u8> {
+  require @holds(numbers)
+  claim result.size == @length()
+  claim every character in result { is_code_character(character) }
+  claim @parse(result) == numbers
+
+  @alphabet.spell(@word(numbers))
+}
+
+pub fn Layout.parse(self, code: [u8]) -> Numbers {
+  // So a character that's dropped or added never gets through.
+  claim if succeeds { code.size == @length() }
+
+  word = @alphabet.values_of(code) else fail Fault.stray_character
+  if word.size != @length() { fail Fault.wrong_length(word.size) }
+  if @checksum() is some(checksum) and not checksum.passes(word) { fail Fault.failed_check }
+
+  Numbers {
+    place: @number_in(word, :place) else fail Fault.stray_character,
+    stamp: @number_in(word, :date) else fail Fault.garbled_date,
+    serial: @number_in(word, :serial) else fail Fault.stray_character,
+  }
+}
+
+// The page says that every single-character mistake is caught only when this is true.
+pub fn Layout.catches_every_slip(self) -> Bool {
+  @checksum() is some(checksum) and checksum.catches_every_slip(@length())
+}
+
+pub fn Layout.catches_every_swap(self) -> Bool {
+  @checksum() is some(checksum) and checksum.catches_every_swap(@length())
+}
+
+pub proof fn slip_is_caught(layout: Layout, code: [u8], at: Int, wrong: u8) {
+  require layout.catches_every_slip() and layout.parse(code) returns _
+  require 0 <= at < code.size and wrong != code[at]
+  claim not (layout.parse(code.with_item_at(at, wrong)) returns _)
+
+  if layout.checksum() is some(checksum)
+      and layout.alphabet.values_of(code) is some(word)
+      and layout.alphabet.values_of(code.with_item_at(at, wrong)) is some(misread) {
+    prove misread == word.with_item_at(at, misread[at])
+    slip_fails(checksum, word, at, misread[at])
+  }
+}
+
+pub proof fn swap_is_caught(layout: Layout, code: [u8], at: Int) {
+  require layout.catches_every_swap() and layout.parse(code) returns _
+  require 0 <= at < code.size - 1 and code[at] != code[at + 1]
+  claim not (layout.parse(swapped(code, at)) returns _)
+
+  if layout.checksum() is some(checksum)
+      and layout.alphabet.values_of(code) is some(word)
+      and layout.alphabet.values_of(swapped(code, at)) is some(misread) {
+    prove misread == swapped(word, at)
+    swap_fails(checksum, word, at)
+  }
+}
