@@ -1,13 +1,5 @@
 import ./alphabet { Preset }
-
-const plain = Layout {
-  alphabet: Preset.digits.alphabet(),
-  order: [:place, :date, :serial],
-  place_width: 1,
-  dating: :month_and_day,
-  serial_width: 2,
-  check: none,
-}
+import ./helpers { plain }
 
 const numbers = Numbers { place: 7, stamp: 108, serial: 42 }
 
