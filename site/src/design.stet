@@ -1,0 +1,69 @@
+// All that the supervisor chooses. A design may be unsound, and scheme.stet decides that.
+import time { DayNumber }
+import ./digits { number_from }
+import ./grouping { Grouping, Separator, bare }
+import ./layout { Layout, Numbers }
+
+pub const weekdays: List<Text> = [
+  "Monday", "Tuesday", "Wednesday", "Thursday", "Friday", "Saturday", "Sunday",
+]
+
+pub type ItemCount = Int where 0 <= it <= 99_999, "Enter a whole number from 0 to 99,999."
+pub type KeepDays = Int where 1 <= it <= 3650, "Enter a whole number of days from 1 to 3,650."
+pub type Week = List<ItemCount> where it.size == 7
+
+// `mark` stands for the place in a code. It's kept with the place, and isn't worked out from the
+// place's position, so that removing one place doesn't change the others' codes.
+pub data Place { name: Text, mark: Text, busiest_week: Week, is_mark_typed: Bool = false }
+
+// An item is kept on the day that it's found, and for `keep_days` more.
+pub data Design {
+  resort: Text,
+  keep_days: KeepDays,
+  places: List<Place>,
+  layout: Layout,
+  grouping: Grouping,
+  separator: Separator,
+}
+
+// What a code stands for. `place` is a position in the design's places, and each place's serials
+// start from 1 every day.
+pub data Tag { place: Int, day: DayNumber, serial: Int }
+
+pub fn Place.title(self) -> Text {
+  if @name.is_blank() { "Unnamed place" } else { @name.trim() }
+}
+
+// Returns none unless the mark has the right length, and is written in the alphabet.
+pub fn mark_number(layout: Layout, mark: Str) -> Int? {
+  claim if result is some(number) { 0 <= number < layout.room_in(:place) }
+
+  if mark.size != layout.place_width { return none }
+  number_from(try layout.alphabet.values_of(mark), layout.alphabet.size())
+}
+
+pub fn Design.place_number(self, place: Int) -> Int? {
+  mark_number(@layout, (try @places.get(place)).mark)
+}
+
+pub fn Design.serials_a_day(self) -> Int { @layout.room_in(:serial) - 1 }
+
+pub fn Design.cycle(self) -> Int { @layout.dating.cycle(@layout.alphabet.size()) }
+
+pub fn Design.stamp(self, day: DayNumber) -> Int {
+  @layout.dating.stamp(@layout.alphabet.size(), day)
+}
+
+// The code as it's printed. Returns none if the place has no usable mark, or the serial won't fit.
+pub fn Design.code(self, tag: Tag) -> Text? {
+  claim (result is not none)
+    == (@place_number(tag.place) is not none and 1 <= tag.serial <= @serials_a_day())
+  claim if result is some(code) and @place_number(tag.place) is some(place) {
+    @layout.parse(bare(code)) == Numbers { place, stamp: @stamp(tag.day), serial: tag.serial }
+  }
+
+  place = try @place_number(tag.place)
+  if not (1 <= tag.serial <= @serials_a_day()) { return none }
+  numbers = Numbers { place, stamp: @stamp(tag.day), serial: tag.serial }
+  @grouping.apply(@layout, @separator, @layout.write(numbers))
+}

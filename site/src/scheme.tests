@@ -1,0 +1,40 @@
+import ./dating { Dating }
+import ./design { KeepDays }
+import ./helpers { day, lodge }
+
+test "a tag's code has its mark, its date and its serial" {
+  expect lodge.code(Tag { place: 1, day: day("2027-01-08"), serial: 42 }) == "7-0108-42"
+  expect lodge.code(Tag { place: 1, day: day("2027-01-08"), serial: 100 }) is none
+  expect lodge.code(Tag { place: 2, day: day("2027-01-08"), serial: 1 }) is none
+}
+
+fn keeping(keep_days: KeepDays, dating: Dating) -> List<Problem> {
+  var design = Design { ..lodge, keep_days }
+  design.layout.dating = dating
+  problems(design)
+}
+
+test "a code may come round the day after its item has gone, and no sooner" {
+  for (dating, cycle) in [(Dating.count(2), 100), (:day_of_month, 28), (:month_and_day, 365)] {
+    expect keeping(cycle - 1, dating).is_empty()
+    expect keeping(cycle, dating) == [:repeats_too_soon]
+  }
+}
+
+test "one item too many on one day is refused" {
+  var design = lodge
+  expect Scheme.accept(design) is not none
+  design.places[0].busiest_week[5] = 100
+  expect problems(design) == [:runs_out(0)]
+  expect Scheme.accept(design) is none
+}
+
+test "each place needs a mark of its own" {
+  var design = lodge
+  design.places[1].mark = each("", "77", "S", "é")
+  expect problems(design) == [:bad_mark(1)]
+  design.places[1].mark = "1"
+  expect problems(design) == [:shared_mark(0, 1)]
+  design.places.clear()
+  expect problems(design) == [:no_places]
+}
