@@ -1,8 +1,12 @@
 // What several files of tests share.
 import time { Date, DayNumber }
-import ./alphabet { Preset }
+import ./alphabet { Preset, all_characters }
+import ./checksum { Method }
+import ./dating { Dating }
 import ./design { Design, Place }
-import ./layout { Layout }
+import ./desk { Desk }
+import ./layout { Layout, Order, PlaceWidth, SerialWidth }
+import ./scheme { Scheme }
 
 pub fn day(text: Str) -> DayNumber { (Date.parse(text) else panic("not a date")).day_number() }
 
@@ -26,4 +30,40 @@ pub const lodge = Design {
   layout: plain,
   grouping: :by_part,
   separator: :dash,
+}
+
+pub fn desk_for(design: Design, today: Str = "2027-01-08") -> Desk {
+  Desk(Scheme.accept(design) else panic("the design is refused"), day(today))
+}
+
+// Any layout, in a form that tests can generate.
+pub data Choices {
+  preset: Preset,
+  toggles: List<u8>,
+  turn: u8,
+  place_width: PlaceWidth,
+  dating: Dating,
+  serial_width: SerialWidth,
+  check: Method?,
+}
+
+const orders: List<Order> = [
+  [:place, :date, :serial], [:place, :serial, :date], [:date, :place, :serial],
+  [:date, :serial, :place], [:serial, :place, :date], [:serial, :date, :place],
+]
+
+pub fn Choices.layout(self) -> Layout {
+  var alphabet = @preset.alphabet()
+  for toggle in @toggles {
+    alphabet = alphabet.toggled(all_characters[toggle % 36]) else alphabet
+  }
+
+  Layout {
+    alphabet,
+    order: orders[@turn % 6],
+    place_width: @place_width,
+    dating: @dating,
+    serial_width: @serial_width,
+    check: @check,
+  }
 }

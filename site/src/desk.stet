@@ -1,0 +1,113 @@
+// The lost property desk on one day: it says which item a code stands for.
+import time { DayNumber }
+import ./checksum { swapped }
+import ./dating { stamps_differ }
+import ./design { Tag }
+import ./grouping { bare }
+import ./layout { Fault, slip_is_caught, swap_is_caught }
+import ./scheme { Scheme }
+
+const most_days_ahead = 7
+
+// From 1970 to beyond the year 9900, which leaves room for the dates on either side.
+pub type Today = Int where 0 <= it <= 2_900_000
+
+pub type Reading = item(Tag) | malformed(Fault) | unknown_place | not_held(stamp: Int) | no_serial
+
+// `stamps` has the stamp of each day whose tags are in use, from the oldest item that's still kept
+// to the last day that tags can be printed for. They all fall within one cycle of the date part.
+pub type Desk { pub readonly scheme: Scheme, pub readonly today: Today, stamps: List<Int> }
+  claim @scheme.design.keep_days < @stamps.size <= @scheme.design.cycle()
+  claim @stamps.size <= @scheme.design.keep_days + 1 + most_days_ahead
+  claim every at, stamp in @stamps {
+    stamp == @scheme.design.stamp(@today - @scheme.design.keep_days + at)
+  }
+
+pub fn Desk.new(scheme: Scheme, today: Today) -> Desk {
+  claim result.scheme == scheme and result.today == today
+
+  design = scheme.design
+  day_count = min(design.keep_days + 1 + most_days_ahead, design.cycle())
+  stamps = List.filled_by(day_count, at => design.stamp(today - design.keep_days + at))
+  Desk { scheme, today, stamps }
+}
+
+pub fn Desk.first_day(self) -> DayNumber { @today - @scheme.design.keep_days }
+
+// Tags can be printed up to a week ahead, as long as that doesn't reuse the date of a kept item.
+pub fn Desk.last_day(self) -> DayNumber {
+  claim result >= @today
+
+  @first_day() + @stamps.size - 1
+}
+
+pub fn Desk.covers(self, day: Int) -> Bool {
+  claim if day <= @today <= day + @scheme.design.keep_days { result }
+
+  @first_day() <= day <= @last_day()
+}
+
+pub fn Desk.read(self, typed: Str) -> Reading { @read_bare(bare(typed)) }
+
+pub fn Desk.read_bare(self, code: [u8]) -> Reading {
+  numbers = @scheme.design.layout.parse(code) catch fault { return :malformed(fault) }
+  place = @place_with(numbers.place) else return :unknown_place
+  day = @day_with(numbers.stamp) else return :not_held(numbers.stamp)
+  if numbers.serial == 0 { return :no_serial }
+  :item(Tag { place, day, serial: numbers.serial })
+}
+
+fn Desk.place_with(self, number: Int) -> Int? {
+  claim every at in 0..@scheme.design.places.size {
+    (result == at) == (@scheme.design.place_number(at) == number)
+  }
+
+  for at in 0..@scheme.design.places.size {
+    if @scheme.design.place_number(at) == number { return at }
+  }
+
+  none
+}
+
+fn Desk.day_with(self, stamp: Int) -> DayNumber? {
+  claim if result is some(day) { @covers(day) and @scheme.design.stamp(day) == stamp }
+
+  @first_day() + (try @stamps.find(stamp))
+}
+
+// On any day that an item is kept, its code gives back exactly its place, date and serial.
+pub proof fn code_reads_back(desk: Desk, tag: Tag) {
+  require desk.covers(tag.day)
+  claim if desk.scheme.design.code(tag) is some(code) { desk.read(code) == :item(tag) }
+
+  design = desk.scheme.design
+  prove desk.stamps[tag.day - desk.first_day()] == design.stamp(tag.day)
+  if desk.day_with(design.stamp(tag.day)) is some(day) and day < tag.day {
+    stamps_differ(design.layout.dating, design.layout.alphabet.size(), day, tag.day)
+  }
+}
+
+// When the page says that every slip is caught, then whatever is typed in place of whichever
+// character of any tag's code, the desk refuses it.
+pub proof fn slip_is_refused(desk: Desk, tag: Tag, code: Text, typed: Text, at: Int, wrong: u8) {
+  require desk.scheme.design.layout.catches_every_slip() and desk.scheme.design.code(tag) == code
+  require 0 <= at < bare(code).size and wrong != bare(code)[at]
+  require bare(typed) == bare(code).with_item_at(at, wrong)
+  claim desk.read(typed) is :malformed(_)
+
+  slip_is_caught(desk.scheme.design.layout, bare(code), at, wrong)
+}
+
+pub proof fn swap_is_refused(desk: Desk, tag: Tag, code: Text, typed: Text, at: Int) {
+  require desk.scheme.design.layout.catches_every_swap() and desk.scheme.design.code(tag) == code
+  require 0 <= at < bare(code).size - 1 and bare(code)[at] != bare(code)[at + 1]
+  require bare(typed) == swapped(bare(code), at)
+  claim desk.read(typed) is :malformed(_)
+
+  swap_is_caught(desk.scheme.design.layout, bare(code), at)
+}
+
+pub proof fn wrong_length_is_refused(desk: Desk, typed: Text) {
+  require bare(typed).size != desk.scheme.design.layout.length()
+  claim desk.read(typed) is :malformed(_)
+}
