@@ -1,4 +1,5 @@
 // The characters that a code may use. A character's value is its position in the alphabet.
+import json { Json }
 import ./digits { Radix }
 
 pub const all_characters = "0123456789ABCDEFGHIJKLMNOPQRSTUVWXYZ"
@@ -26,6 +27,7 @@ fn is_alphabet(characters: Str) -> Bool {
 }
 
 pub data Alphabet { characters: Text } where is_alphabet(characters)
+pub Alphabet is Json
 
 pub table Preset | title: Str     | characters: Str {
   digits         | "Digits"       | "0123456789"

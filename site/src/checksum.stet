@@ -5,11 +5,14 @@
 // unless the size is prime. So nothing here is taken on trust. `catches_every_slip` and
 // `catches_every_swap` try each character at each position, and the lemmas at the end prove that
 // their answers hold for every code.
+import json { Json }
 import ./digits { Radix }
 
 pub const longest_code = 13
 
 pub type Method = sum | barcode | luhn | weighted
+pub Method is Json
+
 pub data Checksum { method: Method, radix: Radix }
 
 // `from_end` is 0 for the check character, 1 for the character before it, and so on.

@@ -1,5 +1,6 @@
 // The date part of a code. A day is written as a number called its stamp, and every style of
 // stamp comes round again sooner or later.
+import json { Json }
 import time { Date, DayNumber }
 import ./digits { Radix, Width, room }
 
@@ -8,6 +9,7 @@ const first_counted_day = 10_957
 
 pub type CountWidth = Int where 1 <= it <= 4
 pub type Dating = count(CountWidth) | day_of_month | day_of_year | month_and_day
+pub Dating is Json
 
 // Calendar dates are in decimal, so that people can read them.
 pub fn Dating.radix(self, alphabet_size: Radix) -> Radix {

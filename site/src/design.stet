@@ -1,7 +1,9 @@
 // All that the supervisor chooses. A design may be unsound, and scheme.stet decides that.
+import json { Json }
 import time { DayNumber }
 import ./digits { number_from }
 import ./grouping { Grouping, Separator, bare }
+import ./labels { Label }
 import ./layout { Layout, Numbers }
 
 pub const weekdays: List<Text> = [
@@ -15,6 +17,7 @@ pub type Week = List<ItemCount> where it.size == 7
 // `mark` stands for the place in a code. It's kept with the place, and isn't worked out from the
 // place's position, so that removing one place doesn't change the others' codes.
 pub data Place { name: Text, mark: Text, busiest_week: Week, is_mark_typed: Bool = false }
+pub Place is Json
 
 // An item is kept on the day that it's found, and for `keep_days` more.
 pub data Design {
@@ -24,7 +27,10 @@ pub data Design {
   layout: Layout,
   grouping: Grouping,
   separator: Separator,
+  label: Label,
 }
+
+pub Design is Json
 
 // What a code stands for. `place` is a position in the design's places, and each place's serials
 // start from 1 every day.

@@ -1,5 +1,6 @@
 // A code is printed in groups, to help the eye and the ear. Reading ignores the groups, and
 // ignores case too.
+import json { Json }
 import ./alphabet { is_code_character }
 import ./layout { Layout }
 
@@ -16,6 +17,9 @@ pub table Separator | title: Str | character: u8 {
   space             | "Space"    | ' '
   dot               | "Dot"      | '.'
 }
+
+pub Grouping is Json
+pub Separator is Json
 
 // Whether a separator comes before the character at this position.
 pub fn Grouping.breaks_before(self, layout: Layout, position: Int) -> Bool {

@@ -30,6 +30,7 @@ pub const lodge = Design {
   layout: plain,
   grouping: :by_part,
   separator: :dash,
+  label: :standard,
 }
 
 pub fn desk_for(design: Design, today: Str = "2027-01-08") -> Desk {

@@ -1,4 +1,5 @@
 // How three numbers become the characters of a code, and how they're read back.
+import json { Json }
 import ./alphabet { Alphabet, is_code_character }
 import ./checksum { Checksum, Method, slip_fails, swap_fails, swapped }
 import ./dating { Dating }
@@ -9,6 +10,8 @@ pub table Part | title: Str {
   date         | "Date"
   serial       | "Serial"
 }
+
+pub Part is Json
 
 pub type Order = List<Part>
   where it.size == 3 and it[0] != it[1] and it[0] != it[2] and it[1] != it[2]
@@ -24,6 +27,8 @@ pub data Layout {
   serial_width: SerialWidth,
   check: Method?,
 }
+
+pub Layout is Json
 
 // The number that each part holds.
 pub data Numbers { place: Int, stamp: Int, serial: Int }

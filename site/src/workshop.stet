@@ -1,0 +1,48 @@
+// The design that's being worked on, which is saved in the browser, and all that follows from it.
+import locale
+import storage
+import ./design { Design, Tag }
+import ./desk { Desk, Today }
+import ./example { example }
+import ./scheme { Scheme }
+
+live saved = storage.slot("design", example)
+
+pub var today = local_day()
+
+// The sample is kept as a wish, and fitted to the design each time that changes.
+data SampleWish { place: Int, age: Int, serial: Int }
+
+var wish = SampleWish { place: 0, age: 0, serial: 19 }
+
+pub live design = @saved.value
+
+// This is none while the design is refused.
+pub live desk: Desk? = Scheme.accept(@design).map(accepted => Desk(accepted, @today))
+
+pub live sample = Tag {
+  place: @wish.place % max(@design.places.size, 1),
+  day: @today - min(@wish.age, @design.keep_days),
+  serial: min(@wish.serial, @design.serials_a_day()),
+}
+
+fn local_day() -> Today {
+  date = locale.local_date(Clock.now()) else panic("the clock is out of range")
+  Today.of(date.day_number()) else panic("the clock is out of range")
+}
+
+// A desk may leave the page open for days.
+task follow_the_calendar {
+  loop {
+    await sleep(1m)
+    @today = local_day()
+  }
+}
+
+// Picks a tag that a busy day at some other place might bring.
+pub fn shuffle_sample() {
+  place = @sample.place + 1
+  busiest = @design.places.get(place % max(@design.places.size, 1))?.busiest_week.max() else 1
+  age = Random.below(@design.keep_days + 1)
+  @wish = SampleWish { place, age, serial: 1 + Random.below(max(busiest, 1)) }
+}
