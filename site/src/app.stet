@@ -1,4 +1,6 @@
 import icons { Icon }
+import widgets/toasts
+import ./views/controls { Controls }
 import ./views/sample { Sample }
 
 view Page() {
@@ -12,6 +14,8 @@ view Page() {
     </header>
     <main class="bench">
       <div class="stage"><Sample/></div>
+      <Controls/>
     </main>
+    <toasts.ToastList/>
   </div>
 }

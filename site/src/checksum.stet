@@ -10,7 +10,13 @@ import ./digits { Radix }
 
 pub const longest_code = 13
 
-pub type Method = sum | barcode | luhn | weighted
+pub table Method | title: Str {
+  sum            | "Plain sum"
+  barcode        | "Barcode weights"
+  luhn           | "Luhn"
+  weighted       | "Rising weights"
+}
+
 pub Method is Json
 
 pub data Checksum { method: Method, radix: Radix }

@@ -11,6 +11,19 @@ pub type CountWidth = Int where 1 <= it <= 4
 pub type Dating = count(CountWidth) | day_of_month | day_of_year | month_and_day
 pub Dating is Json
 
+pub const datings: List<Dating> = [
+  :count(1), :count(2), :count(3), :count(4), :day_of_month, :day_of_year, :month_and_day,
+]
+
+pub fn Dating.title(self) -> Text {
+  match self {
+    :count(width) => "Day count, {width.with_noun("character", "characters")}"
+    :day_of_month => "Day of the month, DD"
+    :day_of_year => "Day of the year, DDD"
+    :month_and_day => "Month and day, MMDD"
+  }
+}
+
 // Calendar dates are in decimal, so that people can read them.
 pub fn Dating.radix(self, alphabet_size: Radix) -> Radix {
   if self is :count(_) { alphabet_size } else { 10 }

@@ -1,4 +1,5 @@
 // What several files of tests share.
+import test_tabs { BrowserTab, css }
 import time { Date, DayNumber }
 import ./alphabet { Preset, all_characters }
 import ./checksum { Method }
@@ -67,4 +68,17 @@ pub fn Choices.layout(self) -> Layout {
     serial_width: @serial_width,
     check: @check,
   }
+}
+
+pub fn sample_code(tab: BrowserTab) -> Text { tab.texts(css(".sample .code")).join(",") }
+
+pub fn choose_check(tab: BrowserTab, name: Str) { tab.click(css("input[value={name}]")) }
+
+pub fn choose_serial_width(tab: BrowserTab, width: Int) {
+  tab.click(css("[aria-label='Characters for the serial'] button", text: "{width}"))
+}
+
+pub fn keep_for(tab: BrowserTab, days: Str) {
+  tab.type("Days that items are kept", days)
+  tab.press("enter")
 }

@@ -49,3 +49,5 @@ pub fn Label.is_legible(self, length: Int) -> Bool {
 
 // The longest line of small print is a pair of dates.
 pub fn Label.small_font_size(self) -> F64 { min(@text_width() / 17.5, @height * 0.1) }
+
+pub fn Label.size_text(self) -> Text { "{@width.to_fixed(1)} × {@height.to_fixed(1)} mm" }

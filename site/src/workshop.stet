@@ -4,6 +4,8 @@ import storage
 import ./design { Design, Tag }
 import ./desk { Desk, Today }
 import ./example { example }
+import ./layout { Layout }
+import ./marks
 import ./scheme { Scheme }
 
 live saved = storage.slot("design", example)
@@ -37,6 +39,16 @@ task follow_the_calendar {
     await sleep(1m)
     @today = local_day()
   }
+}
+
+pub fn change(make_change: pure fn(edit Design)) { @saved.change(it => make_change(edit it)) }
+
+pub fn change_layout(make_change: pure fn(edit Layout)) {
+  change(it => {
+    var layout = copy it.layout
+    make_change(edit layout)
+    marks.change_layout(edit it, layout)
+  })
 }
 
 // Picks a tag that a busy day at some other place might bring.

@@ -1,0 +1,23 @@
+.controls {
+  grid-area: controls;
+  border: 1px solid var(--border);
+  border-radius: 0.75rem;
+  background: var(--card);
+}
+
+section { display: grid; grid-template-columns: minmax(0, 1fr); gap: 0.5rem; padding: 0.8rem 1rem }
+section + section { border-top: 1px solid var(--border) }
+header { display: flex; margin: 0; align-items: baseline; justify-content: space-between; gap: 0.5rem }
+h2 { margin: 0; font-size: 1rem }
+small:not(.danger) { color: var(--muted-foreground) }
+
+.keep { display: flex; align-items: center; justify-content: space-between; font-weight: 600 }
+.keep input { width: 5rem; text-align: right }
+
+section > :global(.segmented) { display: flex; width: 100% }
+section > :global(.segmented) > :global(button) { flex: 1 1 auto; padding-inline: 0.4rem; font-size: 0.85rem }
+
+/* The settings scroll by themselves, so that the tag stays in sight while they're changed. */
+@media (min-width: 56rem) {
+  .controls { position: sticky; top: 0.75rem; max-height: calc(100dvh - 5.5rem); overflow-y: auto; scrollbar-width: thin }
+}

@@ -1,0 +1,76 @@
+import test_tabs { css, open_tab }
+import ../helpers { choose_check, choose_serial_width, keep_for, sample_code }
+
+with test_tabs
+
+test "the tag redraws for a new alphabet, and digits get new marks" {
+  tab = open_tab("/")
+  tab.click("Digits")
+  expect sample_code(tab) == "1-21-19-4"
+  expect tab.texts(css(".part small")) == ["10 places", "100 days", "99 a day"]
+  tab.click("Crockford 32")
+  expect sample_code(tab) == "P-P1-0K-M"
+}
+
+test "the tag redraws for new parts" {
+  tab = open_tab("/")
+  tab.type("Date style", "Month and day, MMDD")
+  expect sample_code(tab) == "P-0301-0K-4"
+  choose_check(tab, "none")
+  choose_serial_width(tab, 3)
+  expect sample_code(tab) == "P-0301-00K"
+  tab.click(css("[aria-label='Characters for the place'] button", text: "2"))
+  expect tab.texts(css(".key .place dt")) == ["01"]
+}
+
+test "the parts can be put in another order" {
+  tab = open_tab("/")
+  tab.press_in("Move Place", "space")
+  tab.press("down")
+  tab.press("space")
+  expect sample_code(tab) == "P1-P-0K-Y"
+  expect tab.texts(css(".key dd")) == ["1 Mar 2027", "Pool", "Item 19", "Check"]
+}
+
+test "the tag redraws for new groups" {
+  tab = open_tab("/")
+  tab.click("Threes")
+  tab.click("Dot")
+  expect sample_code(tab) == "PP1.0KM"
+}
+
+test "the ticks follow the alphabet's size" {
+  tab = open_tab("/")
+  expect tab.texts(css("label:has([value=luhn]) .is-kept")) == ["catches all slips"]
+  tab.click("Use Q")
+  expect tab.is_visible("31 characters")
+  expect tab.count(css("label:has([value=luhn]) .is-kept")) == 0
+  expect tab.texts(css("label:has([value=weighted]) .is-kept"))
+    == ["catches all slips", "catches all swaps"]
+}
+
+test "the last ten characters can't be taken out" {
+  tab = open_tab("/")
+  tab.click("Digits")
+  tab.click("Use 7")
+  expect tab.is_visible("10 characters")
+  expect tab.is_visible("An alphabet needs at least 10 characters. Add another first.")
+}
+
+test "a label that's too small for the code says so" {
+  tab = open_tab("/")
+  tab.type("Label size", "key_fob")
+  expect tab.texts(css(".letter-height")) == ["The code prints about 3.8 mm tall."]
+  tab.type("Date style", "Month and day, MMDD")
+  choose_serial_width(tab, 3)
+  expect tab.has_text(css(".letter-height"), "about 2.8 mm tall. That's hard to read")
+}
+
+test "a period that makes no sense is ignored, and the design outlasts a reload" {
+  tab = open_tab("/")
+  keep_for(tab, "30")
+  keep_for(tab, each("0", "", "soon", "9999"))
+  tab.reload()
+  expect tab.value("Days that items are kept") == "30"
+  expect tab.is_visible("Keep to 31 Mar 2027")
+}
