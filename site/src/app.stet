@@ -1,6 +1,7 @@
 import icons { Icon }
 import widgets/toasts
 import ./views/controls { Controls }
+import ./views/findings { Findings }
 import ./views/sample { Sample }
 
 view Page() {
@@ -13,7 +14,7 @@ view Page() {
       </hgroup>
     </header>
     <main class="bench">
-      <div class="stage"><Sample/></div>
+      <div class="stage"><Sample/><Findings/></div>
       <Controls/>
     </main>
     <toasts.ToastList/>

@@ -1,0 +1,103 @@
+// What to tell the supervisor about a refused design, and the smallest change that would mend it.
+import ./design { Design, weekdays }
+import ./layout { Layout, SerialWidth }
+import ./dating { CountWidth }
+import ./load { peak }
+import ./marks
+import ./scheme { Problem, problems }
+
+pub type Remedy =
+  | count_days(CountWidth)
+  | lengthen_serial(SerialWidth)
+  | lengthen_place
+  | choose_marks
+  | add_place
+
+pub data Refusal { reason: Text, remedy: Remedy? }
+
+// Problems that have the same remedy are told once.
+pub fn refusals(design: Design) -> List<Refusal> {
+  var told = List<Refusal>()
+  for problem in problems(design) {
+    remedy = remedy_for(design, problem)
+    if told.any(earlier => earlier.remedy == remedy) { continue }
+    told.push(Refusal { reason: reason_for(design, problem), remedy })
+  }
+
+  told
+}
+
+fn reason_for(design: Design, problem: Problem) -> Text {
+  match problem {
+    :no_places => "There are no places to find things in."
+    :repeats_too_soon => "A code can come round after {design.cycle().with_commas()} days, while its first item is still kept."
+    :runs_out(_) => shortage(design)
+    :bad_mark(_) | :shared_mark(_, _) if has_too_many_places(design) =>
+      "There are {design.places.size} places, and only {design.layout.room_in(:place)} marks."
+    :bad_mark(at) => {
+      length = design.layout.place_width.with_noun("character", "characters")
+      "{design.places[at].title()} needs a mark of {length} from the alphabet."
+    }
+    :shared_mark(first, second) =>
+      "{design.places[first].title()} and {design.places[second].title()} have the same mark."
+  }
+}
+
+fn shortage(design: Design) -> Text {
+  worst = peak(design) else panic("only a place can run out")
+  codeless = (worst.count - design.serials_a_day()).with_noun("item", "items")
+  "{design.places[worst.place].title()} would have no code for {codeless} on {weekdays[worst.weekday]}."
+}
+
+fn has_too_many_places(design: Design) -> Bool {
+  design.places.size > design.layout.room_in(:place)
+}
+
+fn remedy_for(design: Design, problem: Problem) -> Remedy? {
+  layout = design.layout
+  match problem {
+    :no_places => :add_place
+    :repeats_too_soon => {
+      widths: List<CountWidth> = [1, 2, 3, 4]
+      :count_days(try widths.first_where(width => {
+        Layout { ..layout, dating: :count(width) }.room_in(:date) > design.keep_days
+      }))
+    }
+    :runs_out(_) => {
+      most = (try peak(design)).count
+      widths: List<SerialWidth> = [1, 2, 3, 4]
+      :lengthen_serial(try widths.first_where(serial_width => {
+        Layout { ..layout, serial_width }.room_in(:serial) > most
+      }))
+    }
+    :bad_mark(_) | :shared_mark(_, _) if not has_too_many_places(design) => :choose_marks
+    :bad_mark(_) | :shared_mark(_, _) => if layout.place_width == 1 {
+      :lengthen_place
+    } else {
+      none
+    }
+  }
+}
+
+pub fn Remedy.title(self) -> Text {
+  match self {
+    :count_days(width) => "Count days in {width.with_noun("character", "characters")}"
+    :lengthen_serial(width) => "Give the serial {width} characters"
+    :lengthen_place => "Give the place 2 characters"
+    :choose_marks => "Choose marks for me"
+    :add_place => "Start with the front desk"
+  }
+}
+
+pub fn Remedy.apply(self, edit design: Design) {
+  match self {
+    :count_days(width) => design.layout.dating = :count(width)
+    :lengthen_serial(width) => design.layout.serial_width = width
+    :lengthen_place => {
+      design.layout.place_width = 2
+      marks.choose_marks(edit design)
+    }
+    :choose_marks => marks.choose_marks(edit design)
+    :add_place => marks.add_place(edit design, "Front desk")
+  }
+}

@@ -1,0 +1,33 @@
+import ./design { KeepDays }
+import ./helpers { Choices, lodge }
+
+test "the reasons name the place that's at fault" {
+  var design = lodge
+  design.places[1].mark = "1"
+  design.places[0].busiest_week[2] = 101
+  design.places[1].busiest_week[6] = 130
+  expect refusals(design) == [
+    Refusal {
+      reason: "Spa would have no code for 31 items on Sunday.",
+      remedy: :lengthen_serial(3),
+    },
+    Refusal { reason: "Pool and Spa have the same mark.", remedy: :choose_marks },
+  ]
+}
+
+test "a load that no serial could carry has no remedy" {
+  var design = lodge
+  design.places[0].busiest_week[0] = 10_000
+  expect refusals(design).map(refusal => refusal.remedy is none) == [true]
+}
+
+test "taking the remedies gets a design accepted" (
+  choices: Choices,
+  keep_days: KeepDays,
+  extra: u8,
+) {
+  var design = Design { ..lodge, layout: choices.layout(), keep_days }
+  for _ in 0..extra % 40 { marks.add_place(edit design, "Villa") }
+  for refusal in refusals(design) { (refusal.remedy else panic("no remedy")).apply(edit design) }
+  expect problems(design).is_empty()
+}

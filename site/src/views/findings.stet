@@ -1,0 +1,92 @@
+import icons { Icon }
+import ../design { weekdays }
+import ../load { peak }
+import ../refusal { Refusal, refusals }
+import ../wording { date_text }
+import ../workshop
+
+// Whether the design is accepted, and the answers to the supervisor's questions about it.
+pub view Findings() {
+  <div class="findings">
+    <Verdict/>
+    <BusiestWeek/>
+    <ComingRound/>
+  </div>
+}
+
+view Verdict() {
+  <div class="verdict" class.is-refused={workshop.desk is none} role="status" tabindex="-1">
+    if workshop.desk is none {
+      <h2><Icon name={icons.octagon_x}/>"Scheme refused"</h2>
+      for refusal in refusals(workshop.design) key refusal.reason { <Reason refusal={refusal}/> }
+    } else {
+      <h2><Icon name={icons.badge_check}/>"Scheme accepted"</h2>
+      <p>"No code repeats while its item is kept."</p>
+    }
+  </div>
+}
+
+view Reason(refusal: Refusal) {
+  <p class="reason">
+    <span>{refusal.reason}</span>
+    if refusal.remedy is some(remedy) {
+      <button class="small" on.click={workshop.change(it => remedy.apply(edit it))}>
+        {remedy.title()}
+      </button>
+    }
+  </p>
+}
+
+view BusiestWeek() {
+  live design = workshop.design
+  live serials = @design.serials_a_day()
+
+  if peak(@design) is some(worst) {
+    fits = worst.count <= @serials
+    <Finding
+      id="busiest-week"
+      question="The busiest week"
+      answer={if fits { "Fits" } else { "Runs out" }}
+      tone={if fits { :good } else { :bad }}
+    >
+      <Meter used={worst.count} available={@serials}/>
+      <p>
+        "{@design.places[worst.place].title()} needs {worst.count.with_commas()} of its "
+        "{@serials.with_commas()} daily codes on {weekdays[worst.weekday]}."
+      </p>
+    </Finding>
+  }
+}
+
+view ComingRound() {
+  live design = workshop.design
+  live repeat = @design.layout.dating.next_repeat(@design.layout.alphabet.size(), workshop.today)
+
+  <Finding
+    id="coming-round"
+    question="Codes come round"
+    answer="After {@design.cycle().with_commas()} days{if @design.layout.dating is :count(_) { "" } else { " or more" }}"
+    tone={if @design.keep_days < @design.cycle() { :good } else { :bad }}
+  >
+    <Meter used={@design.keep_days} available={@design.cycle()}/>
+    <p>
+      "Items are kept for {@design.keep_days.with_noun("day", "days")}."
+      if @repeat is some(day) { " Today's codes return on {date_text(day)}." }
+    </p>
+  </Finding>
+}
+
+type Tone = good | fair | bad
+
+view Finding(id: HtmlName, question: Str, answer: Str, tone: Tone, children: view()) {
+  <section id={id} class="finding {tone.name}">
+    <header><h3>{question}</h3><strong>{answer}</strong></header>
+    children()
+  </section>
+}
+
+view Meter(used: Int, available: Int) {
+  <div class="meter" aria-hidden="true">
+    <div style.width="{(100.0 * F64(min(used, available)) / F64(available)).round_to(1)}%"></div>
+  </div>
+}

@@ -1,0 +1,39 @@
+import test_tabs { css, open_tab }
+import ../helpers { choose_serial_width, keep_for }
+
+with test_tabs
+
+test "the example is accepted, with room to spare" {
+  tab = open_tab("/")
+  expect tab.is_visible("Scheme accepted") and not tab.is_visible("Refused")
+  expect tab.texts(css("#busiest-week :is(strong, p)"))
+    == ["Fits", "Pool needs 38 of its 1,023 daily codes on Saturday."]
+  expect tab.texts(css("#coming-round :is(strong, p)"))
+    == ["After 1,024 days", "Items are kept for 90 days. Today's codes return on 19 Dec 2029."]
+  expect tab.count(css("#busiest-week.good [style*='3.7%']")) == 1
+  expect tab.count(css("#coming-round.good [style*='8.8%']")) == 1
+}
+
+test "a serial that's too short is refused, and one click mends it" {
+  tab = open_tab("/")
+  choose_serial_width(tab, 1)
+  expect tab.is_visible("Scheme refused") and tab.is_visible("Refused")
+  expect tab.texts(css("#busiest-week.bad strong")) == ["Runs out"]
+  expect tab.is_visible("Pool would have no code for 7 items on Saturday.")
+  tab.click("Give the serial 2 characters")
+  expect tab.is_visible("Scheme accepted")
+}
+
+test "a date that comes round on an item's last day is refused" {
+  tab = open_tab("/")
+  tab.type("Date style", "Day of the month, DD")
+  keep_for(tab, "27")
+  expect tab.is_visible("Scheme accepted")
+  expect tab.texts(css("#coming-round.good :is(strong, p)"))
+    == ["After 28 days or more", "Items are kept for 27 days. Today's codes return on 1 Apr 2027."]
+  keep_for(tab, "28")
+  expect tab.is_visible("A code can come round after 28 days, while its first item is still kept.")
+  expect tab.count(css("#coming-round.bad")) == 1
+  tab.click("Count days in 1 character")
+  expect tab.is_visible("Scheme accepted") and tab.is_visible("After 32 days")
+}
