@@ -52,3 +52,22 @@ body { background: var(--paper) }
   border-radius: 0.75rem;
   background: var(--card);
 }
+
+.tools {
+  grid-area: tools;
+  min-height: 24rem;
+  border: 1px solid var(--border);
+  border-radius: 0.75rem;
+  background: var(--card);
+}
+
+.tools > [role="tablist"] { padding: 0.25rem 1.25rem 0 }
+.tools > [role="tabpanel"] { margin: 0; padding: 1.25rem }
+
+/* What a tab shows: sections that each have a heading, a line about it, and sometimes buttons. */
+.tool { display: grid; grid-template-columns: minmax(0, 1fr); gap: 1rem }
+.tool > header { display: flex; flex-wrap: wrap; align-items: end; justify-content: space-between; gap: 0.75rem 1.5rem; margin: 0 }
+.tool > header hgroup { flex: 1 1 20rem; margin: 0 }
+.tool > header h2 { font-size: 1.1rem }
+.tool > header p { max-width: 46rem; color: var(--muted-foreground); font-size: 0.875rem }
+.tool + .tool { margin-top: 2rem }

@@ -3,6 +3,7 @@ import widgets/toasts
 import ./views/controls { Controls }
 import ./views/findings { Findings }
 import ./views/sample { Sample }
+import ./views/tools { Tools }
 
 view Page() {
   <div class="screen">
@@ -16,6 +17,7 @@ view Page() {
     <main class="bench">
       <div class="stage"><Sample/><Findings/></div>
       <Controls/>
+      <Tools/>
     </main>
     <toasts.ToastList/>
   </div>

@@ -1,5 +1,5 @@
 // What several files of tests share.
-import test_tabs { BrowserTab, css }
+import test_tabs { BrowserTab, css, open_tab, role }
 import time { Date, DayNumber }
 import ./alphabet { Preset, all_characters }
 import ./checksum { Method }
@@ -82,3 +82,11 @@ pub fn keep_for(tab: BrowserTab, days: Str) {
   tab.type("Days that items are kept", days)
   tab.press("enter")
 }
+
+pub fn open_tool(name: Str) -> BrowserTab {
+  tab = open_tab("/")
+  show_tool(tab, name)
+  tab
+}
+
+pub fn show_tool(tab: BrowserTab, name: Str) { tab.click(role(:tab, name)) }

@@ -51,8 +51,8 @@ view BusiestWeek() {
     >
       <Meter used={worst.count} available={@serials}/>
       <p>
-        "{@design.places[worst.place].title()} needs {worst.count.with_commas()} of its "
-        "{@serials.with_commas()} daily codes on {weekdays[worst.weekday]}."
+        "{@design.places[worst.place].title()} takes in {worst.count.with_noun("item", "items")} on "
+        "{weekdays[worst.weekday]}, and has {@serials.with_commas()} codes a day."
       </p>
     </Finding>
   }

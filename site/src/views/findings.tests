@@ -7,7 +7,7 @@ test "the example is accepted, with room to spare" {
   tab = open_tab("/")
   expect tab.is_visible("Scheme accepted") and not tab.is_visible("Refused")
   expect tab.texts(css("#busiest-week :is(strong, p)"))
-    == ["Fits", "Pool needs 38 of its 1,023 daily codes on Saturday."]
+    == ["Fits", "Pool takes in 38 items on Saturday, and has 1,023 codes a day."]
   expect tab.texts(css("#coming-round :is(strong, p)"))
     == ["After 1,024 days", "Items are kept for 90 days. Today's codes return on 19 Dec 2029."]
   expect tab.count(css("#busiest-week.good [style*='3.7%']")) == 1

@@ -1,0 +1,122 @@
+import fields
+import icons { Icon }
+import extra/data_table
+import ../design { ItemCount, weekdays }
+import ../load { peak, week_total }
+import ../marks
+import ../scheme { mark_problem }
+import ../workshop
+
+data Row { at: Int }
+Row is fields.Fields
+
+// The resort's places, with the items that each took in on each day of the busiest week.
+pub view Places() {
+  live design = workshop.design
+  live rows = List.filled_by(@design.places.size, at => Row { at })
+  live columns = [column("name", "Place", 170), column("mark", "Mark", 64)]
+    + weekdays.map(weekday => column(weekday, weekday[..3], 64))
+    + [data_table.actions_column("Remove")]
+  live table = data_table.table(@rows, row => "{row.at}", @columns)
+
+  <div class="tool">
+    <header>
+      <hgroup>
+        <h2>"Your busiest week"</h2>
+        <p>
+          "Enter the items that each place took in, {week_total(@design).with_commas()} in all. "
+          "Each place has {@design.serials_a_day().with_commas()} codes a day, and a day that "
+          "needs more turns red."
+        </p>
+      </hgroup>
+      <label>
+        "Resort"
+        <input value={@design.resort} on.input={workshop.change(it => it.resort = copy value)}/>
+      </label>
+    </header>
+    <data_table.Table
+      class="week"
+      table={@table}
+      label="Places"
+      empty="Add a place to begin."
+      cards={false}
+    >
+      view cell(row, field) { <Cell at={row.at} field={field}/> }
+    </data_table.Table>
+    if @table.page_count > 1 { <data_table.Footer table={@table}/> }
+    <NewPlace/>
+  </div>
+}
+
+fn column(field: Str, label: Str, width: data_table.Width) -> data_table.Column {
+  data_table.column(field, label, width: width, has_data: false)
+}
+
+view Cell(at: Int, field: Str) {
+  place = workshop.design.places.get(at) else return
+
+  if weekdays.find_where(weekday => weekday == field) is some(weekday) {
+    <DayCount at={at} weekday={weekday} name={place.title()} count={place.busiest_week[weekday]}/>
+  } else if field == "name" {
+    <input
+      class="name"
+      aria-label="Name of place {at + 1}"
+      value={place.name}
+      on.input={workshop.change(it => it.places[at].name = copy value)}
+    />
+  } else if field == "mark" {
+    <input
+      class="mark place"
+      aria-label="Mark for {place.title()}"
+      aria-invalid={mark_problem(workshop.design, at) is not none}
+      autocapitalize="characters"
+      value={place.mark}
+      on.input={set_mark(at, value)}
+    />
+  } else {
+    <button
+      class="ghost icon small"
+      aria-label="Remove {place.title()}"
+      on.click={workshop.change(it => { _ = it.places.remove(at) })}
+    >
+      <Icon name={icons.trash_2}/>
+    </button>
+  }
+}
+
+// The field fills from the bottom, by how busy the day is beside the worst one.
+view DayCount(at: Int, weekday: Int, name: Str, count: ItemCount) {
+  live worst = max(peak(workshop.design)?.count else 0, 1)
+
+  <input
+    class="count"
+    inputmode="numeric"
+    aria-label="{name} on {weekdays[weekday]}"
+    aria-invalid={count > workshop.design.serials_a_day()}
+    style.background-size="100% {100 * count / @worst}%"
+    value={count}
+    on.change={workshop.change(it => it.places[at].busiest_week[weekday] = value)}
+  />
+}
+
+view NewPlace() {
+  var name = ""
+
+  fn add() {
+    trimmed = @name.trim()
+    workshop.change(it => marks.add_place(edit it, trimmed))
+    @name = ""
+  }
+
+  <form class="row" on.submit={add()}>
+    <input aria-label="New place" placeholder="Another place, such as Spa" value={edit @name}/>
+    <button disabled={@name.is_blank()}><Icon name={icons.plus}/>"Add place"</button>
+  </form>
+}
+
+fn set_mark(at: Int, typed: Str) {
+  workshop.change(it => {
+    it.places[at].mark = typed.trim().upper_ascii()
+    it.places[at].is_mark_typed = true
+  })
+}

@@ -1,0 +1,60 @@
+import test_tabs { css }
+import ../helpers { open_tool, sample_code }
+
+with test_tabs
+
+test "a rush on one day marks that day, and refuses the scheme" {
+  tab = open_tool("Busiest week")
+  expect tab.has_text(css(".tool header"), "442 in all")
+  tab.type("Marina on Tuesday", "1023")
+  tab.press("enter")
+  expect tab.is_visible("Scheme accepted") and tab.count(css("[aria-invalid=true]")) == 0
+  tab.type("Marina on Tuesday", "1024")
+  tab.press("enter")
+  expect tab.is_visible("Marina would have no code for 1 item on Tuesday.")
+  expect tab.attribute("Marina on Tuesday", "aria-invalid") == "true"
+  expect tab.has_text(css(".tool header"), "1,463 in all")
+}
+
+test "a mark can be typed, but not shared or left blank" {
+  tab = open_tool("Busiest week")
+  tab.type("Mark for Pool", "w")
+  expect tab.texts(css(".key .place dt")) == ["W"]
+  tab.type("Mark for Pool", "")
+  expect tab.is_visible("Pool needs a mark of 1 character from the alphabet.")
+  expect sample_code(tab) == "?-??-??-?"
+  tab.type("Mark for Pool", "M")
+  expect tab.is_visible("Pool and Marina have the same mark.")
+  tab.click("Choose marks for me")
+  expect tab.value("Mark for Pool") == "M" and tab.value("Mark for Marina") == "A"
+}
+
+test "removing a place leaves the others their marks, and a new one gets its own" {
+  tab = open_tool("Busiest week")
+  tab.click("Remove Front desk")
+  expect tab.value("Name of place 2") == "Restaurant" and tab.value("Mark for Restaurant") == "R"
+  expect tab.value("Restaurant on Monday") == "5"
+  expect tab.is_disabled("Add place")
+  tab.type("New place", " Park ")
+  tab.press("enter")
+  expect tab.value("Mark for Park") == "A" and tab.value("New place") == ""
+}
+
+test "names appear on the tag as they're typed" {
+  tab = open_tool("Busiest week")
+  tab.type("Resort", "Otter Lodge")
+  tab.type("Name of place 1", "Lazy river")
+  expect tab.texts(css(".sample :is(.resort, .where)")) == ["Otter Lodge", "Lazy river"]
+}
+
+test "a resort with no places is refused" {
+  tab = open_tool("Busiest week")
+  for name in ["Pool", "Front desk", "Restaurant", "Kids' club", "Marina", "Tennis courts"] {
+    tab.click("Remove {name}")
+  }
+
+  expect tab.is_visible("There are no places to find things in.")
+  tab.click("Another tag")
+  tab.click("Start with the front desk")
+  expect tab.is_visible("Scheme accepted")
+}
