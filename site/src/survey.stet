@@ -1,0 +1,88 @@
+// Tries every kind of mistake on tags from a full shelf, to see how often each gets through.
+import time { Date }
+import ./design { Tag }
+import ./desk { Desk }
+import ./grouping { bare }
+import ./mistakes { Mistake, Outcome, outcome }
+
+// These keep the survey quick enough to run at each change.
+const most_tags = 250
+pub const most_examples = 40
+
+pub data Tally { caught: Int = 0, names_nothing: Int = 0, passed: Int = 0 }
+
+pub fn Tally.total(self) -> Int { @caught + @names_nothing + @passed }
+
+pub fn Tally.add(edit self, result: Outcome) {
+  match result {
+    :caught => @caught += 1
+    :names_nothing => @names_nothing += 1
+    :passes(_) => @passed += 1
+  }
+}
+
+// A misreading of `code` that passes as the item `taken_for`.
+pub data MixUp { code: List<u8>, misreading: List<u8>, taken_for: Tag }
+
+pub data Trial { mistake: Mistake, is_always_caught: Bool, tally: Tally, examples: List<MixUp> }
+pub data Survey { tag_count: Int, trials: List<Trial> }
+
+pub fn survey(desk: Desk) -> Survey {
+  design = desk.scheme.design
+  codes =
+    spread_of_tags(desk, most_tags).filter_map(tag => design.code(tag).map(code => bare(code)))
+  Survey { tag_count: codes.size, trials: Mistake.all.map(mistake => trial(desk, mistake, codes)) }
+}
+
+fn trial(desk: Desk, mistake: Mistake, codes: [List<u8>]) -> Trial {
+  layout = desk.scheme.design.layout
+  var tally = Tally {}, examples = List<MixUp>()
+  for number, code in codes {
+    var mix_ups = List<MixUp>()
+    for misreading in mistake.misreadings(layout.alphabet, code) {
+      found = outcome(desk, misreading)
+      tally.add(found)
+      if found is :passes(taken_for) and examples.size < most_examples {
+        mix_ups.push(MixUp { code, misreading, taken_for })
+      }
+    }
+
+    // One from each tag, and not always its first, makes for varied examples.
+    if not mix_ups.is_empty() { examples.push(mix_ups[number % mix_ups.size]) }
+  }
+
+  Trial { mistake, is_always_caught: mistake.is_always_caught(layout), tally, examples }
+}
+
+// The last tag of each place on each day, if every week were the busiest. A place is taken to find
+// at least one item a day.
+fn full_shelf(desk: Desk) -> List<Tag> {
+  var lasts = List<Tag>()
+  for day in desk.first_day()..=desk.today {
+    weekday = Date.from_day_number(day).weekday() - 1
+    for place, details in desk.scheme.design.places {
+      lasts.push(Tag { place, day, serial: max(details.busiest_week[weekday], 1) })
+    }
+  }
+
+  lasts
+}
+
+// Up to `most` tags, evenly spaced along the full shelf.
+fn spread_of_tags(desk: Desk, most: Int) -> List<Tag> {
+  lasts = full_shelf(desk)
+  total = lasts.sum(last => last.serial)
+  count = min(most, total)
+  var tags = List<Tag>(), passed_over = 0
+  for last in lasts {
+    while tags.size < count {
+      serial = tags.size * total / count - passed_over + 1
+      if serial > last.serial { break }
+      tags.push(Tag { ..last, serial })
+    }
+
+    passed_over += last.serial
+  }
+
+  tags
+}
