@@ -71,3 +71,8 @@ body { background: var(--paper) }
 .tool > header h2 { font-size: 1.1rem }
 .tool > header p { max-width: 46rem; color: var(--muted-foreground); font-size: 0.875rem }
 .tool + .tool { margin-top: 2rem }
+
+/* What becomes of a misreading. These differ in lightness as well as in hue. */
+.caught { background: light-dark(#a5d6bf, #24594a); color: light-dark(#123f2d, #cdeedd) }
+.names_nothing { background: light-dark(#f3c765, #8a6a1c); color: light-dark(#4a3403, #fff3d1) }
+.passes { background: light-dark(#c1281e, #e0493e); color: #fff }

@@ -1,5 +1,5 @@
 // How hard the busiest week presses on the serials.
-import ./design { Design }
+import ./design { Design, Tag }
 
 // One place on one day of the week. Both are positions, and Monday is 0.
 pub data Peak { place: Int, weekday: Int, count: Int }
@@ -26,3 +26,8 @@ pub fn peak(design: Design) -> Peak? {
 }
 
 pub fn week_total(design: Design) -> Int { design.places.sum(place => place.busiest_week.sum()) }
+
+// Whether the serial is higher than its place got to on any day of the busiest week.
+pub fn is_unusual(design: Design, tag: Tag) -> Bool {
+  design.places[tag.place].busiest_week.all(count => count < tag.serial)
+}

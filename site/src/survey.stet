@@ -27,12 +27,14 @@ pub data MixUp { code: List<u8>, misreading: List<u8>, taken_for: Tag }
 pub data Trial { mistake: Mistake, is_always_caught: Bool, tally: Tally, examples: List<MixUp> }
 pub data Survey { tag_count: Int, trials: List<Trial> }
 
-pub fn survey(desk: Desk) -> Survey {
+pub fn run_survey(desk: Desk) -> Survey {
   design = desk.scheme.design
   codes =
     spread_of_tags(desk, most_tags).filter_map(tag => design.code(tag).map(code => bare(code)))
   Survey { tag_count: codes.size, trials: Mistake.all.map(mistake => trial(desk, mistake, codes)) }
 }
+
+pub fn Survey.trial_of(self, mistake: Mistake) -> read Trial { @trials[Int(mistake)] }
 
 fn trial(desk: Desk, mistake: Mistake, codes: [List<u8>]) -> Trial {
   layout = desk.scheme.design.layout

@@ -18,7 +18,7 @@ test "a small shelf is tried whole, and a large one from end to end" {
 }
 
 test "with no check, slips are counted as they are by hand" {
-  slips = survey(desk_for(kiosk)).trials[Int(Mistake.slip)]
+  slips = run_survey(desk_for(kiosk)).trial_of(:slip)
 
   // In each code, 17 slips in the serial give another that isn't 00. The dates in use run from 0107
   // to 0115, so two slips in the date's last digit give another, and none in its other digits.
@@ -29,7 +29,7 @@ test "with no check, slips are counted as they are by hand" {
 test "a plain sum stops every slip and no swap" {
   var design = kiosk
   design.layout.check = :sum
-  trials = survey(desk_for(design)).trials
+  trials = run_survey(desk_for(design)).trials
   expect trials[Int(Mistake.slip)].tally == Tally { caught: 3 * 72 }
   expect trials[Int(Mistake.swap)].tally.caught == 0
   expect trials.filter(it => it.is_always_caught).map(it => it.mistake)

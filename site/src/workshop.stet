@@ -7,6 +7,7 @@ import ./example { example }
 import ./layout { Layout }
 import ./marks
 import ./scheme { Scheme }
+import ./survey { Survey, run_survey }
 
 live saved = storage.slot("design", example)
 
@@ -21,6 +22,8 @@ pub live design = @saved.value
 
 // This is none while the design is refused.
 pub live desk: Desk? = Scheme.accept(@design).map(accepted => Desk(accepted, @today))
+
+pub live survey: Survey? = @desk.map(open => run_survey(open))
 
 pub live sample = Tag {
   place: @wish.place % max(@design.places.size, 1),

@@ -2,7 +2,8 @@ import icons { Icon }
 import ../design { weekdays }
 import ../load { peak }
 import ../refusal { Refusal, refusals }
-import ../wording { date_text }
+import ../survey { Survey }
+import ../wording { date_text, trial_text }
 import ../workshop
 
 // Whether the design is accepted, and the answers to the supervisor's questions about it.
@@ -11,6 +12,7 @@ pub view Findings() {
     <Verdict/>
     <BusiestWeek/>
     <ComingRound/>
+    if workshop.survey is some(survey) { <MixUps survey={survey}/> }
   </div>
 }
 
@@ -74,6 +76,23 @@ view ComingRound() {
       if @repeat is some(day) { " Today's codes return on {date_text(day)}." }
     </p>
   </Finding>
+}
+
+view MixUps(survey: Survey) {
+  slips = survey.trial_of(:slip)
+  swaps = survey.trial_of(:swap)
+  (answer, tone) = headline(slips.is_always_caught, swaps.is_always_caught)
+
+  <Finding id="mix-ups" question="Misreadings" answer={answer} tone={tone}>
+    <p>"One wrong character: " <b>{trial_text(slips)}</b></p>
+    <p>"Neighbors swapped: " <b>{trial_text(swaps)}</b></p>
+  </Finding>
+}
+
+table headline(catches_slips: Bool, catches_swaps: Bool) -> (Str, Tone) {
+  true  | true  => ("Every slip and swap is caught", :good)
+  true  | false => ("Every slip is caught", :good)
+  false | _     => ("Slips can go unnoticed", :fair)
 }
 
 type Tone = good | fair | bad

@@ -1,11 +1,15 @@
+import icons { Icon }
 import widgets/tabs
+import ../workshop
+import ./misreadings { Misreadings }
 import ./places { Places }
 
-table Tool | title: Str {
-  places   | "Busiest week"
+table Tool    | title: Str {
+  misreadings | "Misreadings"
+  places      | "Busiest week"
 }
 
-var tool = Tool.places
+var tool = Tool.misreadings
 
 pub view Tools() {
   <div class="tools">
@@ -19,8 +23,13 @@ pub view Tools() {
       view label(item) { {item.title} }
     </tabs.Tabs>
     <tabs.Panel id="tools">
-      match @tool {
-        :places => <Places/>
+      match (@tool, workshop.desk) {
+        (:places, _) => <Places/>
+        (_, none) => <div class="empty">
+          <Icon name={icons.octagon_x}/>
+          <p>"A refused scheme can't be used. Mend it above, and this will come back."</p>
+        </div>
+        (:misreadings, some(_)) => <Misreadings/>
       }
     </tabs.Panel>
   </div>

@@ -1,0 +1,112 @@
+import fields
+import icons { Icon }
+import extra/data_table
+import ../design { Design }
+import ../load { is_unusual }
+import ../survey { MixUp, Survey, Trial, most_examples }
+import ../wording { tag_text, trial_text }
+import ../workshop
+import ./code { Code }
+
+pub view Misreadings() {
+  survey = workshop.survey else return
+
+  <Tallies survey={survey}/>
+  <Examples design={workshop.design} survey={survey}/>
+}
+
+view Tallies(survey: Survey) {
+  <section class="tool">
+    <header>
+      <hgroup>
+        <h2>"Which mistakes get through"</h2>
+        <p>
+          "Each was tried on {survey.tag_count.with_noun("tag", "tags")} from a full shelf. "
+          "“Always” goes further, and holds for every code."
+        </p>
+      </hgroup>
+      <ul class="legend">
+        <li><i class="caught"></i>"Caught"</li>
+        <li><i class="names_nothing"></i>"Names no item"</li>
+        <li><i class="passes"></i>"Passes as another"</li>
+      </ul>
+    </header>
+    <ul class="trials">
+      for trial in survey.trials key trial.mistake { <TrialBar trial={trial}/> }
+    </ul>
+  </section>
+}
+
+view TrialBar(trial: Trial) {
+  live tally = trial.tally
+
+  <li id="trial-{trial.mistake.name}">
+    <span>{trial.mistake.title} " " <small>{trial.mistake.example}</small></span>
+    <span
+      class="bar"
+      role="img"
+      aria-label="{@tally.caught} caught, {@tally.names_nothing} name no item, {@tally.passed} pass"
+    >
+      if @tally.caught > 0 { <i class="caught" style.flex-grow={@tally.caught}></i> }
+      if @tally.names_nothing > 0 {
+        <i class="names_nothing" style.flex-grow={@tally.names_nothing}></i>
+      }
+      if @tally.passed > 0 { <i class="passes" style.flex-grow={@tally.passed}></i> }
+    </span>
+    <span class="result" class.success={trial.is_always_caught} class.danger={@tally.passed > 0}>
+      if trial.is_always_caught { <Icon name={icons.shield_check}/> }
+      {trial_text(trial)}
+    </span>
+  </li>
+}
+
+data Row { id: Text, mistake: Text, code: Text, misreading: Text, taken_for: Text }
+Row is fields.Fields
+
+fn row(design: Design, trial: Trial, mix_up: MixUp) -> Row {
+  code = mix_up.code.utf8_lossy()
+  note = if is_unusual(design, mix_up.taken_for) { " (unusually high)" } else { "" }
+  Row {
+    id: "{trial.mistake.name} {code}",
+    mistake: trial.mistake.title,
+    code,
+    misreading: mix_up.misreading.utf8_lossy(),
+    taken_for: tag_text(design, mix_up.taken_for) + note,
+  }
+}
+
+view Examples(design: Design, survey: Survey) {
+  live rows = survey.trials.flat_map(trial => trial.examples.map(it => row(design, trial, it)))
+  live columns = [
+    data_table.column("mistake", "Mistake", filter: true),
+    data_table.column("code", "On the tag"),
+    data_table.column("misreading", "Read as"),
+    data_table.column("taken_for", "Passes as", sortable: false),
+  ]
+  var query = data_table.Query { page_size: 10 }
+  live table = data_table.table(@rows, it => it.id, @columns, @query, on.query: @query = value)
+
+  <section class="tool" id="examples">
+    <header>
+      <hgroup>
+        <h2>"Misreadings that pass as another item"</h2>
+        <p>
+          "The desk would accept each of these without a murmur. Up to {most_examples} of a kind are shown."
+        </p>
+      </hgroup>
+    </header>
+    <data_table.DataTable
+      table={@table}
+      label="Misreadings that pass"
+      empty="None of those tried would pass."
+    >
+      view cell(it, field) {
+        match field {
+          "code" => <Code design={design} code={it.code}/>
+          "misreading" => <Code design={design} code={it.misreading} original={it.code}/>
+          else => "{@table.cell_text(it, field)}"
+        }
+      }
+    </data_table.DataTable>
+  </section>
+}

@@ -1,0 +1,47 @@
+// The counts here come from a separate program, which listed the whole shelf and read each code.
+import test_tabs { css, open_tab }
+import ../helpers { choose_check, choose_serial_width }
+
+with test_tabs
+
+test "Luhn stops every slip, but lets a few swaps through" {
+  tab = open_tab("/")
+  expect tab.texts(css("#mix-ups :is(strong, b)"))
+    == ["Every slip is caught", "always caught", "8 of 1,197 passed"]
+  expect tab.texts(css("#trial-leap .result")) == ["475 of 971 passed"]
+  expect tab.attribute(css("#trial-swap .bar"), "aria-label")
+    == "1185 caught, 4 name no item, 8 pass"
+  expect tab.texts(css("#examples tbody tr:first-child td")) == [
+    "Neighbors swapped",
+    "P-M0-0Z-0",
+    "P-M0-Z0-0",
+    "Pool, 26 Dec 2026, item 992 (unusually high)",
+  ]
+  expect tab.texts(css("#examples tbody tr:first-child .changed")) == ["Z", "0"]
+}
+
+test "with no check, only the length is promised" {
+  tab = open_tab("/")
+  choose_check(tab, "none")
+  expect tab.texts(css("#mix-ups :is(strong, b)"))
+    == ["Slips can go unnoticed", "24,187 of 38,750 passed", "463 of 958 passed"]
+  expect tab.count(css(".trials .success")) == 1
+  expect tab.texts(css("#trial-length .result")) == ["always caught"]
+}
+
+test "rising weights are promised to catch slips only in an alphabet of prime size" {
+  tab = open_tab("/")
+  choose_check(tab, "weighted")
+  expect tab.is_visible("Slips can go unnoticed")
+  tab.click("Clear 23")
+  expect tab.is_visible("Every slip and swap is caught")
+  expect tab.has_text(css("#trial-leap .result"), "none of")
+  expect tab.is_visible("None of those tried would pass.")
+}
+
+test "a refused scheme promises nothing" {
+  tab = open_tab("/")
+  choose_serial_width(tab, 1)
+  expect tab.count(css("#mix-ups, .trials")) == 0
+  expect tab.is_visible("A refused scheme can't be used. Mend it above, and this will come back.")
+}
