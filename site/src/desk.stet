@@ -12,7 +12,7 @@ const most_days_ahead = 7
 // From 1970 to beyond the year 9900, which leaves room for the dates on either side.
 pub type Today = Int where 0 <= it <= 2_900_000
 
-pub type Reading = item(Tag) | malformed(Fault) | unknown_place | not_held(stamp: Int) | no_serial
+pub type Reading = item(Tag) | malformed(Fault) | unknown_place | not_held | no_serial
 
 // `stamps` has the stamp of each day whose tags are in use, from the oldest item that's still kept
 // to the last day that tags can be printed for. They all fall within one cycle of the date part.
@@ -52,7 +52,7 @@ pub fn Desk.read(self, typed: Str) -> Reading { @read_bare(bare(typed)) }
 pub fn Desk.read_bare(self, code: [u8]) -> Reading {
   numbers = @scheme.design.layout.parse(code) catch fault { return :malformed(fault) }
   place = @place_with(numbers.place) else return :unknown_place
-  day = @day_with(numbers.stamp) else return :not_held(numbers.stamp)
+  day = @day_with(numbers.stamp) else return :not_held
   if numbers.serial == 0 { return :no_serial }
   :item(Tag { place, day, serial: numbers.serial })
 }

@@ -5,13 +5,13 @@ test "a code is read from its day until the last day that its item is kept" {
   tag = Tag { place: 1, day: day("2026-12-09"), serial: 42 }
   expect desk_for(lodge, "2026-12-09").read("7-1209-42") == :item(tag)
   expect desk_for(lodge, "2027-01-08").read("7 1209 42") == :item(tag)
-  expect desk_for(lodge, "2027-01-09").read("7120942") == :not_held(1209)
+  expect desk_for(lodge, "2027-01-09").read("7120942") == :not_held
 }
 
 test "a well-formed code may still name nothing" {
   desk = desk_for(lodge)
   expect desk.read("2-0108-42") == :unknown_place
-  expect desk.read("7-0231-42") == :not_held(231)
+  expect desk.read("7-0231-42") == :not_held
   expect desk.read("7-0108-00") == :no_serial
   expect desk.read("") == :malformed(:wrong_length(0))
 }

@@ -119,6 +119,6 @@ pub fn outcome(desk: Desk, misreading: [u8]) -> Outcome {
   match desk.read_bare(misreading) {
     :item(tag) => :passes(tag)
     :malformed(_) => :caught
-    :unknown_place | :not_held(_) | :no_serial => :names_nothing
+    :unknown_place | :not_held | :no_serial => :names_nothing
   }
 }

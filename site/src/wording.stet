@@ -2,6 +2,8 @@
 import time { Date, DayNumber }
 import zone
 import ./design { Design, Tag }
+import ./desk { Desk }
+import ./layout { Fault, Layout }
 import ./survey { Trial }
 
 // The month is spelled out, since 8/1 means different days to different guests.
@@ -20,4 +22,34 @@ pub fn trial_text(trial: Trial) -> Text {
   if tried == 0 { return "none to try" }
   if passed == 0 { return "none of {tried.with_commas()} passed" }
   "{passed.with_commas()} of {tried.with_commas()} passed"
+}
+
+// What the desk makes of a code, which has no separators.
+pub fn reading_text(desk: Desk, code: [u8]) -> Text {
+  design = desk.scheme.design
+  match desk.read_bare(code) {
+    :item(tag) => "It reads as {tag_text(design, tag)}."
+    :malformed(fault) => fault_text(design.layout, code, fault)
+    :unknown_place => "No place has that mark."
+    :not_held => "Its date isn't one in use, which run from {date_text(desk.first_day())} to {date_text(desk.last_day())}."
+    :no_serial => "Its serial is zero, and serials start from 1."
+  }
+}
+
+fn fault_text(layout: Layout, code: [u8], fault: Fault) -> Text {
+  match fault {
+    :stray_character => "“{first_stray(layout, code)}” isn't used in these codes."
+    :wrong_length(length) =>
+      "It has {length.with_noun("character", "characters")}, and a code has {layout.length()}."
+    :failed_check => "The check character doesn't match the rest."
+    :garbled_date => "Its date has a character that no date has."
+  }
+}
+
+fn first_stray(layout: Layout, code: [u8]) -> Text {
+  for character in code.utf8_lossy().chars {
+    if not layout.alphabet.characters.contains("{character}") { return "{character}" }
+  }
+
+  panic("the code has no stray character")
 }

@@ -69,7 +69,7 @@ test "a label that's too small for the code says so" {
 test "a period that makes no sense is ignored, and the design outlasts a reload" {
   tab = open_tab("/")
   keep_for(tab, "30")
-  keep_for(tab, each("0", "", "soon", "9999"))
+  for nonsense in ["0", "", "soon", "9999"] { keep_for(tab, nonsense) }
   tab.reload()
   expect tab.value("Days that items are kept") == "30"
   expect tab.is_visible("Keep to 31 Mar 2027")

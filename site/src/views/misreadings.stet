@@ -2,17 +2,20 @@ import fields
 import icons { Icon }
 import extra/data_table
 import ../design { Design }
+import ../desk { Desk }
 import ../load { is_unusual }
 import ../survey { MixUp, Survey, Trial, most_examples }
 import ../wording { tag_text, trial_text }
 import ../workshop
 import ./code { Code }
+import ./slip_map { SlipMap }
 
-pub view Misreadings() {
+pub view Misreadings(desk: Desk) {
   survey = workshop.survey else return
 
   <Tallies survey={survey}/>
-  <Examples design={workshop.design} survey={survey}/>
+  <SlipMap desk={desk}/>
+  <Examples design={desk.scheme.design} survey={survey}/>
 }
 
 view Tallies(survey: Survey) {

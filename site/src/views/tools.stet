@@ -29,7 +29,7 @@ pub view Tools() {
           <Icon name={icons.octagon_x}/>
           <p>"A refused scheme can't be used. Mend it above, and this will come back."</p>
         </div>
-        (:misreadings, some(_)) => <Misreadings/>
+        (:misreadings, some(desk)) => <Misreadings desk={desk}/>
       }
     </tabs.Panel>
   </div>
