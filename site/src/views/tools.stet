@@ -3,10 +3,12 @@ import widgets/tabs
 import ../workshop
 import ./misreadings { Misreadings }
 import ./places { Places }
+import ./tester { Tester }
 
 table Tool    | title: Str {
   misreadings | "Misreadings"
   places      | "Busiest week"
+  tester      | "Test a code"
 }
 
 var tool = Tool.misreadings
@@ -29,6 +31,7 @@ pub view Tools() {
           <Icon name={icons.octagon_x}/>
           <p>"A refused scheme can't be used. Mend it above, and this will come back."</p>
         </div>
+        (:tester, some(desk)) => <Tester desk={desk}/>
         (:misreadings, some(desk)) => <Misreadings desk={desk}/>
       }
     </tabs.Panel>
