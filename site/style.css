@@ -76,3 +76,21 @@ body { background: var(--paper) }
 .caught { background: light-dark(#a5d6bf, #24594a); color: light-dark(#123f2d, #cdeedd) }
 .names_nothing { background: light-dark(#f3c765, #8a6a1c); color: light-dark(#4a3403, #fff3d1) }
 .passes { background: light-dark(#c1281e, #e0493e); color: #fff }
+
+@page a4 { size: A4; margin: 0 }
+@page letter { size: letter; margin: 0 }
+
+/* Only the open tab is printed. */
+@media print {
+  body { background: none }
+  .masthead, .stage, .controls, .screen-only, [role="tablist"] { display: none !important }
+
+  .screen, .bench, .tools, .tools > [role="tabpanel"], .tool {
+    display: block;
+    max-width: none;
+    min-height: 0;
+    margin: 0;
+    padding: 0;
+    border: 0;
+  }
+}

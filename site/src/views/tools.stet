@@ -3,12 +3,14 @@ import widgets/tabs
 import ../workshop
 import ./misreadings { Misreadings }
 import ./places { Places }
+import ./printer { Printer }
 import ./tester { Tester }
 
 table Tool    | title: Str {
   misreadings | "Misreadings"
   places      | "Busiest week"
   tester      | "Test a code"
+  printer | "Print tags"
 }
 
 var tool = Tool.misreadings
@@ -32,6 +34,7 @@ pub view Tools() {
           <p>"A refused scheme can't be used. Mend it above, and this will come back."</p>
         </div>
         (:tester, some(desk)) => <Tester desk={desk}/>
+        (:printer, some(desk)) => <Printer desk={desk}/>
         (:misreadings, some(desk)) => <Misreadings desk={desk}/>
       }
     </tabs.Panel>

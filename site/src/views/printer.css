@@ -1,0 +1,5 @@
+.order { display: flex; flex-wrap: wrap; align-items: end; gap: 0.75rem }
+.order label { flex: 1 1 9rem }
+.order label:has([inputmode]) { flex: 1 1 6rem }
+.order :is(input, select) { width: 100%; min-width: 0 }
+.alert { margin: 0 }
