@@ -3,6 +3,7 @@ import widgets/toasts
 import ./views/controls { Controls }
 import ./views/findings { Findings }
 import ./views/sample { Sample }
+import ./views/stranded { StrandedTags }
 import ./views/tools { Tools }
 
 view Page() {
@@ -15,7 +16,7 @@ view Page() {
       </hgroup>
     </header>
     <main class="bench">
-      <div class="stage"><Sample/><Findings/></div>
+      <div class="stage"><Sample/><Findings/><StrandedTags/></div>
       <Controls/>
       <Tools/>
     </main>

@@ -3,6 +3,7 @@ import time { Date }
 import ../batch { Batch, Obstacle, largest_batch }
 import ../design { Tag }
 import ../desk { Desk }
+import ../printing
 import ../wording { date_text }
 import ./sheets { Sheets }
 
@@ -11,11 +12,29 @@ type Plan = ready(List<Tag>) | blocked(Text)
 pub view Printer(desk: Desk) {
   var place = 0
   var date: Date? = Date.from_day_number(desk.today)
-  var first: Int? = 1
+  var first: Int? = next_serial(desk, 0, Date.from_day_number(desk.today))
   var count: Int? = min(desk.scheme.design.label.per_sheet(), desk.scheme.design.serials_a_day())
 
   live design = desk.scheme.design
-  live plan = plan_for(desk, batch_of(@place, @date, @first, @count))
+  live batch = batch_of(@place, @date, @first, @count)
+  live plan = plan_for(desk, @batch)
+  live next = next_serial(desk, @place, @date)
+  live is_reprint = @first is some(serial) and 1 <= serial < @next
+
+  fn start_from_next() { @first = next_serial(desk, @place, @date) }
+
+  // The sheets stay as they are afterward, in case the printer jams or the dialog is canceled.
+  fn record() {
+    if @plan is :ready(_) and @batch is some(printed) { printing.record(printed) }
+  }
+
+  // The browser's own Print command prints these sheets too.
+  task record_any_printout {
+    loop {
+      await Window.wait_for(["beforeprint"])
+      record()
+    }
+  }
 
   <section class="tool">
     <header class="screen-only">
@@ -30,23 +49,47 @@ pub view Printer(desk: Desk) {
     <div class="order screen-only">
       <label>
         "Place"
-        <select value={edit @place}>
+        <select value={edit @place} on.change={start_from_next()}>
           for at, choice in @design.places key at { <option value="{at}">{choice.title()}</option> }
         </select>
       </label>
-      <label>"Date" <input type="date" value={edit @date}/></label>
+      <label>"Date" <input type="date" value={edit @date} on.input={start_from_next()}/></label>
       <label>"First serial" <input inputmode="numeric" value={edit @first}/></label>
       <label>"How many" <input inputmode="numeric" value={edit @count}/></label>
-      <button class="primary" disabled={@plan is :blocked(_)} on.click={Window.print()}>
+      <button
+        class="primary"
+        disabled={@plan is :blocked(_)}
+        on.click={
+          record()
+          Window.print()
+        }
+      >
         <Icon name={icons.printer}/>
-        "Print"
+        if @is_reprint { "Print again" } else { "Print" }
       </button>
     </div>
+    if @is_reprint and @plan is :ready(_) {
+      <p class="alert warning screen-only" role="status">
+        <span>
+          "Serials up to {(@next - 1).with_commas()} have been sent to the printer for this place "
+          "and date. Print them again only to replace spoiled tags."
+        </span>
+        <button class="small" on.click={start_from_next()}>
+          "Go on from {@next.with_commas()}"
+        </button>
+      </p>
+    }
     match @plan {
       :blocked(why) => <p class="alert danger" role="alert">{why}</p>
       :ready(tags) => <Sheets design={@design} tags={tags}/>
     }
   </section>
+}
+
+fn next_serial(desk: Desk, place: Int, date: Date?) -> Int {
+  chosen = desk.scheme.design.places.get(place) else return 1
+  day = date else return 1
+  printing.log.last_serial(chosen, day.day_number()) + 1
 }
 
 fn batch_of(place: Int, date: Date?, first: Int?, count: Int?) -> Batch? {

@@ -1,5 +1,5 @@
-import test_tabs { css }
-import ../helpers { open_tool, show_tool }
+import test_tabs { css, open_tab }
+import ../helpers { choose_check, open_tool, sample_code, show_tool }
 
 with test_tabs
 
@@ -66,4 +66,46 @@ test "on paper, the labels are their true size and in their true places" {
   ] {
     expect (pixels * 25.4 / 96.0 - millimeters).abs() < 0.1
   }
+}
+
+test "the next sheet goes on from the last, even after a reload" {
+  tab = open_tool("Print tags")
+  tab.click("Print")
+  expect tab.value("First serial") == "1"
+  tab.click("Print again")
+  tab.click("Go on from 22")
+  expect tab.value("First serial") == "22"
+  tab.click("Print")
+  tab.reload()
+  show_tool(tab, "Print tags")
+  expect tab.value("First serial") == "43"
+  tab.type("Place", "Marina")
+  expect tab.value("First serial") == "1"
+  tab.type("Place", "Pool")
+  expect tab.value("First serial") == "43"
+  tab.type("Date", "2027-03-02")
+  expect tab.value("First serial") == "1"
+}
+
+test "two tabs that have the same sheet open warn each other" {
+  (one, other) = (open_tool("Print tags"), open_tool("Print tags"))
+  one.click("Print")
+  other.click("Go on from 22")
+  other.click("Print")
+  expect one.is_visible("Print again") and one.is_visible("Go on from 43")
+}
+
+test "changing the codes after printing brings a warning, and a way back" {
+  tab = open_tool("Print tags")
+  choose_check(tab, "sum")
+  choose_check(tab, "luhn")
+  tab.click("Print")
+  tab.click("Threes")
+  expect tab.count(css(".stranded")) == 0
+  choose_check(tab, "none")
+  tab.click("Go back to the printed scheme")
+  expect sample_code(tab) == "P-P1-0K-M" and tab.count(css(".stranded")) == 0
+  choose_check(tab, "none")
+  tab.click("Keep my changes")
+  expect sample_code(tab) == "P-P1-0K" and tab.count(css(".stranded")) == 0
 }

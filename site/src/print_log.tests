@@ -1,0 +1,37 @@
+import ./helpers { day, lodge }
+
+const friday = day("2027-01-08")
+const spa_batch = Batch { place: 1, day: friday, first: 1, count: 21 }
+
+fn log_of(batches: [Batch]) -> PrintLog {
+  var log = PrintLog {}
+  for batch in batches { log.record(lodge, batch, friday) }
+
+  log
+}
+
+test "serials are remembered for each place and day, and a reprint doesn't wind them back" {
+  log = log_of([spa_batch, Batch { ..spa_batch, first: 22 }, Batch { ..spa_batch, count: 2 }])
+  expect log.last_serial(lodge.places[1], friday) == 42 and log.runs.size == 1
+  expect log.last_serial(Place { ..lodge.places[1], name: "Sauna" }, friday) == 42
+  expect log.last_serial(lodge.places[0], friday) == 0
+  expect log.last_serial(lodge.places[1], friday + 1) == 0
+}
+
+test "tags are stranded by a change to their codes, for as long as they're kept" {
+  log = log_of([spa_batch])
+  var design = Design { ..lodge, grouping: :twos, label: :small }
+  design.places[0].mark = "2"
+  expect not log.has_stranded_tags(design, friday)
+
+  design.places[0].mark = "7"
+  design.places[1].mark = "1"
+  expect log.has_stranded_tags(design, friday + 30)
+  expect not log.has_stranded_tags(design, friday + 31)
+}
+
+test "runs whose items have gone are forgotten" {
+  var log = log_of([spa_batch])
+  log.record(lodge, Batch { ..spa_batch, day: friday + 31 }, friday + 31)
+  expect log.runs.map(run => run.day - friday) == [31]
+}
