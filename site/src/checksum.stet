@@ -40,7 +40,7 @@ pub fn Checksum.is_word(self, values: [Int]) -> Bool {
   values.size <= longest_code and values.all(value => 0 <= value < @radix)
 }
 
-fn Checksum.scores(self, word: [Int]) -> List<Int> {
+pub fn Checksum.scores(self, word: [Int]) -> List<Int> {
   require @is_word(word)
   claim result.size == word.size
   claim every at in 0..word.size { result[at] == @score(word.size - 1 - at, word[at]) }

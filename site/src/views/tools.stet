@@ -1,6 +1,7 @@
 import icons { Icon }
 import widgets/tabs
 import ../workshop
+import ./handout { Handout }
 import ./misreadings { Misreadings }
 import ./places { Places }
 import ./printer { Printer }
@@ -11,6 +12,7 @@ table Tool    | title: Str {
   places      | "Busiest week"
   tester      | "Test a code"
   printer | "Print tags"
+  handout | "Description"
 }
 
 var tool = Tool.misreadings
@@ -35,6 +37,7 @@ pub view Tools() {
         </div>
         (:tester, some(desk)) => <Tester desk={desk}/>
         (:printer, some(desk)) => <Printer desk={desk}/>
+        (:handout, some(desk)) => <Handout desk={desk}/>
         (:misreadings, some(desk)) => <Misreadings desk={desk}/>
       }
     </tabs.Panel>
