@@ -1,6 +1,7 @@
 // A page test begins on 1 March 2027. The codes that these tests expect were worked out apart from
 // the page.
 import test_tabs { css, open_tab, wait }
+import ./helpers { choose_check, open_tool, sample_code }
 
 with test_tabs
 
@@ -24,4 +25,45 @@ test "a page that's left open overnight moves on to the next day" {
   tab = open_tab("/")
   wait(15h)
   expect tab.texts(css(".sample .code")) == ["P-P2-0K-J"]
+}
+
+test "changes are undone and redone one at a time" {
+  tab = open_tab("/")
+  tab.click("By part")
+  expect tab.is_disabled("Undo") and tab.is_disabled("Redo")
+  choose_check(tab, "none")
+  tab.click("Dot")
+  tab.click("Undo")
+  expect sample_code(tab) == "P-P1-0K"
+  tab.click("Undo")
+  expect sample_code(tab) == "P-P1-0K-M" and tab.is_checked(css("input[value=luhn]"))
+  tab.click("Redo")
+  expect sample_code(tab) == "P-P1-0K"
+}
+
+test "a typed name is undone whole, and a removed place comes back with its week" {
+  tab = open_tool("Busiest week")
+  tab.type("Resort", "Otter Lodge")
+  tab.click("Remove Pool")
+  tab.click("Undo")
+  expect tab.value("Pool on Saturday") == "38" and tab.value("Resort") == "Otter Lodge"
+  tab.click("Undo")
+  expect tab.value("Resort") == "Heron Bay Resort" and tab.is_disabled("Undo")
+}
+
+test "two tabs share the design, and neither undoes the other's work" {
+  (one, other) = (open_tab("/"), open_tab("/"))
+  one.click("Dot")
+  other.click("Threes")
+  expect sample_code(one) == "PP1.0KM" and sample_code(other) == "PP1.0KM"
+  expect one.is_disabled("Undo")
+}
+
+test "a saved design that's been damaged gives way to the example" {
+  tab = open_tab("/")
+  tab.click("Dot")
+  saved = tab.stored(:local, "design") else ""
+  tab.store(:local, "design", saved.replace("0123456789", "0023456789"))
+  tab.reload()
+  expect sample_code(tab) == "P-P1-0K-M"
 }

@@ -1,6 +1,7 @@
 // The design that's being worked on, which is saved in the browser, and all that follows from it.
 import locale
 import storage
+import extra/undo { History }
 import ./design { Design, Tag }
 import ./desk { Desk, Today }
 import ./example { example }
@@ -9,7 +10,12 @@ import ./marks
 import ./scheme { Scheme }
 import ./survey { Survey, run_survey }
 
-live saved = storage.slot("design", example)
+live saved = storage.slot("design", example, on.outside_change: forget_history())
+
+var history = History<Design>.new(max_steps: 200)
+
+// The field that made the latest change, if it was typed.
+var last_field: Text? = none
 
 pub var today = local_day()
 
@@ -19,6 +25,8 @@ data SampleWish { place: Int, age: Int, serial: Int }
 var wish = SampleWish { place: 0, age: 0, serial: 19 }
 
 pub live design = @saved.value
+pub live can_undo = @history.can_undo()
+pub live can_redo = @history.can_redo()
 
 // This is none while the design is refused.
 pub live desk: Desk? = Scheme.accept(@design).map(accepted => Desk(accepted, @today))
@@ -44,7 +52,32 @@ task follow_the_calendar {
   }
 }
 
-pub fn change(make_change: pure fn(edit Design)) { @saved.change(it => make_change(edit it)) }
+// Keys that are typed one after another in the same `field` are undone together.
+pub fn change(make_change: pure fn(edit Design), field: Str? = none) {
+  before = copy @design
+  @saved.change(it => make_change(edit it))
+  if @design == before { return }
+  if field is none or field != @last_field { @history.record(before) }
+  @last_field = field
+}
+
+pub fn undo() {
+  var earlier = copy @design
+  if @history.undo(edit earlier) { @saved.set(earlier) }
+  @last_field = none
+}
+
+pub fn redo() {
+  var later = copy @design
+  if @history.redo(edit later) { @saved.set(later) }
+  @last_field = none
+}
+
+// Undoing after another tab's change would erase that change.
+fn forget_history() {
+  @history.clear()
+  @last_field = none
+}
 
 pub fn change_layout(make_change: pure fn(edit Layout)) {
   change(it => {

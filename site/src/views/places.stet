@@ -31,7 +31,10 @@ pub view Places() {
       </hgroup>
       <label>
         "Resort"
-        <input value={@design.resort} on.input={workshop.change(it => it.resort = copy value)}/>
+        <input
+          value={@design.resort}
+          on.input={workshop.change(it => it.resort = copy value, field: "resort")}
+        />
       </label>
     </header>
     <data_table.Table
@@ -62,7 +65,7 @@ view Cell(at: Int, field: Str) {
       class="name"
       aria-label="Name of place {at + 1}"
       value={place.name}
-      on.input={workshop.change(it => it.places[at].name = copy value)}
+      on.input={workshop.change(it => it.places[at].name = copy value, field: "name {at}")}
     />
   } else if field == "mark" {
     <input
@@ -118,5 +121,5 @@ fn set_mark(at: Int, typed: Str) {
   workshop.change(it => {
     it.places[at].mark = typed.trim().upper_ascii()
     it.places[at].is_mark_typed = true
-  })
+  }, field: "mark {at}")
 }

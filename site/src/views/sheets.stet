@@ -18,7 +18,9 @@ pub view Sheets(design: Design, tags: [Tag]) {
         style.grid-template-rows="repeat({@label.rows}, {@label.height / @paper.height * 100.0}%)"
         style.column-gap="{@label.gap / @paper.width * 100.0}%"
       >
-        for tag in page key tag.serial { <div class="label"><TagFace design={design} tag={tag}/></div> }
+        for tag in page key tag.serial {
+          <div class="label"><TagFace design={design} tag={tag}/></div>
+        }
       </div>
     }
   </div>

@@ -7,9 +7,11 @@ pub view StrandedTags() {
   if not printing.has_stranded_tags { return }
   <div class="alert warning stranded" role="alert">
     <Icon name={icons.triangle_alert}/>
-    <span>"Tags that you've printed are still in use, and may no longer read as they were printed."</span>
+    <span>
+      "Tags that you've printed are still in use, and may no longer read as they were printed."
+    </span>
     if printing.log.design is some(printed)
-      and not printing.log.has_stranded_tags(printed, workshop.today) {
+        and not printing.log.has_stranded_tags(printed, workshop.today) {
       <button class="small" on.click={workshop.change(it => it = copy printed)}>
         "Go back to the printed scheme"
       </button>

@@ -11,8 +11,8 @@ table Tool    | title: Str {
   misreadings | "Misreadings"
   places      | "Busiest week"
   tester      | "Test a code"
-  printer | "Print tags"
-  handout | "Description"
+  printer     | "Print tags"
+  handout     | "Description"
 }
 
 var tool = Tool.misreadings
