@@ -77,6 +77,24 @@ body { background: var(--paper) }
 .names_nothing { background: light-dark(#f3c765, #8a6a1c); color: light-dark(#4a3403, #fff3d1) }
 .passes { background: light-dark(#c1281e, #e0493e); color: #fff }
 
+@media (max-width: 70rem) {
+  .stage { grid-template-columns: minmax(0, 1fr) }
+}
+
+@media (max-width: 56rem) {
+  .screen { padding-inline: 0.75rem }
+  .bench { grid-template: "stage" "controls" "tools" / minmax(0, 1fr) }
+}
+
+@media (max-width: 40rem) {
+  .masthead { gap: 0.25rem }
+  .masthead h1 { font-size: 1.05rem }
+  .masthead > svg, .masthead p { display: none }
+  .masthead button span { position: absolute; clip-path: inset(50%); width: 1px; overflow: hidden }
+  .tools > [role="tablist"] { flex-wrap: wrap; row-gap: 0; padding-inline: 1rem }
+  .tools > [role="tabpanel"] { padding: 1rem }
+}
+
 @page a4 { size: A4; margin: 0 }
 @page letter { size: letter; margin: 0 }
 

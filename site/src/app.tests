@@ -1,7 +1,7 @@
 // A page test begins on 1 March 2027. The codes that these tests expect were worked out apart from
 // the page.
 import test_tabs { css, open_tab, wait }
-import ./helpers { choose_check, open_tool, sample_code }
+import ./helpers { choose_check, choose_serial_width, open_tool, sample_code, show_tool }
 
 with test_tabs
 
@@ -66,4 +66,17 @@ test "a saved design that's been damaged gives way to the example" {
   tab.store(:local, "design", saved.replace("0123456789", "0023456789"))
   tab.reload()
   expect sample_code(tab) == "P-P1-0K-M"
+}
+
+test "every tool fits a phone, even with the longest code" {
+  tab = open_tab("/")
+  tab.resize(360, 740)
+  tab.type("Date style", "Day count, 4 characters")
+  choose_serial_width(tab, 4)
+  for tool in ["Misreadings", "Busiest week", "Test a code", "Print tags", "Description"] {
+    show_tool(tab, tool)
+    expect not tab.overflows_horizontally(css("html"))
+  }
+
+  expect tab.texts(css(".reminder .code")) == [sample_code(tab)]
 }

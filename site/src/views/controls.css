@@ -17,7 +17,35 @@ small:not(.danger) { color: var(--muted-foreground) }
 section > :global(.segmented) { display: flex; width: 100% }
 section > :global(.segmented) > :global(button) { flex: 1 1 auto; padding-inline: 0.4rem; font-size: 0.85rem }
 
+.reminder {
+  position: sticky;
+  z-index: 2;
+  top: 0;
+  display: flex;
+  align-items: center;
+  justify-content: space-between;
+  padding: 0.5rem 1rem;
+  border-bottom: 1px solid var(--border);
+  border-radius: 0.75rem 0.75rem 0 0;
+  background: var(--card);
+  font-size: 1.3rem;
+}
+
 /* The settings scroll by themselves, so that the tag stays in sight while they're changed. */
-@media (min-width: 56rem) {
-  .controls { position: sticky; top: 0.75rem; max-height: calc(100dvh - 5.5rem); overflow-y: auto; scrollbar-width: thin }
+@media (width > 56rem) {
+  .reminder { display: none }
+
+  .controls {
+    position: sticky;
+    top: 0.75rem;
+    max-height: calc(100dvh - 5.5rem);
+    overflow-y: auto;
+    scrollbar-width: thin;
+
+    /* The first layer covers the shadow once there's no more to scroll to. */
+    background:
+      linear-gradient(transparent, var(--card) 40%) bottom / 100% 3rem no-repeat local,
+      linear-gradient(transparent, #0003) bottom / 100% 1.25rem no-repeat scroll,
+      var(--card);
+  }
 }

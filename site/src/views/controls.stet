@@ -1,7 +1,8 @@
-import ../grouping { Grouping, Separator }
+import ../grouping { Grouping, Separator, bare }
 import ../labels { Label }
 import ../workshop
 import ./checks { Checks }
+import ./code { Code }
 import ./keypad { Keypad }
 import ./parts { Parts }
 import ./segmented { Segmented }
@@ -10,6 +11,7 @@ pub view Controls() {
   live design = workshop.design
 
   <aside class="controls" aria-label="The scheme's settings">
+    <Reminder/>
     <section>
       <label class="keep">
         "Days that items are kept"
@@ -35,7 +37,8 @@ pub view Controls() {
       <Checks/>
       <small>
         "A slip is one wrong character, and a swap is two neighbors changing places. "
-        "A tick means that every one is caught, in every code."
+        "A tick means that every one is caught, in every code. For both ticks, try an alphabet "
+        "of 23, 29 or 31 characters."
       </small>
     </section>
     <section>
@@ -47,6 +50,18 @@ pub view Controls() {
       <LabelSize/>
     </section>
   </aside>
+}
+
+// On a phone the tag scrolls out of sight, so its code and the verdict stay above the settings.
+view Reminder() {
+  <div class="reminder" aria-hidden="true">
+    <Code design={workshop.design} code={bare(workshop.design.code(workshop.sample) else "")}/>
+    if workshop.desk is none {
+      <span class="badge danger">"Refused"</span>
+    } else {
+      <span class="badge success">"Accepted"</span>
+    }
+  </div>
 }
 
 view Groups() {

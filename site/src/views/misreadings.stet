@@ -102,6 +102,7 @@ view Examples(design: Design, survey: Survey) {
       table={@table}
       label="Misreadings that pass"
       empty="None of those tried would pass."
+      cards={false}
     >
       view cell(it, field) {
         match field {

@@ -1,6 +1,6 @@
 .map { display: grid; grid-template-columns: 1.4rem minmax(0, 1fr); gap: 4px; font-family: var(--font-code) }
 .map > b { font-size: 1.1rem; line-height: 1.45rem }
-.squares { display: grid; grid-template-columns: repeat(auto-fit, minmax(1.15rem, 1fr)); gap: 2px }
+.squares { display: grid; grid-template-columns: repeat(auto-fit, minmax(1rem, 1fr)); gap: 2px }
 
 .squares span {
   display: grid;
