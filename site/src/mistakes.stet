@@ -38,6 +38,16 @@ fn partners(groups: [Text], character: u8) -> List<u8> {
 // What a character might be taken for, by eye or by ear. That may be outside the alphabet.
 pub fn confusions(character: u8) -> List<u8> { partners(look_alikes + sound_alikes, character) }
 
+// The groups that an alphabet has at least two characters of, such as "5S".
+fn groups_left(groups: [Text], alphabet: Alphabet) -> List<Text> {
+  kept = groups.map(group => group.bytes.filter(character => alphabet.has(character)).utf8_lossy())
+  kept.filter(group => group.size > 1)
+}
+
+pub fn look_alikes_in(alphabet: Alphabet) -> List<Text> { groups_left(look_alikes, alphabet) }
+
+pub fn sound_alikes_in(alphabet: Alphabet) -> List<Text> { groups_left(sound_alikes, alphabet) }
+
 pub fn replaced(code: [u8], at: Int, character: u8) -> List<u8> {
   var misread: List<u8> = code
   misread[at] = character

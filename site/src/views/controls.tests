@@ -49,6 +49,13 @@ test "the ticks follow the alphabet's size" {
     == ["catches all slips", "catches all swaps"]
 }
 
+test "the characters that could be confused follow the alphabet" {
+  tab = open_tab("/")
+  tab.click("Digits")
+  tab.click("Use S")
+  expect tab.texts(css(".controls dd")) == ["06 17 38 49 5S", "59"]
+}
+
 test "the last ten characters can't be taken out" {
   tab = open_tab("/")
   tab.click("Digits")

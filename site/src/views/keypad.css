@@ -20,3 +20,7 @@
 }
 
 .keypad button:hover { border-color: var(--primary) }
+
+dl { display: grid; grid-template-columns: auto 1fr; align-items: baseline; gap: 0.2rem 0.6rem; margin: 0 }
+dt { color: var(--muted-foreground); font-size: 0.8rem; font-weight: 400 }
+dd { margin: 0; font: 0.75rem / 1.4 var(--font-code) }

@@ -1,5 +1,6 @@
 import widgets/toasts
 import ../alphabet { Preset, all_characters, fewest_characters }
+import ../mistakes { look_alikes_in, sound_alikes_in }
 import ../workshop
 import ./segmented { Segmented }
 
@@ -26,6 +27,15 @@ pub view Keypad() {
       </button>
     }
   </div>
+  <dl>
+    <Confusable title="Look alike" groups={look_alikes_in(@alphabet)}/>
+    <Confusable title="Sound alike" groups={sound_alikes_in(@alphabet)}/>
+  </dl>
+}
+
+view Confusable(title: Str, groups: [Text]) {
+  <dt>{title}</dt>
+  <dd>{if groups.is_empty() { "none" } else { groups.join(" ") }}</dd>
 }
 
 fn toggle(character: u8) {
