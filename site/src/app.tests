@@ -80,3 +80,9 @@ test "every tool fits a phone, even with the longest code" {
 
   expect tab.texts(css(".reminder .code")) == [sample_code(tab)]
 }
+
+test "no session breaks the page" {
+  set_time_limit(120s)
+  tab = open_tool(each("Misreadings", "Busiest week", "Test a code", "Print tags"))
+  tab.run_random_steps(40)
+}

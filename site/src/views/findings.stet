@@ -35,6 +35,8 @@ view Reason(refusal: Refusal) {
       <button class="small" on.click={workshop.change(it => remedy.apply(edit it))}>
         {remedy.title()}
       </button>
+    } else {
+      <b>"Try a larger alphabet."</b>
     }
   </p>
 }

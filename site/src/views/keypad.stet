@@ -35,7 +35,9 @@ pub view Keypad() {
 
 view Confusable(title: Str, groups: [Text]) {
   <dt>{title}</dt>
-  <dd>{if groups.is_empty() { "none" } else { groups.join(" ") }}</dd>
+  <dd>
+    {if groups.is_empty() { "none" } else { groups.join(" ") }}
+  </dd>
 }
 
 fn toggle(character: u8) {

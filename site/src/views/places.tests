@@ -58,3 +58,11 @@ test "a resort with no places is refused" {
   tab.click("Start with the front desk")
   expect tab.is_visible("Scheme accepted")
 }
+
+test "a rush that no serial could carry points to the alphabet" {
+  tab = open_tool("Busiest week")
+  tab.click("Digits")
+  tab.type("Pool on Monday", "10000")
+  tab.press("enter")
+  expect tab.is_visible("Try a larger alphabet.")
+}

@@ -1,7 +1,7 @@
 import icons { Icon }
 import time { Date }
 import ../batch { Batch, Obstacle, largest_batch }
-import ../design { Tag }
+import ../design { Design, Tag }
 import ../desk { Desk }
 import ../printing
 import ../wording { date_text }
@@ -13,7 +13,7 @@ pub view Printer(desk: Desk) {
   var place = 0
   var date: Date? = Date.from_day_number(desk.today)
   var first: Int? = next_serial(desk, 0, Date.from_day_number(desk.today))
-  var count: Int? = min(desk.scheme.design.label.per_sheet(), desk.scheme.design.serials_a_day())
+  var count: Int? = one_sheet(desk.scheme.design)
 
   live design = desk.scheme.design
   live batch = batch_of(@place, @date, @first, @count)
@@ -26,6 +26,12 @@ pub view Printer(desk: Desk) {
   // The sheets stay as they are afterward, in case the printer jams or the dialog is canceled.
   fn record() {
     if @plan is :ready(_) and @batch is some(printed) { printing.record(printed) }
+  }
+
+  task follow_the_label {
+    restart on @design.label
+
+    @count = one_sheet(@design)
   }
 
   // The browser's own Print command prints these sheets too.
@@ -85,6 +91,8 @@ pub view Printer(desk: Desk) {
     }
   </section>
 }
+
+fn one_sheet(design: Design) -> Int { min(design.label.per_sheet(), design.serials_a_day()) }
 
 fn next_serial(desk: Desk, place: Int, date: Date?) -> Int {
   chosen = desk.scheme.design.places.get(place) else return 1

@@ -1,4 +1,4 @@
-import test_tabs { css, open_tab }
+import test_tabs { css, wait }
 import ../helpers { choose_check, open_tool, sample_code, show_tool }
 
 with test_tabs
@@ -108,4 +108,12 @@ test "changing the codes after printing brings a warning, and a way back" {
   choose_check(tab, "none")
   tab.click("Keep my changes")
   expect sample_code(tab) == "P-P1-0K" and tab.count(css(".stranded")) == 0
+}
+
+test "a new label size fills its sheet, and a new day brings its own date" {
+  tab = open_tool("Print tags")
+  tab.type("Label size", "luggage")
+  expect tab.count(css(".sheet .code")) == 10
+  wait(15h)
+  expect tab.value("Date") == "2027-03-02"
 }

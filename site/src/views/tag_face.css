@@ -15,7 +15,8 @@
   translate: -50% -50%;
   border-radius: 50%;
   background: var(--hole, none);
-  box-shadow: var(--hole-ring, 0 0 0 0.2mm #999);
+  box-shadow: var(--hole-ring, none);
+  outline: 0.2mm solid #0006;
 }
 
 .writing {

@@ -36,7 +36,7 @@ pub view Tools() {
           <p>"A refused scheme can't be used. Mend it above, and this will come back."</p>
         </div>
         (:tester, some(desk)) => <Tester desk={desk}/>
-        (:printer, some(desk)) => <Printer desk={desk}/>
+        (:printer, some(desk)) => <Printer key={desk.today} desk={desk}/>
         (:handout, some(desk)) => <Handout desk={desk}/>
         (:misreadings, some(desk)) => <Misreadings desk={desk}/>
       }
