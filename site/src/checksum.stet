@@ -85,6 +85,8 @@ pub fn Checksum.catches_every_slip(self, length: Int) -> Bool {
 }
 
 fn Checksum.pair_score(self, from_end: Int, first: Int, second: Int) -> Int {
+  require 1 <= from_end < longest_code and 0 <= first < @radix and 0 <= second < @radix
+
   (@score(from_end, first) + @score(from_end - 1, second)) % @radix
 }
 

@@ -62,6 +62,8 @@ pub fn Design.stamp(self, day: DayNumber) -> Int {
 
 // The code as it's printed. Returns none if the place has no usable mark, or the serial won't fit.
 pub fn Design.code(self, tag: Tag) -> Text? {
+  claim never panics except ["deep recursion"]
+  claim terminates
   claim (result is not none)
     == (@place_number(tag.place) is not none and 1 <= tag.serial <= @serials_a_day())
   claim if result is some(code) and @place_number(tag.place) is some(place) {

@@ -50,6 +50,9 @@ pub fn Desk.covers(self, day: Int) -> Bool {
 pub fn Desk.read(self, typed: Str) -> Reading { @read_bare(bare(typed)) }
 
 pub fn Desk.read_bare(self, code: [u8]) -> Reading {
+  // The desk never names an item that the scheme couldn't have a tag for today.
+  claim if result is :item(tag) { @covers(tag.day) and @scheme.design.code(tag) is not none }
+
   numbers = @scheme.design.layout.parse(code) catch fault { return :malformed(fault) }
   place = @place_with(numbers.place) else return :unknown_place
   day = @day_with(numbers.stamp) else return :not_held
@@ -58,6 +61,7 @@ pub fn Desk.read_bare(self, code: [u8]) -> Reading {
 }
 
 fn Desk.place_with(self, number: Int) -> Int? {
+  claim if result is some(at) { 0 <= at < @scheme.design.places.size }
   claim every at in 0..@scheme.design.places.size {
     (result == at) == (@scheme.design.place_number(at) == number)
   }

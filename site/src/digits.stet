@@ -19,6 +19,7 @@ pub fn room(radix: Radix, width: Width) -> Int {
 // The most significant digit comes first, and zeros pad the front.
 pub fn digits_of(number: Int, radix: Radix, width: Width) -> List<Int> {
   require 0 <= number < room(radix, width)
+  decreases width
   claim result.size == width
   claim every digit in result { 0 <= digit < radix }
   claim number_from(result, radix) == number

@@ -94,6 +94,9 @@ fn Layout.digits(self, numbers: Numbers, part: Part) -> List<Int> {
 }
 
 fn Layout.number_in(self, word: [Int], part: Part) -> Int? {
+  require word.size >= @payload_length()
+  claim never panics except ["deep recursion"]
+
   number_from(word[@start(part)..@start(part) + @width(part)], @radix(part))
 }
 
