@@ -81,3 +81,10 @@ test "a period that makes no sense is ignored, and the design outlasts a reload"
   expect tab.value("Days that items are kept") == "30"
   expect tab.is_visible("Keep to 31 Mar 2027")
 }
+
+test "the sample's serial shrinks to one that the scheme has" {
+  tab = open_tab("/")
+  tab.click("Digits")
+  choose_serial_width(tab, 1)
+  expect tab.texts(css(".key .serial :is(dt, dd)")) == ["9", "Item 9"]
+}

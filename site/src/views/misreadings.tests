@@ -45,3 +45,13 @@ test "a refused scheme promises nothing" {
   expect tab.count(css("#mix-ups, .trials")) == 0
   expect tab.is_visible("A refused scheme can't be used. Mend it above, and this will come back.")
 }
+
+test "a bar's parts are as wide as their counts" {
+  tab = open_tab("/")
+  choose_check(tab, "none")
+  bar = tab.bounding_box(css("#trial-leap .bar"))
+  for (part, count) in [("names_nothing", 496.0), ("passes", 239.0)] {
+    expect (tab.bounding_box(css("#trial-leap .{part}")).width - bar.width * count / 735.0).abs()
+      < 1.0
+  }
+}

@@ -9,6 +9,7 @@ test "a rush on one day marks that day, and refuses the scheme" {
   tab.type("Marina on Tuesday", "1023")
   tab.press("enter")
   expect tab.is_visible("Scheme accepted") and tab.count(css("[aria-invalid=true]")) == 0
+  expect tab.texts(css("#busiest-week strong")) == ["Fits"]
   tab.type("Marina on Tuesday", "1024")
   tab.press("enter")
   expect tab.is_visible("Marina would have no code for 1 item on Tuesday.")
@@ -65,4 +66,9 @@ test "a rush that no serial could carry points to the alphabet" {
   tab.type("Pool on Monday", "10000")
   tab.press("enter")
   expect tab.is_visible("Try a larger alphabet.")
+}
+
+test "each day's field is filled by its share of the worst day" {
+  tab = open_tool("Busiest week")
+  expect (tab.attribute("Front desk on Saturday", "style") else "").contains("100% 50%")
 }

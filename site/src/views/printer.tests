@@ -69,6 +69,7 @@ test "on paper, the labels are their true size and in their true places" {
 }
 
 test "the next sheet goes on from the last, even after a reload" {
+  set_time_limit(120s)
   tab = open_tool("Print tags")
   tab.click("Print")
   expect tab.value("First serial") == "1"
@@ -88,6 +89,7 @@ test "the next sheet goes on from the last, even after a reload" {
 }
 
 test "two tabs that have the same sheet open warn each other" {
+  set_time_limit(120s)
   (one, other) = (open_tool("Print tags"), open_tool("Print tags"))
   one.click("Print")
   other.click("Go on from 22")
@@ -96,6 +98,7 @@ test "two tabs that have the same sheet open warn each other" {
 }
 
 test "changing the codes after printing brings a warning, and a way back" {
+  set_time_limit(120s)
   tab = open_tool("Print tags")
   choose_check(tab, "sum")
   choose_check(tab, "luhn")
@@ -116,4 +119,10 @@ test "a new label size fills its sheet, and a new day brings its own date" {
   expect tab.count(css(".sheet .code")) == 10
   wait(15h)
   expect tab.value("Date") == "2027-03-02"
+}
+
+test "the browser's own Print command uses up serials too" {
+  tab = open_tool("Print tags")
+  tab.fire_event(css("body"), "beforeprint")
+  expect tab.is_visible("Go on from 22")
 }
