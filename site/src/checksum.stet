@@ -119,6 +119,8 @@ pub proof fn slip_fails(checksum: Checksum, word: [Int], at: Int, wrong: Int) {
   scores = checksum.scores(word)
   score = checksum.score(word.size - 1 - at, wrong)
   prove checksum.scores(word.with_item_at(at, wrong)) == scores.with_item_at(at, score)
+
+  // Only that one score changes, so the total's remainder changes with it.
   remainders_agree(scores.sum(), scores[at], score, checksum.radix)
 }
 

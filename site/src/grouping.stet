@@ -38,8 +38,6 @@ pub fn Grouping.apply(self, layout: Layout, separator: Separator, code: [u8]) ->
 
   var text = ""
   for position, character in code {
-    invariant bare(text) == code[..position]
-
     if @breaks_before(layout, position) { text.push(separator.character) }
     text.push(character)
   }

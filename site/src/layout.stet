@@ -154,7 +154,6 @@ pub proof fn slip_is_caught(layout: Layout, code: [u8], at: Int, wrong: u8) {
   if layout.checksum() is some(checksum)
       and layout.alphabet.values_of(code) is some(word)
       and layout.alphabet.values_of(code.with_item_at(at, wrong)) is some(misread) {
-    prove misread == word.with_item_at(at, misread[at])
     slip_fails(checksum, word, at, misread[at])
   }
 }
@@ -167,7 +166,6 @@ pub proof fn swap_is_caught(layout: Layout, code: [u8], at: Int) {
   if layout.checksum() is some(checksum)
       and layout.alphabet.values_of(code) is some(word)
       and layout.alphabet.values_of(swapped(code, at)) is some(misread) {
-    prove misread == swapped(word, at)
     swap_fails(checksum, word, at)
   }
 }
