@@ -42,7 +42,7 @@ test "changes are undone and redone one at a time" {
 }
 
 test "a typed name is undone whole, and a removed place comes back with its week" {
-  tab = open_tool("Busiest week")
+  tab = open_tool("Your resort")
   tab.type("Resort", "Otter Lodge")
   tab.click("Remove Pool")
   tab.click("Undo")
@@ -73,7 +73,7 @@ test "every tool fits a phone, even with the longest code" {
   tab.resize(360, 740)
   tab.type("Date style", "Day count, 4 characters")
   choose_serial_width(tab, 4)
-  for tool in ["Misreadings", "Busiest week", "Test a code", "Print tags", "Description"] {
+  for tool in ["Misreadings", "Your resort", "Test a code", "Print tags", "Description"] {
     show_tool(tab, tool)
     expect not tab.overflows_horizontally(css("html"))
   }
@@ -83,6 +83,6 @@ test "every tool fits a phone, even with the longest code" {
 
 test "no session breaks the page" {
   set_time_limit(120s)
-  tab = open_tool(each("Misreadings", "Busiest week", "Test a code", "Print tags"))
+  tab = open_tool(each("Misreadings", "Your resort", "Test a code", "Print tags"))
   tab.run_random_steps(40)
 }

@@ -30,3 +30,4 @@ p { margin: 0; font-size: 0.875rem; overflow-wrap: anywhere }
 .meter { height: 6px; overflow: hidden; border-radius: 3px; background: var(--accent) }
 .meter > div { min-width: 3px; height: 100%; background: var(--tone); transition: width 0.25s }
 .finding b { color: var(--foreground); font-weight: 500 }
+.day { white-space: nowrap }

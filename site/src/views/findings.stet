@@ -75,7 +75,9 @@ view ComingRound() {
     <Meter used={@design.keep_days} available={@design.cycle()}/>
     <p>
       "Items are kept for {@design.keep_days.with_noun("day", "days")}."
-      if @repeat is some(day) { " Today's codes return on {date_text(day)}." }
+      if @repeat is some(day) {
+        " Today's codes return on " <span class="day">"{date_text(day)}."</span>
+      }
     </p>
   </Finding>
 }

@@ -4,7 +4,7 @@ header label { flex: 0 1 15rem }
 .week :global(th) { text-align: center }
 .week :global(th:first-child) { text-align: start }
 
-.name { width: 100%; min-width: 0 }
+.name { width: 100%; min-width: 7rem }
 .mark { width: 100%; min-width: 0; font-family: var(--font-code); font-weight: 700; text-align: center }
 
 .count {

@@ -14,7 +14,7 @@ Row is fields.Fields
 pub view Places() {
   live design = workshop.design
   live rows = List.filled_by(@design.places.size, at => Row { at })
-  live columns = [column("name", "Place", 170), column("mark", "Mark", 64)]
+  live columns = [column("name", "Place", none), column("mark", "Mark", 64)]
     + weekdays.map(weekday => column(weekday, weekday[..3], 64))
     + [data_table.actions_column("Remove")]
   live table = data_table.table(@rows, row => "{row.at}", @columns)
@@ -22,7 +22,7 @@ pub view Places() {
   <div class="tool">
     <header>
       <hgroup>
-        <h2>"Your busiest week"</h2>
+        <h2>"Places and their busiest week"</h2>
         <p>
           "Enter the items that each place took in, {week_total(@design).with_commas()} in all. "
           "Each place has {@design.serials_a_day().with_commas()} codes a day, and a day that "
@@ -51,7 +51,7 @@ pub view Places() {
   </div>
 }
 
-fn column(field: Str, label: Str, width: data_table.Width) -> data_table.Column {
+fn column(field: Str, label: Str, width: data_table.Width?) -> data_table.Column {
   data_table.column(field, label, width: width, has_data: false)
 }
 

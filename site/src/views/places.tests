@@ -4,7 +4,7 @@ import ../helpers { open_tool, sample_code }
 with test_tabs
 
 test "a rush on one day marks that day, and refuses the scheme" {
-  tab = open_tool("Busiest week")
+  tab = open_tool("Your resort")
   expect tab.has_text(css(".tool header"), "442 in all")
   tab.type("Marina on Tuesday", "1023")
   tab.press("enter")
@@ -18,7 +18,7 @@ test "a rush on one day marks that day, and refuses the scheme" {
 }
 
 test "a mark can be typed, but not shared or left blank" {
-  tab = open_tool("Busiest week")
+  tab = open_tool("Your resort")
   tab.type("Mark for Pool", "w")
   expect tab.texts(css(".key .place dt")) == ["W"]
   tab.type("Mark for Pool", "")
@@ -31,7 +31,7 @@ test "a mark can be typed, but not shared or left blank" {
 }
 
 test "removing a place leaves the others their marks, and a new one gets its own" {
-  tab = open_tool("Busiest week")
+  tab = open_tool("Your resort")
   tab.click("Remove Front desk")
   expect tab.value("Name of place 2") == "Restaurant" and tab.value("Mark for Restaurant") == "R"
   expect tab.value("Restaurant on Monday") == "5"
@@ -42,14 +42,14 @@ test "removing a place leaves the others their marks, and a new one gets its own
 }
 
 test "names appear on the tag as they're typed" {
-  tab = open_tool("Busiest week")
+  tab = open_tool("Your resort")
   tab.type("Resort", "Otter Lodge")
   tab.type("Name of place 1", "Lazy river")
   expect tab.texts(css(".sample :is(.resort, .where)")) == ["Otter Lodge", "Lazy river"]
 }
 
 test "a resort with no places is refused" {
-  tab = open_tool("Busiest week")
+  tab = open_tool("Your resort")
   for name in ["Pool", "Front desk", "Restaurant", "Kids' club", "Marina", "Tennis courts"] {
     tab.click("Remove {name}")
   }
@@ -61,7 +61,7 @@ test "a resort with no places is refused" {
 }
 
 test "a rush that no serial could carry points to the alphabet" {
-  tab = open_tool("Busiest week")
+  tab = open_tool("Your resort")
   tab.click("Digits")
   tab.type("Pool on Monday", "10000")
   tab.press("enter")
@@ -69,6 +69,6 @@ test "a rush that no serial could carry points to the alphabet" {
 }
 
 test "each day's field is filled by its share of the worst day" {
-  tab = open_tool("Busiest week")
+  tab = open_tool("Your resort")
   expect (tab.attribute("Front desk on Saturday", "style") else "").contains("100% 50%")
 }

@@ -71,6 +71,7 @@
 }
 
 .key { display: flex; gap: 0; margin: 0; background: var(--card) }
-.key > div { flex: 1 1 auto; min-width: 0; padding: 0.5rem 0.75rem; border-top: 3px solid }
+.key > .place { flex-shrink: 1 }
+:where(.key) > div { flex: 1 0 auto; min-width: 0; padding: 0.5rem 0.75rem; border-top: 3px solid }
 .key dt { color: inherit; font: 700 1.1rem var(--font-code) }
 .key dd { margin: 0; overflow: hidden; color: var(--muted-foreground); font-size: 0.8rem; text-overflow: ellipsis; white-space: nowrap }

@@ -9,7 +9,7 @@ import ./tester { Tester }
 
 table Tool    | title: Str {
   misreadings | "Misreadings"
-  places      | "Busiest week"
+  places      | "Your resort"
   tester      | "Test a code"
   printer     | "Print tags"
   handout     | "Description"
