@@ -3,8 +3,8 @@ import time { DayNumber }
 import ./checksum { swapped }
 import ./dating { stamps_differ }
 import ./design { Tag }
-import ./grouping { bare }
-import ./layout { Fault, slip_is_caught, swap_is_caught }
+import ./grouping { bare, bytes_are_characters, spelling }
+import ./layout { Fault, Layout, slip_is_caught, swap_is_caught }
 import ./scheme { Scheme }
 
 const most_days_ahead = 7
@@ -47,7 +47,13 @@ pub fn Desk.covers(self, day: Int) -> Bool {
   @first_day() <= day <= @last_day()
 }
 
-pub fn Desk.read(self, typed: Str) -> Reading { @read_bare(bare(typed)) }
+// What the box for testing codes says of whatever is typed in it.
+pub fn Desk.read(self, typed: Str) -> Reading {
+  claim never panics except ["deep recursion"]
+  claim terminates
+
+  @read_bare(bare(typed))
+}
 
 pub fn Desk.read_bare(self, code: [u8]) -> Reading {
   // The desk never names an item that the scheme couldn't have a tag for today.
@@ -91,27 +97,60 @@ pub proof fn code_reads_back(desk: Desk, tag: Tag) {
   }
 }
 
+// That holds however the code is typed, in either case and with any separators or none.
+pub proof fn typed_code_reads_back(desk: Desk, tag: Tag, code: Text, typed: Text) {
+  require desk.covers(tag.day) and desk.scheme.design.code(tag) == code
+  require spelling(typed) == spelling(code)
+  claim desk.read(typed) == :item(tag)
+
+  utf8_back(bare(typed), bare(code))
+  code_reads_back(desk, tag)
+}
+
 // When the page says that every slip is caught, then whatever is typed in place of whichever
-// character of any tag's code, the desk refuses it.
-pub proof fn slip_is_refused(desk: Desk, tag: Tag, code: Text, typed: Text, at: Int, wrong: u8) {
+// character of any tag's code, the desk refuses it. `wrong` is any character in Unicode.
+pub proof fn slip_is_refused(desk: Desk, tag: Tag, code: Text, typed: Text, at: Int, wrong: Int) {
   require desk.scheme.design.layout.catches_every_slip() and desk.scheme.design.code(tag) == code
-  require 0 <= at < bare(code).size and wrong != bare(code)[at]
-  require bare(typed) == bare(code).with_item_at(at, wrong)
+  require 0 <= at < spelling(code).size and wrong != spelling(code)[at]
+  require spelling(typed) == spelling(code).with_item_at(at, wrong)
   claim desk.read(typed) is :malformed(_)
 
-  slip_is_caught(desk.scheme.design.layout, bare(code), at, wrong)
+  layout = desk.scheme.design.layout
+  spelled_as_parsed(layout, code)
+  if layout.parse(bare(typed)) returns _ {
+    spelled_as_parsed(layout, typed)
+    prove bare(typed) == bare(code).with_item_at(at, bare(typed)[at])
+    slip_is_caught(layout, bare(code), at, bare(typed)[at])
+  }
 }
 
 pub proof fn swap_is_refused(desk: Desk, tag: Tag, code: Text, typed: Text, at: Int) {
   require desk.scheme.design.layout.catches_every_swap() and desk.scheme.design.code(tag) == code
-  require 0 <= at < bare(code).size - 1 and bare(code)[at] != bare(code)[at + 1]
-  require bare(typed) == swapped(bare(code), at)
+  require 0 <= at < spelling(code).size - 1 and spelling(code)[at] != spelling(code)[at + 1]
+  require spelling(typed) == swapped(spelling(code), at)
   claim desk.read(typed) is :malformed(_)
 
-  swap_is_caught(desk.scheme.design.layout, bare(code), at)
+  layout = desk.scheme.design.layout
+  spelled_as_parsed(layout, code)
+  if layout.parse(bare(typed)) returns _ {
+    spelled_as_parsed(layout, typed)
+    prove bare(typed) == swapped(bare(code), at)
+    swap_is_caught(layout, bare(code), at)
+  }
 }
 
 pub proof fn wrong_length_is_refused(desk: Desk, typed: Text) {
-  require bare(typed).size != desk.scheme.design.layout.length()
+  require spelling(typed).size != desk.scheme.design.layout.length()
   claim desk.read(typed) is :malformed(_)
+
+  layout = desk.scheme.design.layout
+  if layout.parse(bare(typed)) returns _ { spelled_as_parsed(layout, typed) }
+}
+
+// Text that parses has only the alphabet's characters, so its spelling is just its bare bytes.
+proof fn spelled_as_parsed(layout: Layout, text: Text) {
+  require layout.parse(bare(text)) returns _
+  claim spelling(text) == bare(text).map(byte => Int(byte))
+
+  bytes_are_characters(bare(text))
 }

@@ -38,18 +38,56 @@ pub fn Grouping.apply(self, layout: Layout, separator: Separator, code: [u8]) ->
 
   var text = ""
   for position, character in code {
-    if @breaks_before(layout, position) { text.push(separator.character) }
+    invariant spelling(text) == code[..position].map(byte => Int(byte))
+
+    if @breaks_before(layout, position) {
+      proof utf8_push(text, separator.character)
+      text.push(separator.character)
+    }
+
+    proof utf8_push(text, character)
     text.push(character)
   }
 
+  proof bytes_are_characters(code)
+  proof utf8_back(bare(text), code)
   text
 }
 
-// The characters that count in what was printed or typed.
-pub fn bare(text: Str) -> List<u8> {
-  text.bytes.filter(byte => byte is not '-' | ' ' | '.' | '/' | '\t').map(upper_case)
+// The characters that count in what was printed or typed: all but its separators, in capitals.
+pub spec fn spelling(text: [u8]) -> [Int] {
+  utf8_chars(text)
+    .filter(point => {
+      point is not '-' | ' ' | '.' | '/' | '\t' | 0xa0 | 0x2010 | 0x2011 | 0x2013 | 0x2014
+    })
+    .map(point => if 'a' <= point <= 'z' { point - 'a' + 'A' } else { point })
 }
 
-fn upper_case(byte: u8) -> u8 {
-  if byte is 'a'..='z' { byte - ('a' - 'A') } else { byte }
+// The only way in which text becomes a code, whether it's from a tag or from the keyboard.
+pub fn bare(text: Str) -> List<u8> {
+  claim is_utf8(result) and utf8_chars(result) == spelling(text)
+  claim never panics
+  claim terminates
+
+  var code = ""
+  for character in text.chars {
+    // The code is no longer than the text, so proofs know that there's room for it.
+    invariant code.size + _rest.size <= text.size
+
+    if not is_separator(character) { code.push_char(character.upper_ascii()) }
+  }
+
+  code.into_bytes()
+}
+
+// A code that's pasted from an email may have been given long dashes, or spaces that don't break.
+fn is_separator(character: Char) -> Bool {
+  character is '-' | ' ' | '.' | '/' | '\t'
+    or character is '\u{a0}' | '\u{2010}' | '\u{2011}' | '\u{2013}' | '\u{2014}'
+}
+
+// Each of a code's characters is one byte.
+pub proof fn bytes_are_characters(code: [u8]) {
+  require every byte in code { byte < 128 }
+  claim is_utf8(code) and utf8_chars(code) == code.map(byte => Int(byte))
 }

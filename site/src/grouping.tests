@@ -8,4 +8,5 @@ test "each grouping puts its separators where its name says" {
 }
 
 expect bare(" p-7k.0c/4 ") == "P7K0C4".bytes
+expect bare("p\u{2013}7k\u{a0}0c") == "P7K0C".bytes
 expect bare("P?7") == "P?7".bytes

@@ -125,6 +125,9 @@ pub fn Layout.write(self, numbers: Numbers) -> List<u8> {
 pub fn Layout.parse(self, code: [u8]) -> Numbers {
   // So a character that's dropped or added never gets through.
   claim if succeeds { code.size == @length() }
+  claim if succeeds {
+    every character in code { is_code_character(character) }
+  }
 
   word = @alphabet.values_of(code) else fail Fault.stray_character
   if word.size != @length() { fail Fault.wrong_length(word.size) }

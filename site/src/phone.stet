@@ -2,7 +2,6 @@
 import ./alphabet { Alphabet, all_characters }
 import ./design { Design, Tag }
 import ./desk { Desk }
-import ./grouping { bare }
 import ./load { is_unusual }
 import ./mistakes { Mistake }
 
@@ -28,16 +27,6 @@ pub fn say_aloud(design: Design, code: [u8]) -> Text {
   }
 
   words
-}
-
-// A code that's pasted from an email may have been given long dashes, or spaces that don't break.
-pub fn entered_code(typed: Str) -> List<u8> {
-  var text: Text = typed
-  for lookalike in ["\u{a0}", "\u{2010}", "\u{2011}", "\u{2013}", "\u{2014}"] {
-    text = text.replace(lookalike, " ")
-  }
-
-  bare(text)
 }
 
 pub data Guess { code: List<u8>, tag: Tag }

@@ -2,7 +2,6 @@ import ./design { ItemCount }
 import ./helpers { desk_for, lodge }
 
 expect say_aloud(lodge, "Z0A19XY") == "Zulu, zero Alfa one nine, X-ray Yankee"
-expect entered_code("p\u{2013}7k\u{a0}0c") == "P7K0C".bytes
 
 fn guessed(code: Str, spa_peak: ItemCount = 9) -> Text {
   var design = lodge

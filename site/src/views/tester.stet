@@ -4,7 +4,7 @@ import ../desk { Desk }
 import ../grouping { bare }
 import ../load { is_unusual }
 import ../mistakes { Mistake }
-import ../phone { entered_code, guesses, say_aloud }
+import ../phone { guesses, say_aloud }
 import ../wording { date_text, reading_text, tag_text }
 import ../workshop
 import ./code { Code }
@@ -14,7 +14,7 @@ var typed = ""
 
 // The box for testing codes.
 pub view Tester(desk: Desk) {
-  live code = entered_code(@typed)
+  live code = bare(@typed)
 
   <section class="tool">
     <header>
@@ -41,7 +41,7 @@ pub view Tester(desk: Desk) {
     <div class="answer" role="status">
       if @code.is_empty() {
         <p class="muted">"The answer appears here as you type."</p>
-      } else if desk.read_bare(@code) is :item(tag) {
+      } else if desk.read(@typed) is :item(tag) {
         <Found desk={desk} code={@code} tag={tag}/>
       } else {
         <Rejected desk={desk} code={@code}/>

@@ -11,6 +11,20 @@ test "a code is decoded however it's typed" {
   expect tab.count(css(".answer .warning")) == 0
 }
 
+test "a pasted code may have any of the separators, and no other mark" {
+  tab = open_tool("Test a code")
+  for separator in "- ./\t\u{a0}\u{2010}\u{2011}\u{2013}\u{2014}".chars {
+    tab.type("Code to test", "")
+    tab.paste("Code to test", "{separator}p{separator}P1{separator}{separator}0kM")
+    expect tab.texts(css(".answer dd")) == ["Pool", "1 Mar 2027", "19", "30 May 2027"]
+  }
+
+  for mark in "_,+\u{2022}".chars {
+    tab.type("Code to test", "P-P1{mark}0K-M")
+    expect tab.texts(css(".answer .why")) == ["“{mark}” isn't used in these codes."]
+  }
+}
+
 test "each refusal says why" {
   tab = open_tool("Test a code")
   for (code, why) in [
