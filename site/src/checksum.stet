@@ -110,6 +110,19 @@ pub fn Checksum.catches_every_swap(self, length: Int) -> Bool {
   true
 }
 
+// Only one check character fits, even where the method misses other slips.
+pub proof fn check_is_unique(checksum: Checksum, one: [Int], other: [Int]) {
+  require checksum.is_word(one) and checksum.passes(one)
+  require checksum.is_word(other) and checksum.passes(other)
+  require 0 < one.size == other.size and every at in 0..one.size - 1 { one[at] == other[at] }
+  claim one == other
+
+  last = one.size - 1
+  scores = checksum.scores(one)
+  prove checksum.scores(other) == scores.with_item_at(last, other[last])
+  remainders_agree(scores.sum(), one[last], other[last], checksum.radix)
+}
+
 pub proof fn slip_fails(checksum: Checksum, word: [Int], at: Int, wrong: Int) {
   require checksum.is_word(word) and checksum.passes(word)
   require checksum.catches_every_slip(word.size)

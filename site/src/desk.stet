@@ -4,7 +4,7 @@ import ./checksum { swapped }
 import ./dating { stamps_differ }
 import ./design { Tag }
 import ./grouping { bare, bytes_are_characters, spelling }
-import ./layout { Fault, Layout, slip_is_caught, swap_is_caught }
+import ./layout { Fault, Layout, code_is_unique, slip_is_caught, swap_is_caught }
 import ./scheme { Scheme }
 
 const most_days_ahead = 7
@@ -105,6 +105,17 @@ pub proof fn typed_code_reads_back(desk: Desk, tag: Tag, code: Text, typed: Text
 
   utf8_back(bare(typed), bare(code))
   code_reads_back(desk, tag)
+}
+
+// Nobody is told that a code is an item's, unless what they typed is just what that item's tag
+// says.
+pub proof fn only_its_code_names_an_item(desk: Desk, typed: Text, tag: Tag) {
+  require desk.read(typed) == :item(tag)
+  claim desk.scheme.design.code(tag) is some(code) and spelling(code) == spelling(typed)
+
+  if desk.scheme.design.code(tag) is some(code) {
+    code_is_unique(desk.scheme.design.layout, bare(typed), bare(code))
+  }
 }
 
 // When the page says that every slip is caught, then whatever is typed in place of whichever

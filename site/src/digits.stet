@@ -37,3 +37,13 @@ pub fn number_from(digits: [Int], radix: Radix) -> Int? {
   if not (0 <= last < radix) { return none }
   (try number_from(digits[..digits.size - 1], radix)) * radix + last
 }
+
+pub proof fn digits_are_unique(one: [Int], other: [Int], radix: Radix) {
+  require one.size == other.size <= 4
+  require number_from(one, radix) is some(number) and number_from(other, radix) == number
+  claim one == other
+
+  if one.size > 0 {
+    digits_are_unique(one[..one.size - 1], other[..one.size - 1], radix)
+  }
+}

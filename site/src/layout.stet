@@ -1,9 +1,9 @@
 // How three numbers become the characters of a code, and how they're read back.
 import json { Json }
 import ./alphabet { Alphabet, is_code_character }
-import ./checksum { Checksum, Method, slip_fails, swap_fails, swapped }
+import ./checksum { Checksum, Method, check_is_unique, slip_fails, swap_fails, swapped }
 import ./dating { Dating }
-import ./digits { Radix, Width, digits_of, number_from, room }
+import ./digits { Radix, Width, digits_are_unique, digits_of, number_from, room }
 
 pub table Part | title: Str {
   place        | "Place"
@@ -138,6 +138,32 @@ pub fn Layout.parse(self, code: [u8]) -> Numbers {
     stamp: @number_in(word, :date) else fail Fault.garbled_date,
     serial: @number_in(word, :serial) else fail Fault.stray_character,
   }
+}
+
+// There's only one way to write the same three numbers.
+pub proof fn code_is_unique(layout: Layout, one: [u8], other: [u8]) {
+  require layout.parse(one) returns numbers and layout.parse(other) == numbers
+  claim one == other
+
+  if layout.alphabet.values_of(one) is some(word)
+      and layout.alphabet.values_of(other) is some(twin) {
+    part_is_unique(layout, word, twin, :place)
+    part_is_unique(layout, word, twin, :date)
+    part_is_unique(layout, word, twin, :serial)
+    prove every at in 0..layout.payload_length() { word[at] == twin[at] }
+    if layout.checksum() is some(checksum) { check_is_unique(checksum, word, twin) }
+  }
+}
+
+proof fn part_is_unique(layout: Layout, one: [Int], other: [Int], part: Part) {
+  require one.size == other.size == layout.length()
+  require layout.number_in(one, part) is some(number) and layout.number_in(other, part) == number
+  claim every at in layout.start(part)..layout.start(part) + layout.width(part) {
+    one[at] == other[at]
+  }
+
+  (start, end) = (layout.start(part), layout.start(part) + layout.width(part))
+  digits_are_unique(one[start..end], other[start..end], layout.radix(part))
 }
 
 // The page says that every single-character mistake is caught only when this is true.
