@@ -4,6 +4,7 @@ import ./design { Design, Tag, weekdays }
 import ./grouping { bare }
 import ./layout { Layout, Part }
 import ./load { peak }
+import ./mistakes { Mistake }
 import ./phone { say_aloud }
 import ./scheme { Scheme }
 import ./wording { date_text, tag_text }
@@ -120,9 +121,9 @@ fn promises(design: Design) -> Section {
     lines: [
       "Items are kept for {design.keep_days.with_noun("day", "days")} after they're found, and no code comes round in under {design.cycle().with_commas()}.",
       "The busiest day, {weekdays[worst.weekday]} at {design.places[worst.place].title()}, uses {worst.count.with_commas()} of its {design.serials_a_day().with_commas()} codes.",
-      promise("One wrong character", design.layout.catches_every_slip()),
-      promise("A swap of two neighbors", design.layout.catches_every_swap()),
-      promise("A dropped or extra character", true),
+      promise("One wrong character", Mistake.slip.is_always_caught(design.layout)),
+      promise("A swap of two neighbors", Mistake.swap.is_always_caught(design.layout)),
+      promise("A dropped or extra character", Mistake.length.is_always_caught(design.layout)),
     ],
   }
 }

@@ -1,8 +1,10 @@
 // The ways in which a code gets misread, and what becomes of each misreading at the desk.
 import ./alphabet { Alphabet }
+import ./checksum { swapped }
 import ./design { Tag }
-import ./desk { Desk }
-import ./layout { Layout }
+import ./desk { Desk, slip_is_refused, swap_is_refused, wrong_length_is_refused }
+import ./grouping { bare, spelling }
+import ./layout { Layout, slip_is_caught, swap_is_caught }
 
 pub table Mistake | title: Str                  | example: Str {
   look_alike      | "Look-alike on paper"       | "5 for S"
@@ -12,6 +14,37 @@ pub table Mistake | title: Str                  | example: Str {
   leap            | "Swapped across a third"    | "714 for 417"
   twins           | "A double misread"          | "55 for SS"
   length          | "One dropped or said twice" | "477 for 47"
+}
+
+// What each title means. A look-alike or a sound-alike may be any character at all, and a double
+// misread any pair, so that no promise depends on the groups below.
+pub spec fn Mistake.can_turn<T: Exact>(self, code: [T], misreading: [T]) -> Bool {
+  match self {
+    :look_alike | :sound_alike | :slip => any at in 0..code.size { is_slip(code, misreading, at) }
+    :swap => any at in 0..code.size { is_swap(code, misreading, at, at + 1) }
+    :leap => any at in 0..code.size { is_swap(code, misreading, at, at + 2) }
+    :twins => any at in 0..code.size { is_double_slip(code, misreading, at) }
+    :length => misreading.size == code.size - 1 or misreading.size == code.size + 1
+  }
+}
+
+spec fn is_slip<T: Exact>(code: [T], misreading: [T], at: Int) -> Bool {
+  misreading.size == code.size
+    and misreading[at] != code[at]
+    and misreading == code.with_item_at(at, misreading[at])
+}
+
+spec fn is_swap<T: Exact>(code: [T], misreading: [T], at: Int, other: Int) -> Bool {
+  other < code.size
+    and code[at] != code[other]
+    and misreading == code.with_item_at(at, code[other]).with_item_at(other, code[at])
+}
+
+spec fn is_double_slip<T: Exact>(code: [T], misreading: [T], at: Int) -> Bool {
+  at + 1 < code.size == misreading.size
+    and code[at] == code[at + 1]
+    and misreading[at] != code[at]
+    and misreading == code.with_item_at(at, misreading[at]).with_item_at(at + 1, misreading[at])
 }
 
 // Any two characters in a group can be taken for each other. The groups are a matter of judgment,
@@ -24,6 +57,8 @@ const look_alikes: List<Text> = [
 const sound_alikes: List<Text> = ["3BCDEGPTVZ", "2QU", "59", "8AH", "AJK", "FSX", "IY", "MN"]
 
 fn partners(groups: [Text], character: u8) -> List<u8> {
+  claim not result.has(character)
+
   var found = List<u8>()
   for group in groups {
     if not group.bytes.has(character) { continue }
@@ -55,15 +90,27 @@ pub fn replaced(code: [u8], at: Int, character: u8) -> List<u8> {
 }
 
 fn substitutions(code: [u8], substitutes: fn(u8) -> List<u8>) -> List<List<u8>> {
+  claim every misreading in result { Mistake.slip.can_turn(code, misreading) }
+
   var found = List<List<u8>>()
   for at, character in code {
-    for other in substitutes(character) { found.push(replaced(code, at, other)) }
+    for other in substitutes(character) {
+      if other == character { continue }
+      misreading = replaced(code, at, other)
+      prove is_slip(code, misreading, at)
+      found.push(misreading)
+    }
   }
 
   found
 }
 
 fn swaps(code: [u8], distance: Int) -> List<List<u8>> {
+  require distance > 0
+  claim every misreading in result {
+    any at in 0..code.size { is_swap(code, misreading, at, at + distance) }
+  }
+
   var found = List<List<u8>>()
   for at in 0..code.size - distance {
     if code[at] == code[at + distance] { continue }
@@ -74,6 +121,8 @@ fn swaps(code: [u8], distance: Int) -> List<List<u8>> {
 }
 
 fn twin_confusions(code: [u8]) -> List<List<u8>> {
+  claim every misreading in result { Mistake.twins.can_turn(code, misreading) }
+
   var found = List<List<u8>>()
   for at in 1..code.size {
     if code[at - 1] != code[at] { continue }
@@ -86,6 +135,8 @@ fn twin_confusions(code: [u8]) -> List<List<u8>> {
 }
 
 fn wrong_lengths(code: [u8]) -> List<List<u8>> {
+  claim every misreading in result { Mistake.length.can_turn(code, misreading) }
+
   var found = List<List<u8>>()
   for at in 0..code.size {
     // In a run of one character, it makes no difference which is dropped or repeated.
@@ -99,11 +150,12 @@ fn wrong_lengths(code: [u8]) -> List<List<u8>> {
 
 // Every misreading of this kind. `code` has no separators.
 pub fn Mistake.misreadings(self, alphabet: Alphabet, code: [u8]) -> List<List<u8>> {
+  claim every misreading in result { @can_turn(code, misreading) }
+
   match self {
     :look_alike => substitutions(code, character => partners(look_alikes, character))
     :sound_alike => substitutions(code, character => partners(sound_alikes, character))
-    :slip =>
-      substitutions(code, character => alphabet.characters.bytes.filter(it => it != character))
+    :slip => substitutions(code, _ => alphabet.characters.bytes)
     :swap => swaps(code, 1)
     :leap => swaps(code, 2)
     :twins => twin_confusions(code)
@@ -111,8 +163,8 @@ pub fn Mistake.misreadings(self, alphabet: Alphabet, code: [u8]) -> List<List<u8
   }
 }
 
-// Whether the desk refuses every mistake of this kind in every code. Each answer of true is backed
-// by a lemma in desk.stet.
+// Whether the desk refuses every mistake of this kind in every code. Every promise on the page
+// comes from here, and `promise_is_kept` proves it.
 pub fn Mistake.is_always_caught(self, layout: Layout) -> Bool {
   match self {
     :look_alike | :sound_alike | :slip => layout.catches_every_slip()
@@ -130,5 +182,51 @@ pub fn outcome(desk: Desk, misreading: [u8]) -> Outcome {
     :item(tag) => :passes(tag)
     :malformed(_) => :caught
     :unknown_place | :not_held | :no_serial => :names_nothing
+  }
+}
+
+// If a kind of mistake is said to be always caught, the box refuses it in any tag's code, however
+// that's typed.
+pub proof fn promise_is_kept(desk: Desk, tag: Tag, code: Text, mistake: Mistake, typed: Text) {
+  require mistake.is_always_caught(desk.scheme.design.layout)
+  require desk.scheme.design.code(tag) == code and mistake.can_turn(spelling(code), spelling(typed))
+  claim desk.read(typed) is :malformed(_)
+
+  (right, wrong) = (spelling(code), spelling(typed))
+  match mistake {
+    :swap => if range_list(0, right.size).first_where(at => is_swap(right, wrong, at, at + 1))
+        is some(at) {
+      swap_is_refused(desk, tag, code, typed, at)
+    }
+    :length => wrong_length_is_refused(desk, typed)
+    else => if range_list(0, right.size).first_where(at => is_slip(right, wrong, at)) is some(at) {
+      slip_is_refused(desk, tag, code, typed, at, wrong[at])
+    }
+  }
+}
+
+// Nor does the survey ever list one that isn't caught.
+pub proof fn promised_misreadings_are_caught(
+  desk: Desk,
+  code: [u8],
+  mistake: Mistake,
+  misreading: [u8],
+) {
+  require mistake.is_always_caught(desk.scheme.design.layout)
+  require desk.scheme.design.layout.parse(code) returns _
+  require mistake.can_turn(code, misreading)
+  claim outcome(desk, misreading) == :caught
+
+  layout = desk.scheme.design.layout
+  match mistake {
+    :swap => if range_list(0, code.size).first_where(at => is_swap(code, misreading, at, at + 1))
+        is some(at) {
+      swap_is_caught(layout, code, at)
+    }
+    :length => {}
+    else => if range_list(0, code.size).first_where(at => is_slip(code, misreading, at))
+        is some(at) {
+      slip_is_caught(layout, code, at, misreading[at])
+    }
   }
 }

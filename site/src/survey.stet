@@ -3,7 +3,7 @@ import time { Date }
 import ./design { Tag }
 import ./desk { Desk }
 import ./grouping { bare }
-import ./mistakes { Mistake, Outcome, outcome }
+import ./mistakes { Mistake, Outcome, outcome, promised_misreadings_are_caught }
 
 // These keep the survey quick enough to run at each change.
 const most_tags = 250
@@ -24,10 +24,27 @@ pub fn Tally.add(edit self, result: Outcome) {
 // A misreading of `code` that passes as the item `taken_for`.
 pub data MixUp { code: List<u8>, misreading: List<u8>, taken_for: Tag }
 
-pub data Trial { mistake: Mistake, is_always_caught: Bool, tally: Tally, examples: List<MixUp> }
+pub type Trial {
+  pub readonly mistake: Mistake,
+  pub readonly is_always_caught: Bool,
+  pub readonly tally: Tally,
+  pub readonly examples: List<MixUp>,
+}
+  // The words "always caught" are never beside a misreading that wasn't.
+  claim if @is_always_caught {
+    @tally.names_nothing == 0 and @tally.passed == 0 and @examples.is_empty()
+  }
+
 pub data Survey { tag_count: Int, trials: List<Trial> }
 
 pub fn run_survey(desk: Desk) -> Survey {
+  claim result.trials.size == Mistake.all.size
+  claim every mistake: Mistake {
+    result.trial_of(mistake).mistake == mistake
+      and result.trial_of(mistake).is_always_caught
+        == mistake.is_always_caught(desk.scheme.design.layout)
+  }
+
   design = desk.scheme.design
   codes =
     spread_of_tags(desk, most_tags).filter_map(tag => design.code(tag).map(code => bare(code)))
@@ -37,12 +54,29 @@ pub fn run_survey(desk: Desk) -> Survey {
 pub fn Survey.trial_of(self, mistake: Mistake) -> read Trial { @trials[Int(mistake)] }
 
 fn trial(desk: Desk, mistake: Mistake, codes: [List<u8>]) -> Trial {
+  proved require every code in codes { desk.scheme.design.layout.parse(code) returns _ }
+  claim result.mistake == mistake
+  claim result.is_always_caught == mistake.is_always_caught(desk.scheme.design.layout)
+
   layout = desk.scheme.design.layout
+  is_always_caught = mistake.is_always_caught(layout)
   var tally = Tally {}, examples = List<MixUp>()
   for number, code in codes {
+    invariant if is_always_caught {
+      tally.names_nothing == 0 and tally.passed == 0 and examples.is_empty()
+    }
+
     var mix_ups = List<MixUp>()
     for misreading in mistake.misreadings(layout.alphabet, code) {
+      invariant if is_always_caught {
+        tally.names_nothing == 0 and tally.passed == 0 and mix_ups.is_empty()
+      }
+
       found = outcome(desk, misreading)
+      prove if is_always_caught { found == :caught } by {
+        promised_misreadings_are_caught(desk, code, mistake, misreading)
+      }
+
       tally.add(found)
       if found is :passes(taken_for) and examples.size < most_examples {
         mix_ups.push(MixUp { code, misreading, taken_for })
@@ -53,7 +87,7 @@ fn trial(desk: Desk, mistake: Mistake, codes: [List<u8>]) -> Trial {
     if not mix_ups.is_empty() { examples.push(mix_ups[number % mix_ups.size]) }
   }
 
-  Trial { mistake, is_always_caught: mistake.is_always_caught(layout), tally, examples }
+  Trial { mistake, is_always_caught, tally, examples }
 }
 
 // The last tag of each place on each day, if every week were the busiest. A place is taken to find

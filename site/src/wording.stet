@@ -17,6 +17,8 @@ pub fn tag_text(design: Design, tag: Tag) -> Text {
 
 // A survey that finds nothing isn't a promise, so only a proved result says "always".
 pub fn trial_text(trial: Trial) -> Text {
+  claim (result == "always caught") == trial.is_always_caught
+
   (passed, tried) = (trial.tally.passed, trial.tally.total())
   if trial.is_always_caught { return "always caught" }
   if tried == 0 { return "none to try" }

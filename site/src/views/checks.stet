@@ -1,6 +1,7 @@
 import icons { Icon }
 import ../checksum { Method }
 import ../layout { Layout }
+import ../mistakes { Mistake }
 import ../workshop
 
 // Each check character, with what it would catch in the present alphabet and length.
@@ -13,8 +14,8 @@ pub view Checks() {
 
 view CheckChoice(check: Method?) {
   live layout = Layout { ..workshop.design.layout, check }
-  live catches_slips = @layout.catches_every_slip()
-  live catches_swaps = @layout.catches_every_swap()
+  live catches_slips = Mistake.slip.is_always_caught(@layout)
+  live catches_swaps = Mistake.swap.is_always_caught(@layout)
 
   <label>
     <input
