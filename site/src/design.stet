@@ -73,5 +73,14 @@ pub fn Design.code(self, tag: Tag) -> Text? {
   place = try @place_number(tag.place)
   if not (1 <= tag.serial <= @serials_a_day()) { return none }
   numbers = Numbers { place, stamp: @stamp(tag.day), serial: tag.serial }
-  @grouping.apply(@layout, @separator, @layout.write(numbers))
+  @grouped(@layout.write(numbers))
 }
+
+// What a tag shows. A tag with no code has a question mark for each character.
+pub fn Design.shown_code(self, tag: Tag) -> Text {
+  claim if @code(tag) is some(code) { result == code }
+
+  @code(tag) else @grouped("?".repeat(@layout.length()))
+}
+
+pub fn Design.grouped(self, code: [u8]) -> Text { @grouping.apply(@layout, @separator, code) }

@@ -159,7 +159,7 @@ pub proof fn wrong_length_is_refused(desk: Desk, typed: Text) {
 }
 
 // Text that parses has only the alphabet's characters, so its spelling is just its bare bytes.
-proof fn spelled_as_parsed(layout: Layout, text: Text) {
+pub proof fn spelled_as_parsed(layout: Layout, text: Text) {
   require layout.parse(bare(text)) returns _
   claim spelling(text) == bare(text).map(byte => Int(byte))
 

@@ -33,7 +33,7 @@ pub fn Grouping.breaks_before(self, layout: Layout, position: Int) -> Bool {
 }
 
 pub fn Grouping.apply(self, layout: Layout, separator: Separator, code: [u8]) -> Text {
-  require every character in code { is_code_character(character) }
+  require every character in code { is_code_character(character) or character == '?' }
   claim bare(result) == code
 
   var text = ""

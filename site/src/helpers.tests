@@ -1,12 +1,15 @@
 // What several files of tests share.
-import test_tabs { BrowserTab, css, open_tab, role }
+import json
+import test_tabs { BrowserTab, css, open_blank_tab, open_tab, role }
 import time { Date, DayNumber }
 import ./alphabet { Preset, all_characters }
 import ./checksum { Method }
 import ./dating { Dating }
 import ./design { Design, Place }
 import ./desk { Desk }
+import ./grouping { Grouping, Separator }
 import ./layout { Layout, Order, PlaceWidth, SerialWidth }
+import ./marks { choose_marks }
 import ./scheme { Scheme }
 
 pub fn day(text: Str) -> DayNumber { (Date.parse(text) else panic("not a date")).day_number() }
@@ -68,6 +71,21 @@ pub fn Choices.layout(self) -> Layout {
     serial_width: @serial_width,
     check: @check,
   }
+}
+
+// A design that's accepted whatever the choices are.
+pub fn Choices.design(self, grouping: Grouping, separator: Separator) -> Design {
+  var design = Design { ..lodge, layout: @layout(), keep_days: 9, grouping, separator }
+  design.places[0].busiest_week = [0; 7]
+  choose_marks(edit design)
+  design
+}
+
+pub fn open_design(design: Design) -> BrowserTab {
+  tab = open_blank_tab()
+  tab.store(:local, "design", json.encode(design))
+  tab.visit("/")
+  tab
 }
 
 pub fn sample_code(tab: BrowserTab) -> Text { tab.texts(css(".sample .code")).join(",") }

@@ -2,7 +2,7 @@
 import ./alphabet { Alphabet }
 import ./checksum { swapped }
 import ./design { Tag }
-import ./desk { Desk, slip_is_refused, swap_is_refused, wrong_length_is_refused }
+import ./desk { Desk, slip_is_refused, spelled_as_parsed, swap_is_refused, wrong_length_is_refused }
 import ./grouping { bare, spelling }
 import ./layout { Layout, slip_is_caught, swap_is_caught }
 
@@ -193,13 +193,20 @@ pub proof fn promise_is_kept(desk: Desk, tag: Tag, code: Text, mistake: Mistake,
   claim desk.read(typed) is :malformed(_)
 
   (right, wrong) = (spelling(code), spelling(typed))
-  match mistake {
-    :swap => if range_list(0, right.size).first_where(at => is_swap(right, wrong, at, at + 1))
-        is some(at) {
+  spelled_as_parsed(desk.scheme.design.layout, code)
+  prove right.size == desk.scheme.design.layout.length()
+  if mistake == :length {
+    wrong_length_is_refused(desk, typed)
+  } else if mistake == :swap {
+    prove every at in 0..right.size {
+      if is_swap(right, wrong, at, at + 1) { desk.read(typed) is :malformed(_) }
+    } by {
       swap_is_refused(desk, tag, code, typed, at)
     }
-    :length => wrong_length_is_refused(desk, typed)
-    else => if range_list(0, right.size).first_where(at => is_slip(right, wrong, at)) is some(at) {
+  } else {
+    prove every at in 0..right.size {
+      if is_slip(right, wrong, at) { desk.read(typed) is :malformed(_) }
+    } by {
       slip_is_refused(desk, tag, code, typed, at, wrong[at])
     }
   }
@@ -218,14 +225,16 @@ pub proof fn promised_misreadings_are_caught(
   claim outcome(desk, misreading) == :caught
 
   layout = desk.scheme.design.layout
-  match mistake {
-    :swap => if range_list(0, code.size).first_where(at => is_swap(code, misreading, at, at + 1))
-        is some(at) {
+  if mistake == :swap {
+    prove every at in 0..code.size {
+      if is_swap(code, misreading, at, at + 1) { not (layout.parse(misreading) returns _) }
+    } by {
       swap_is_caught(layout, code, at)
     }
-    :length => {}
-    else => if range_list(0, code.size).first_where(at => is_slip(code, misreading, at))
-        is some(at) {
+  } else if mistake != :length {
+    prove every at in 0..code.size {
+      if is_slip(code, misreading, at) { not (layout.parse(misreading) returns _) }
+    } by {
       slip_is_caught(layout, code, at, misreading[at])
     }
   }

@@ -11,18 +11,20 @@ pub fn role_at(layout: Layout, position: Int) -> Literal {
   }
 }
 
-// Draws a code in its groups, with each part in its own color. `code` has no separators, and may be
-// a misreading. The positions where it differs from `original` are marked.
-pub view Code(design: Design, code: [u8], original: [u8] = [], ...span) {
-  <span class="code" translate="no" ...>
-    for at, character in code key at {
-      if design.grouping.breaks_before(design.layout, at) {
-        <span class="separator">"{Char(design.separator.character)}"</span>
-      }
+// Draws a code's text just as it's given, with each part in its own color. It may be a misreading,
+// and then the positions where it differs from the bare code `original` are marked.
+pub view Code(design: Design, text: Str, original: [u8] = [], ...span) {
+  live separator = design.separator.character
 
+  <span class="code" translate="no" ...>
+    for at, character in text.bytes key at {
+      is_separator = character == @separator
+      position = text.bytes[..at].count(earlier => earlier != @separator)
       <span
-        class={role_at(design.layout, at)}
-        class.changed={original.get(at) is some(was) and was != character}
+        class={if is_separator { "separator" } else { role_at(design.layout, position) }}
+        class.changed={
+          not is_separator and original.get(position) is some(was) and was != character
+        }
       >
         "{Char(character)}"
       </span>

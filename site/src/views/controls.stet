@@ -1,4 +1,4 @@
-import ../grouping { Grouping, Separator, bare }
+import ../grouping { Grouping, Separator }
 import ../labels { Label }
 import ../workshop
 import ./checks { Checks }
@@ -55,7 +55,7 @@ pub view Controls() {
 // On a phone the tag scrolls out of sight, so its code and the verdict stay above the settings.
 view Reminder() {
   <div class="reminder" aria-hidden="true">
-    <Code design={workshop.design} code={bare(workshop.design.code(workshop.sample) else "")}/>
+    <Code design={workshop.design} text={workshop.design.code(workshop.sample) else ""}/>
     if workshop.desk is none {
       <span class="badge danger">"Refused"</span>
     } else {

@@ -106,8 +106,12 @@ view Examples(design: Design, survey: Survey) {
     >
       view cell(it, field) {
         match field {
-          "code" => <Code design={design} code={it.code}/>
-          "misreading" => <Code design={design} code={it.misreading} original={it.code}/>
+          "code" => <Code design={design} text={design.grouped(it.code)}/>
+          "misreading" => <Code
+            design={design}
+            text={design.grouped(it.misreading)}
+            original={it.code}
+          />
           else => "{@table.cell_text(it, field)}"
         }
       }

@@ -56,7 +56,7 @@ view Squares(desk: Desk, code: [u8], outcomes: Map<Slip, Outcome>, summary: Str)
   <p class="caption">
     if @pointed is some(slip) and outcomes.has(slip) {
       misreading = replaced(code, slip.at, slip.character)
-      <Code design={@design} code={misreading} original={code}/>
+      <Code design={@design} text={@design.grouped(misreading)} original={code}/>
       <span>{reading_text(desk, misreading)}</span>
     } else {
       <span>"Point at a square to see what the desk would say."</span>

@@ -1,6 +1,5 @@
 import time { DayNumber }
 import ../design { Design, Tag }
-import ../grouping { bare }
 import ../labels { Label }
 import ../wording { date_text }
 import ./code { Code }
@@ -11,7 +10,7 @@ fn share(label: Label, millimeters: F64) -> F64 { millimeters / label.width * 10
 // What's printed on one label. It's as wide as its parent.
 pub view TagFace(design: Design, tag: Tag) {
   live label = design.label
-  live code = design.code(tag) else "?".repeat(design.layout.length())
+  live code = design.shown_code(tag)
 
   <div class="tag-face" style.aspect-ratio="{@label.width} / {@label.height}">
     <div class="hole"></div>
@@ -26,7 +25,7 @@ pub view TagFace(design: Design, tag: Tag) {
         {if design.resort.is_blank() { "Lost property" } else { design.resort }}
       </div>
       <div class="tag-code" style.font-size="{share(@label, @label.font_size(@code.size))}cqw">
-        <Code design={design} code={bare(@code)}/>
+        <Code design={design} text={@code}/>
       </div>
       <div class="details">
         <div>

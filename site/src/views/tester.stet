@@ -81,7 +81,11 @@ view Rejected(desk: Desk, code: [u8]) {
     <div class="guesses">
       for guess in @found key guess.tag {
         <button on.click={enter(desk, guess.code)}>
-          <Code design={desk.scheme.design} code={guess.code} original={code}/>
+          <Code
+            design={desk.scheme.design}
+            text={desk.scheme.design.grouped(guess.code)}
+            original={code}
+          />
           " "
           <small>{tag_text(desk.scheme.design, guess.tag)}</small>
         </button>
@@ -92,10 +96,7 @@ view Rejected(desk: Desk, code: [u8]) {
 
 fn bare_sample(desk: Desk) -> List<u8> { bare(desk.scheme.design.code(workshop.sample) else "") }
 
-fn enter(desk: Desk, code: [u8]) {
-  design = desk.scheme.design
-  @typed = design.grouping.apply(design.layout, design.separator, code)
-}
+fn enter(desk: Desk, code: [u8]) { @typed = desk.scheme.design.grouped(code) }
 
 fn misread(desk: Desk, mistake: Mistake) {
   choices = mistake.misreadings(desk.scheme.design.layout.alphabet, bare_sample(desk))

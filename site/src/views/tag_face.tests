@@ -1,0 +1,40 @@
+import test_tabs { css }
+import ../design { model_code, model_part }
+import ../grouping { Grouping, Separator }
+import ../helpers { Choices, day, open_design, sample_code, show_tool }
+
+with test_tabs
+
+test "in any design, a tag shows its own code, and the box reads that back" (
+  choices: Choices,
+  grouping: Grouping,
+  separator: Separator,
+  serial: u32,
+) {
+  set_time_limit(120s)
+  design = choices.design(grouping, separator)
+  tab = open_design(design)
+  sample = Tag { place: 0, day: day("2027-03-01"), serial: min(19, design.serials_a_day()) }
+  expect sample_code(tab) == model_code(design, sample)
+  for part in design.layout.order {
+    expect tab.texts(css(".sample .code .{part.name}")).join("") == model_part(design, sample, part)
+    expect tab.texts(css(".key .{part.name} dt")) == [model_part(design, sample, part)]
+  }
+
+  first = Int(serial) % (design.serials_a_day() - 1) + 1
+  show_tool(tab, "Print tags")
+  tab.type("How many", "2")
+  tab.type("Place", "Spa")
+  tab.type("Date", "2027-02-20")
+  tab.type("First serial", "{first}")
+  tags = [first, first + 1].map(it => Tag { place: 1, day: day("2027-02-20"), serial: it })
+  codes = tab.texts(css(".sheet .code"))
+  expect codes == tags.map(tag => model_code(design, tag))
+  expect tab.texts(css(".label:last-child .details span"))
+    == ["Spa", "No. {first + 1}", "20 Feb 2027", "Keep to 1 Mar 2027"]
+
+  show_tool(tab, "Test a code")
+  tab.type("Code to test", codes[1])
+  expect tab.texts(css(".answer dd"))
+    == ["Spa", "20 Feb 2027", (first + 1).with_commas(), "1 Mar 2027"]
+}
