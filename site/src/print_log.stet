@@ -6,7 +6,11 @@ import ./batch { Batch }
 import ./design { Design, Place }
 import ./layout { Layout }
 
-// The serials from 1 to `last` count as used, at one place on one day.
+// A design's period, or 0 in a run that was saved before runs had their own.
+type PrintedDays = Int where 0 <= it <= 3650
+
+// The serials from 1 to `last` count as used, at one place on one day. `keep_days` is the period
+// that their tags were printed with, and promise, whatever becomes of the design's.
 pub data Run {
   layout: Layout,
   name: Text,
@@ -14,6 +18,7 @@ pub data Run {
   day: DayNumber,
   last: Int,
   is_given_up: Bool,
+  keep_days: PrintedDays = 0,
 }
 
 Run is Json
@@ -21,6 +26,17 @@ Run is Json
 // `design` is the one that printed the latest tags.
 pub data PrintLog { runs: List<Run> = [], design: Design? = none }
 pub PrintLog is Json
+
+// For a run with no period of its own, the best guide is the design that printed last.
+pub fn PrintLog.from_text(text: Str) -> PrintLog? {
+  var log = try json.try_decode<PrintLog>(text)
+  latest = log.design?.keep_days else return log
+  for edit run in log.runs {
+    if run.keep_days == 0 { run.keep_days = latest }
+  }
+
+  log
+}
 
 // A place is the same one after it's been renamed, or been given a new mark.
 fn Run.is_for(self, place: Place, day: Int) -> Bool {
@@ -50,6 +66,7 @@ pub fn PrintLog.record(edit self, design: Design, batch: Batch, today: Int) {
     day: batch.day,
     last,
     is_given_up: false,
+    keep_days: design.keep_days,
   }
 
   @runs.retain(other => other.is_kept(design, today) and Run { ..other, last } != run)
@@ -57,10 +74,14 @@ pub fn PrintLog.record(edit self, design: Design, batch: Batch, today: Int) {
   @design = design
 }
 
-fn Run.is_kept(self, design: Design, today: Int) -> Bool { today <= @day + design.keep_days }
+// An item may be on the shelf for as long as either its tag or the design says.
+fn Run.is_kept(self, design: Design, today: Int) -> Bool {
+  today <= @day + max(@keep_days, design.keep_days)
+}
 
 fn Run.reads_as_printed(self, design: Design) -> Bool {
   design.layout == @layout
+    and design.keep_days >= @keep_days
     and design.places.any(place => place.mark == @mark and place.name == @name)
 }
 

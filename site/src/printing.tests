@@ -1,0 +1,65 @@
+// The warnings about printed tags, over the weeks that their items are kept.
+import test_tabs { BrowserTab, css, wait }
+import ./helpers { keep_for, open_tool, show_tool }
+
+with test_tabs
+
+// The Print button would need Chromium, and the page hears the same event from either.
+fn print(tab: BrowserTab) { tab.fire_event(css("body"), "beforeprint") }
+
+fn reopen_after(tab: BrowserTab, days: Int) -> BrowserTab {
+  tab.close()
+  wait(24h * days)
+  open_tool("Print tags")
+}
+
+fn is_warning(tab: BrowserTab) -> Bool { tab.count(css(".stranded")) == 1 }
+
+fn reading_of(tab: BrowserTab, code: Str) -> List<Text> {
+  show_tool(tab, "Test a code")
+  tab.type("Code to test", code)
+  tab.texts(css(".answer dd"))
+}
+
+test "a shorter period warns of tags that were to be kept longer, and keeps their serials" {
+  march = open_tool("Print tags")
+  expect march.texts(css(".label:first-child :is(.code, .details div:last-child span)"))
+    == ["P-P1-01-S", "1 Mar 2027", "Keep to 30 May 2027"]
+  print(march)
+
+  april = reopen_after(march, 40)
+  expect april.value("Date") == "2027-04-10" and not is_warning(april)
+  keep_for(april, "30")
+  expect is_warning(april)
+  print(april)
+  expect is_warning(april)
+
+  keep_for(april, "90")
+  expect not is_warning(april)
+  april.type("Date", "2027-03-01")
+  expect april.value("First serial") == "22"
+  expect reading_of(april, "P-P1-01-S") == ["Pool", "1 Mar 2027", "1", "30 May 2027"]
+}
+
+test "a period that's a day shorter warns at once, and a longer one doesn't" {
+  tab = open_tool("Print tags")
+  print(tab)
+  keep_for(tab, "91")
+  expect not is_warning(tab)
+  keep_for(tab, "89")
+  tab.click("Go back to the printed scheme")
+  expect tab.value("Days that items are kept") == "90" and not is_warning(tab)
+}
+
+test "tags that an earlier version of the page printed are watched too" {
+  tab = open_tool("Print tags")
+  print(tab)
+  stored = tab.stored(:local, "printed") else ""
+  earlier = stored.replace(`"is_given_up":false,"keep_days":90`, `"is_given_up":false`)
+  expect earlier != stored
+  tab.store(:local, "printed", earlier)
+  tab.reload()
+  expect not is_warning(tab)
+  keep_for(tab, "30")
+  expect is_warning(tab)
+}
