@@ -23,9 +23,29 @@ pub data Run {
 
 Run is Json
 
+// All that's left of the runs whose items have gone: their latest day, and their highest serial. It
+// matters only if a longer period, or a clock that's put back, brings those days into use again.
+data Forgotten { day: DayNumber, last: Int }
+Forgotten is Json
+
 // `design` is the one that printed the latest tags.
-pub data PrintLog { runs: List<Run> = [], design: Design? = none }
+pub type PrintLog {
+  runs: List<Run> = [],
+  pub readonly design: Design? = none,
+  forgotten: Forgotten? = none,
+}
+  // A serial that's been used never comes free again.
+  claim every method {
+    every place: Place {
+      every day: Int {
+        @last_serial(place, day) >= (old self).last_serial(place, day)
+      }
+    }
+  }
+
 pub PrintLog is Json
+
+pub fn PrintLog.new() -> PrintLog { PrintLog {} }
 
 // For a run with no period of its own, the best guide is the design that printed last.
 pub fn PrintLog.from_text(text: Str) -> PrintLog? {
@@ -43,12 +63,17 @@ fn Run.is_for(self, place: Place, day: Int) -> Bool {
   @day == day and (@mark == place.mark or @name == place.name)
 }
 
+// The highest serial that counts as used, or 0 if none does.
 pub fn PrintLog.last_serial(self, place: Place, day: Int) -> Int {
+  claim result >= @forgotten_serial(day)
   claim every run in @runs {
     if run.is_for(place, day) { run.last <= result }
   }
 
-  var last = 0
+  claim result == @forgotten_serial(day)
+    or any run in @runs { run.is_for(place, day) and run.last == result }
+
+  var last = @forgotten_serial(day)
   for run in @runs {
     if run.is_for(place, day) { last = max(last, run.last) }
   }
@@ -56,7 +81,20 @@ pub fn PrintLog.last_serial(self, place: Place, day: Int) -> Int {
   last
 }
 
+// The highest serial that may have been printed for this day, at any place, in a forgotten run.
+pub fn PrintLog.forgotten_serial(self, day: Int) -> Int {
+  if @forgotten is some(gone) and day <= gone.day { max(gone.last, 0) } else { 0 }
+}
+
+// Whether to warn that a batch has serials that were printed before.
+pub fn PrintLog.is_reprint(self, design: Design, batch: Batch) -> Bool {
+  design.places.get(batch.place) is some(place)
+    and 1 <= batch.first <= @last_serial(place, batch.day)
+}
+
 pub fn PrintLog.record(edit self, design: Design, batch: Batch, today: Int) {
+  claim @last_serial(design.places[batch.place], batch.day) >= batch.first + batch.count - 1
+
   place = design.places[batch.place]
   last = max(batch.first + batch.count - 1, @last_serial(place, batch.day))
   run = Run {
@@ -69,9 +107,20 @@ pub fn PrintLog.record(edit self, design: Design, batch: Batch, today: Int) {
     keep_days: design.keep_days,
   }
 
-  @runs.retain(other => other.is_kept(design, today) and Run { ..other, last } != run)
+  @forget_old_runs(design, today)
+  @runs.retain(other => Run { ..other, last } != run)
   @runs.push(run)
   @design = design
+}
+
+// This keeps the log small, however many years it's used for.
+fn PrintLog.forget_old_runs(edit self, design: Design, today: Int) {
+  gone = @runs.filter(run => not run.is_kept(design, today))
+  day = gone.map(run => run.day).max() else return
+  last = gone.map(run => run.last).max() else return
+  earlier = @forgotten else Forgotten { day, last }
+  @forgotten = Forgotten { day: max(earlier.day, day), last: max(earlier.last, last) }
+  @runs.retain(run => run.is_kept(design, today))
 }
 
 // An item may be on the shelf for as long as either its tag or the design says.

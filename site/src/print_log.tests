@@ -30,10 +30,12 @@ test "tags are stranded by a change to their codes, for as long as they're kept"
   expect not log.has_stranded_tags(design, friday + 31)
 }
 
-test "runs whose items have gone are forgotten" {
+test "runs whose items have gone are forgotten, but their serials don't come free" {
   var log = log_of([spa_batch])
   log.record(lodge, Batch { ..spa_batch, day: friday + 31 }, friday + 31)
   expect log.runs.map(run => run.day - friday) == [31]
+  expect log.last_serial(lodge.places[1], friday) == 21
+  expect log.last_serial(lodge.places[1], friday + 1) == 0
 }
 
 test "a shorter period strands tags until the day that they say, and a longer one doesn't" {

@@ -4,7 +4,7 @@ import ./batch { Batch }
 import ./print_log { PrintLog }
 import ./workshop
 
-live saved = storage.slot("printed", PrintLog {}, from_text: PrintLog.from_text)
+live saved = storage.slot("printed", PrintLog(), from_text: PrintLog.from_text)
 
 pub live log = @saved.value
 pub live has_stranded_tags = @log.has_stranded_tags(workshop.design, workshop.today)

@@ -63,3 +63,19 @@ test "tags that an earlier version of the page printed are watched too" {
   keep_for(tab, "30")
   expect is_warning(tab)
 }
+
+test "a longer period that brings back a forgotten date doesn't start its serials again" {
+  march = open_tool("Print tags")
+  print(march)
+  expect march.has_text(css(".alert.warning"), "Serials up to 21 have been sent")
+
+  june = reopen_after(march, 92)
+  print(june)
+  keep_for(june, "180")
+  june.type("Date", "2027-03-02")
+  expect june.value("First serial") == "1" and june.count(css(".alert.warning")) == 0
+  june.type("Date", "2027-03-01")
+  expect june.value("First serial") == "22" and june.count(css(".alert.warning")) == 0
+  june.type("First serial", "21")
+  expect june.has_text(css(".alert.warning"), "Serials up to 21 may have been sent")
+}

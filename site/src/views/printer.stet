@@ -19,7 +19,8 @@ pub view Printer(desk: Desk) {
   live batch = batch_of(@place, @date, @first, @count)
   live plan = plan_for(desk, @batch)
   live next = next_serial(desk, @place, @date)
-  live is_reprint = @first is some(serial) and 1 <= serial < @next
+  live is_reprint = @batch is some(wanted) and printing.log.is_reprint(@design, wanted)
+  live is_forgotten = @batch is some(wanted) and printing.log.forgotten_serial(wanted.day) > 0
 
   fn start_from_next() { @first = next_serial(desk, @place, @date) }
 
@@ -77,8 +78,9 @@ pub view Printer(desk: Desk) {
     if @is_reprint and @plan is :ready(_) {
       <p class="alert warning screen-only" role="status">
         <span>
-          "Serials up to {(@next - 1).with_commas()} have been sent to the printer for this place "
-          "and date. Print them again only to replace spoiled tags."
+          "Serials up to {(@next - 1).with_commas()} {if @is_forgotten { "may have" } else { "have" }} "
+          "been sent to the printer for this place and date. "
+          "Print them again only to replace spoiled tags."
         </span>
         <button class="small" on.click={start_from_next()}>
           "Go on from {@next.with_commas()}"
