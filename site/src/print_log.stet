@@ -28,10 +28,12 @@ Run is Json
 data Forgotten { day: DayNumber, last: Int }
 Forgotten is Json
 
-// `design` is the one that printed the latest tags.
+// `design` is the one that printed the latest tags, and `kept_design` the one that the supervisor
+// last chose to keep in spite of a warning.
 pub type PrintLog {
   runs: List<Run> = [],
   pub readonly design: Design? = none,
+  kept_design: Design? = none,
   forgotten: Forgotten? = none,
 }
   // A serial that's been used never comes free again.
@@ -135,17 +137,33 @@ fn Run.reads_as_printed(self, design: Design) -> Bool {
 }
 
 fn Run.is_stranded(self, design: Design, today: Int) -> Bool {
-  not @is_given_up and @is_kept(design, today) and not @reads_as_printed(design)
+  @is_kept(design, today) and not @reads_as_printed(design)
+}
+
+// Giving up on a run excuses the changes that had been made by then, and no later ones.
+fn PrintLog.excuses(self, run: Run, design: Design) -> Bool {
+  run.is_given_up
+    and @kept_design is some(kept)
+    and kept.layout == design.layout
+    and kept.keep_days == design.keep_days
+    and name_with_mark(kept, run.mark) == name_with_mark(design, run.mark)
+}
+
+fn name_with_mark(design: Design, mark: Str) -> Text? {
+  design.places.first_where(place => place.mark == mark)?.name
 }
 
 // Whether there are tags on the shelf that this design may not read as they were printed.
 pub fn PrintLog.has_stranded_tags(self, design: Design, today: Int) -> Bool {
-  @runs.any(run => run.is_stranded(design, today))
+  @runs.any(run => run.is_stranded(design, today) and not @excuses(run, design))
 }
 
-// Stops warning of those tags. Their serials still count as used.
+// Stops warning of those tags, until the design changes for them again. Their serials still count
+// as used.
 pub fn PrintLog.give_up_stranded_tags(edit self, design: Design, today: Int) {
-  for edit run in @runs {
-    if run.is_stranded(design, today) { run.is_given_up = true }
-  }
+  claim not @has_stranded_tags(design, today)
+
+  for edit run in @runs { run.is_given_up = run.is_stranded(design, today) }
+
+  @kept_design = design
 }

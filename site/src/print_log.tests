@@ -64,3 +64,17 @@ test "runs that were printed with different periods each keep their own when the
   log.record(Design { ..lodge, keep_days: 5 }, spa_batch, friday)
   expect PrintLog.from_text(json.encode(log))?.runs.map(run => run.keep_days) == [30, 5]
 }
+
+test "giving up on tags excuses one design, and only for the tags that it had stranded" {
+  var log = log_of([spa_batch]), renamed = lodge
+  renamed.places[1].name = "Sauna"
+  log.give_up_stranded_tags(renamed, friday)
+  var later = Design { ..renamed, label: :small }
+  later.places[0].name = "Lido"
+  expect not log.has_stranded_tags(later, friday)
+  later.places[1].mark = "8"
+  expect log.has_stranded_tags(later, friday)
+
+  log.record(lodge, Batch { ..spa_batch, first: 22 }, friday)
+  expect log.has_stranded_tags(renamed, friday)
+}

@@ -1,6 +1,6 @@
 // The warnings about printed tags, over the weeks that their items are kept.
 import test_tabs { BrowserTab, css, wait }
-import ./helpers { keep_for, open_tool, show_tool }
+import ./helpers { choose_check, keep_for, open_tool, show_tool }
 
 with test_tabs
 
@@ -78,4 +78,24 @@ test "a longer period that brings back a forgotten date doesn't start its serial
   expect june.value("First serial") == "22" and june.count(css(".alert.warning")) == 0
   june.type("First serial", "21")
   expect june.has_text(css(".alert.warning"), "Serials up to 21 may have been sent")
+}
+
+test "keeping one change doesn't silence the warning for the next" {
+  tab = open_tool("Print tags")
+  print(tab)
+  keep_for(tab, "60")
+  tab.click("Keep my changes")
+  tab.click("Threes")
+  tab.reload()
+  expect not is_warning(tab)
+  keep_for(tab, "59")
+  expect is_warning(tab)
+  tab.click("Keep my changes")
+  choose_check(tab, "none")
+  expect is_warning(tab)
+  tab.click("Keep my changes")
+  expect not is_warning(tab)
+  tab.click("Undo")
+  tab.click("Digits")
+  expect is_warning(tab)
 }
