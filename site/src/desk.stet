@@ -2,9 +2,9 @@
 import time { DayNumber }
 import ./checksum { swapped }
 import ./dating { stamps_differ }
-import ./design { Tag }
+import ./design { Design, Tag }
 import ./grouping { bare, bytes_are_characters, spelling }
-import ./layout { Fault, Layout, code_is_unique, slip_is_caught, swap_is_caught }
+import ./layout { Fault, Layout, Numbers, code_is_unique, slip_is_caught, swap_is_caught }
 import ./scheme { Scheme }
 
 const most_days_ahead = 7
@@ -18,7 +18,7 @@ pub type Reading = item(Tag) | malformed(Fault) | unknown_place | not_held | no_
 // to the last day that tags can be printed for. They all fall within one cycle of the date part.
 pub type Desk { pub readonly scheme: Scheme, pub readonly today: Today, stamps: List<Int> }
   claim @scheme.design.keep_days < @stamps.size <= @scheme.design.cycle()
-  claim @stamps.size <= @scheme.design.keep_days + 1 + most_days_ahead
+  claim @stamps.size == @scheme.design.keep_days + 1 + days_ahead(@scheme.design)
   claim every at, stamp in @stamps {
     stamp == @scheme.design.stamp(@today - @scheme.design.keep_days + at)
   }
@@ -27,7 +27,7 @@ pub fn Desk.new(scheme: Scheme, today: Today) -> Desk {
   claim result.scheme == scheme and result.today == today
 
   design = scheme.design
-  day_count = min(design.keep_days + 1 + most_days_ahead, design.cycle())
+  day_count = design.keep_days + 1 + days_ahead(design)
   stamps = List.filled_by(day_count, at => design.stamp(today - design.keep_days + at))
   Desk { scheme, today, stamps }
 }
@@ -35,6 +35,12 @@ pub fn Desk.new(scheme: Scheme, today: Today) -> Desk {
 pub fn Desk.first_day(self) -> DayNumber { @today - @scheme.design.keep_days }
 
 // Tags can be printed up to a week ahead, as long as that doesn't reuse the date of a kept item.
+pub fn days_ahead(design: Design) -> Int {
+  claim 0 <= result <= most_days_ahead
+
+  (design.cycle() - design.keep_days - 1).clamp(0, most_days_ahead)
+}
+
 pub fn Desk.last_day(self) -> DayNumber {
   claim result >= @today
 
@@ -90,7 +96,20 @@ pub proof fn code_reads_back(desk: Desk, tag: Tag) {
   require desk.covers(tag.day)
   claim if desk.scheme.design.code(tag) is some(code) { desk.read(code) == :item(tag) }
 
-  design = desk.scheme.design
+  if desk.scheme.design.code(tag) is some(code) { numbers_read_back(desk, tag, bare(code)) }
+}
+
+// The same goes for a code that another design made, if it holds the same numbers.
+pub proof fn numbers_read_back(desk: Desk, tag: Tag, code: [u8]) {
+  spec design = desk.scheme.design
+
+  require desk.covers(tag.day) and tag.serial >= 1
+  require design.place_number(tag.place) is some(place)
+    and design.layout.parse(code)
+      == Numbers { place, stamp: design.stamp(tag.day), serial: tag.serial }
+
+  claim desk.read_bare(code) == :item(tag)
+
   prove desk.stamps[tag.day - desk.first_day()] == design.stamp(tag.day)
   if desk.day_with(design.stamp(tag.day)) is some(day) and day < tag.day {
     stamps_differ(design.layout.dating, design.layout.alphabet.size(), day, tag.day)

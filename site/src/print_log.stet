@@ -3,7 +3,9 @@
 import json { Json }
 import time { DayNumber }
 import ./batch { Batch }
-import ./design { Design, Place }
+import ./design { Design, Place, Tag }
+import ./desk { Desk, days_ahead, numbers_read_back }
+import ./grouping { bare }
 import ./layout { Layout }
 
 // A design's period, or 0 in a run that was saved before runs had their own.
@@ -65,6 +67,21 @@ fn Run.is_for(self, place: Place, day: Int) -> Bool {
   @day == day and (@mark == place.mark or @name == place.name)
 }
 
+// Whether the run stands for a tag that the design `printer` made.
+pub spec fn Run.has(self, printer: Design, tag: Tag) -> Bool {
+  printer.places.get(tag.place) is some(place)
+    and @layout == printer.layout
+    and @keep_days == printer.keep_days
+    and @name == place.name
+    and @mark == place.mark
+    and @day == tag.day
+    and tag.serial <= @last
+}
+
+pub spec fn PrintLog.has(self, printer: Design, tag: Tag) -> Bool {
+  any run in @runs { run.has(printer, tag) }
+}
+
 // The highest serial that counts as used, or 0 if none does.
 pub fn PrintLog.last_serial(self, place: Place, day: Int) -> Int {
   claim result >= @forgotten_serial(day)
@@ -96,6 +113,24 @@ pub fn PrintLog.is_reprint(self, design: Design, batch: Batch) -> Bool {
 
 pub fn PrintLog.record(edit self, design: Design, batch: Batch, today: Int) {
   claim @last_serial(design.places[batch.place], batch.day) >= batch.first + batch.count - 1
+
+  // Each tag goes in the log, and stays there until the day that it says to keep its item to.
+  claim every serial in batch.first..batch.first + batch.count {
+    @has(design, Tag { place: batch.place, day: batch.day, serial })
+  }
+
+  claim every printer: Design {
+    every tag: Tag {
+      if (old self).has(printer, tag) and today <= tag.day + printer.keep_days {
+        @has(printer, tag)
+      }
+    }
+  }
+
+  // Printing gives up on nothing.
+  claim every run in @runs {
+    if run.is_given_up { (old @runs).has(run) }
+  }
 
   place = design.places[batch.place]
   last = max(batch.first + batch.count - 1, @last_serial(place, batch.day))
@@ -130,14 +165,16 @@ fn Run.is_kept(self, design: Design, today: Int) -> Bool {
   today <= @day + max(@keep_days, design.keep_days)
 }
 
-fn Run.reads_as_printed(self, design: Design) -> Bool {
+// A longer period can leave no room for a date that was printed ahead, which then means an old one.
+fn Run.reads_as_printed(self, design: Design, today: Int) -> Bool {
   design.layout == @layout
     and design.keep_days >= @keep_days
+    and @day <= today + days_ahead(design)
     and design.places.any(place => place.mark == @mark and place.name == @name)
 }
 
 fn Run.is_stranded(self, design: Design, today: Int) -> Bool {
-  @is_kept(design, today) and not @reads_as_printed(design)
+  @is_kept(design, today) and not @reads_as_printed(design, today)
 }
 
 // Giving up on a run excuses the changes that had been made by then, and no later ones.
@@ -162,8 +199,67 @@ pub fn PrintLog.has_stranded_tags(self, design: Design, today: Int) -> Bool {
 // as used.
 pub fn PrintLog.give_up_stranded_tags(edit self, design: Design, today: Int) {
   claim not @has_stranded_tags(design, today)
+  claim every printer: Design {
+    every tag: Tag {
+      if (old self).has(printer, tag) { @has(printer, tag) }
+    }
+  }
 
   for edit run in @runs { run.is_given_up = run.is_stranded(design, today) }
 
   @kept_design = design
+}
+
+// While there's no warning, and none was waved away, a printed tag reads as the place, date and
+// serial that it shows. It goes on doing so until the day that it says to keep its item to.
+pub proof fn unwarned_tag_reads_back(
+  log: PrintLog,
+  run: Run,
+  printer: Design,
+  tag: Tag,
+  code: Text,
+  today: Int,
+  desk: Desk,
+) {
+  spec design = desk.scheme.design
+
+  require log.runs.has(run) and run.has(printer, tag) and printer.code(tag) == code
+  require not log.has_stranded_tags(design, today) and not log.excuses(run, design)
+  require today <= desk.today <= tag.day + printer.keep_days
+
+  claim desk.read(code) is :item(found)
+    and design.places[found.place].name == printer.places[tag.place].name
+    and design.places[found.place].mark == printer.places[tag.place].mark
+    and found.day == tag.day
+    and found.serial == tag.serial
+
+  if design.places.find_where(place => place.mark == run.mark and place.name == run.name)
+      is some(at) {
+    numbers_read_back(desk, Tag { ..tag, place: at }, bare(code))
+  }
+}
+
+// While there's no warning of either kind, a new tag never has the code of one that's on the shelf.
+pub proof fn unwarned_batch_is_new(
+  log: PrintLog,
+  run: Run,
+  printer: Design,
+  tag: Tag,
+  code: Text,
+  desk: Desk,
+  batch: Batch,
+  at: Int,
+) {
+  spec design = desk.scheme.design
+
+  require log.runs.has(run) and run.has(printer, tag) and printer.code(tag) == code
+  require not log.has_stranded_tags(design, desk.today) and not log.excuses(run, design)
+  require desk.today <= tag.day + printer.keep_days
+  require batch.tags(desk) returns tags
+    and 0 <= at < tags.size
+    and not log.is_reprint(design, batch)
+
+  claim design.code(batch.tags(desk)[at]) is some(fresh) and bare(fresh) != bare(code)
+
+  unwarned_tag_reads_back(log, run, printer, tag, code, desk.today, desk)
 }

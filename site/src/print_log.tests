@@ -1,4 +1,5 @@
 import ./helpers { day, lodge }
+import ./scheme { Scheme }
 
 const friday = day("2027-01-08")
 const spa_batch = Batch { place: 1, day: friday, first: 1, count: 21 }
@@ -77,4 +78,61 @@ test "giving up on tags excuses one design, and only for the tags that it had st
 
   log.record(lodge, Batch { ..spa_batch, first: 22 }, friday)
   expect log.has_stranded_tags(renamed, friday)
+}
+
+test "a longer period strands tags that were printed ahead, if their date is now an old item's" {
+  log = log_of([Batch { ..spa_batch, day: friday + 7 }])
+  expect not log.has_stranded_tags(Design { ..lodge, keep_days: 357 }, friday)
+  expect log.has_stranded_tags(Design { ..lodge, keep_days: 358 }, friday)
+  expect not log.has_stranded_tags(Design { ..lodge, keep_days: 358 }, friday + 1)
+}
+
+type Step = print(place: Bool, age: u8) | wait(u8) | keep(u8) | swap_marks | toggle_check
+data Printed { printer: Design, tag: Tag }
+
+// The proofs leave out a log that panics, or that warns of everything.
+test "the log agrees with a list of every tag that was ever printed" (steps: List<Step>) {
+  var log = PrintLog(), history = List<Printed>(), design = lodge, today: Int = friday
+  design.layout.dating = :count(1)
+  design.keep_days = 3
+  for step in steps {
+    match step {
+      :print(is_spa, age) => {
+        desk = Desk(Scheme.accept(design) else panic("refused"), today)
+        place = if is_spa { 1 } else { 0 }
+        date = desk.last_day() - Int(age) % (desk.last_day() - desk.first_day() + 1)
+        first = log.last_serial(design.places[place], date) + 1
+        batch = Batch { place, day: date, first, count: 2 }
+        expect not log.is_reprint(design, batch)
+        for tag in batch.tags(desk) catch :too_few_serials(_) { return } {
+          history.push(Printed { printer: design, tag })
+        }
+
+        log.record(design, batch, today)
+        expect log.is_reprint(design, batch)
+      }
+      :wait(days) => today += Int(days) % 6
+      :keep(days) => design.keep_days = Int(days) % 9 + 1
+      :swap_marks => {
+        mark = copy design.places[0].mark
+        design.places[0].mark = replace(edit design.places[1].mark, mark)
+      }
+      :toggle_check => design.layout.check = if design.layout.check is none { :sum } else { none }
+    }
+
+    for it in history {
+      expect log.last_serial(design.places[it.tag.place], it.tag.day) >= it.tag.serial
+    }
+
+    if log.has_stranded_tags(design, today) {
+      expect history.any(it => it.printer != design)
+    } else {
+      scheme = Scheme.accept(design) else panic("refused")
+      for it in history {
+        for later in today..=it.tag.day + it.printer.keep_days {
+          expect Desk(scheme, later).read(it.printer.code(it.tag) else "") == :item(it.tag)
+        }
+      }
+    }
+  }
 }

@@ -1,5 +1,5 @@
 // The warnings about printed tags, over the weeks that their items are kept.
-import test_tabs { BrowserTab, css, wait }
+import test_tabs { BrowserTab, css, role, wait }
 import ./helpers { choose_check, keep_for, open_tool, show_tool }
 
 with test_tabs
@@ -98,4 +98,12 @@ test "keeping one change doesn't silence the warning for the next" {
   tab.click("Undo")
   tab.click("Digits")
   expect is_warning(tab)
+}
+
+test "a browser that can't save the log says so, and still warns until it's closed" {
+  tab = open_tool("Print tags")
+  tab.set_storage_full(true)
+  print(tab)
+  expect tab.is_visible("Go on from 22")
+  expect tab.has_text(role(:alert), "Your changes couldn't be saved on this device.")
 }
