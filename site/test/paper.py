@@ -1,0 +1,169 @@
+#!/usr/bin/env python3
+"""Prints two full sheets of each label to PDF, and measures what comes out.
+
+A page test has the print styles but no paper, so only this sees the paper's size, its margins, any
+shrinking to fit, and a blank sheet between two full ones.
+"""
+import base64
+import functools
+import http.server
+import json
+import os
+import re
+import shutil
+import signal
+import subprocess
+import sys
+import tempfile
+import threading
+import time
+import zlib
+
+A4, LETTER = (210.0, 297.0), (215.9, 279.4)
+
+# The paper, the labels to a sheet, and the left, top, right and bottom of them all, in millimeters.
+SHEETS = {
+    "luggage": (A4, 10, (4.65, 6.0, 205.35, 291.0)),
+    "standard": (A4, 21, (7.25, 15.15, 202.75, 281.85)),
+    "small": (A4, 40, (9.7, 21.5, 200.3, 275.5)),
+    "key_fob": (A4, 65, (4.75, 10.7, 205.25, 286.3)),
+    "shipping": (LETTER, 10, (3.97, 12.7, 211.93, 266.7)),
+    "address": (LETTER, 30, (4.76, 12.7, 211.14, 266.7)),
+}
+
+# Chromium rounds paper and boxes to its pixels, which are 0.26 mm.
+TOLERANCE = 0.3
+MM_PER_POINT = 25.4 / 72
+
+# Each label is filled with red, so that it can be found in the PDF.
+SET_UP = """(async () => {
+  const settle = () => new Promise(done => setTimeout(done, 50));
+  const enter = async (field, value) => {
+    field.value = value;
+    for (const name of ["input", "change"]) field.dispatchEvent(new Event(name, {bubbles: true}));
+    await settle();
+  };
+  const find = (selector, text) =>
+    [...document.querySelectorAll(selector)].find(it => it.textContent.trim() == text);
+  find("[role=tab]", "Print tags").click();
+  await enter(document.querySelector("[aria-label='Label size']"), "%(label)s");
+  while (document.querySelectorAll(".label").length != %(count)d) await settle();
+  await enter(find("label", "How many").querySelector("input"), "" + 2 * %(count)d);
+  while (document.querySelectorAll(".label").length != 2 * %(count)d) await settle();
+  for (const label of document.querySelectorAll(".label")) label.style.background = "#f00";
+})()"""
+
+
+class Chromium:
+    """One tab, driven through the DevTools pipe, which is file descriptors 3 and 4."""
+
+    def __init__(self, program, profile):
+        # It has its sandbox unless Stet's own tests have been told to do without.
+        sandbox = ["--no-sandbox"] if os.environ.get("STET_NO_BROWSER_SANDBOX") == "1" else []
+        self.process = subprocess.Popen(
+            ["sh", "-c", 'exec "$@" 3<&0 4>&1 </dev/null >/dev/null 2>&1', "sh", program,
+             "--headless", "--remote-debugging-pipe", "--disable-background-networking",
+             f"--user-data-dir={profile}", *sandbox],
+            stdin=subprocess.PIPE, stdout=subprocess.PIPE)
+        self.unread, self.calls, self.session = b"", 0, {}
+
+    def open(self, address):
+        target = self.call("Target.createTarget", url=address)
+        self.session = self.call("Target.attachToTarget", **target, flatten=True)
+        while not self.evaluate("document.querySelector('[role=tab]') != null"):
+            time.sleep(0.05)
+
+    def call(self, method, **params):
+        self.calls += 1
+        request = {"id": self.calls, "method": method, "params": params, **self.session}
+        self.process.stdin.write(json.dumps(request).encode() + b"\0")
+        self.process.stdin.flush()
+        while True:
+            while b"\0" not in self.unread:
+                self.unread += self.process.stdout.read1() or sys.exit("Chromium has gone.")
+            message, self.unread = self.unread.split(b"\0", 1)
+            reply = json.loads(message)
+            if reply.get("id") == self.calls:
+                assert "error" not in reply, reply
+                return reply["result"]
+
+    def evaluate(self, script):
+        reply = self.call("Runtime.evaluate", expression=script, awaitPromise=True)
+        assert "exceptionDetails" not in reply, reply
+        return reply["result"].get("value")
+
+    def close(self):
+        self.process.terminate()
+        self.process.wait()
+
+
+def red_boxes(drawing, paper_height):
+    """The red rectangles that a page draws, as left, top, right and bottom."""
+    boxes, saved, words = [], [], drawing.split()
+    scale_x, scale_y, x, y, is_red = 1, 1, 0, 0, False
+    for at, word in enumerate(words):
+        if word == b"q":
+            saved.append((scale_x, scale_y, x, y, is_red))
+        elif word == b"Q":
+            scale_x, scale_y, x, y, is_red = saved.pop()
+        elif word == b"cm":
+            a, _, _, d, e, f = map(float, words[at - 6:at])
+            scale_x, scale_y, x, y = scale_x * a, scale_y * d, x + scale_x * e, y + scale_y * f
+        elif word == b"rg":
+            is_red = words[at - 3:at] == [b"1", b"0", b"0"]
+        elif word == b"re" and is_red and words[at + 1] == b"f":
+            left, top, width, height = map(float, words[at - 4:at])
+            xs = [(x + scale_x * it) * MM_PER_POINT for it in (left, left + width)]
+            ys = [paper_height - (y + scale_y * it) * MM_PER_POINT for it in (top, top + height)]
+            boxes.append((min(xs), min(ys), max(xs), max(ys)))
+    return boxes
+
+
+def pages(pdf):
+    """Each page's size, and its red rectangles."""
+    page = rb"/Type /Page\b.*?/MediaBox \[0 0 (\S+) (\S+)\].*?/Contents (\d+) 0 R"
+    for width, height, contents in re.findall(page, pdf, re.S):
+        size = (float(width) * MM_PER_POINT, float(height) * MM_PER_POINT)
+        stream = re.search(rb"\n%s 0 obj.*?stream\n(.*?)\nendstream" % contents, pdf, re.S)
+        yield size, red_boxes(zlib.decompress(stream[1]), size[1])
+
+
+def is_near(found, wanted):
+    return all(abs(a - b) < TOLERANCE for a, b in zip(found, wanted))
+
+
+def check(browser, label, paper, count, extent):
+    browser.evaluate(SET_UP % {"label": label, "count": count})
+    pdf = browser.call("Page.printToPDF", preferCSSPageSize=True, printBackground=True)
+    printed = list(pages(base64.b64decode(pdf["data"])))
+    assert len(printed) == 2, f"{label}: two sheets took {len(printed)} pages"
+    for size, boxes in printed:
+        assert is_near(size, paper), f"{label}: the paper is {size}"
+        assert len(boxes) == count, f"{label}: a sheet has {len(boxes)} labels"
+        lefts, tops, rights, bottoms = zip(*boxes)
+        found = (min(lefts), min(tops), max(rights), max(bottoms))
+        assert is_near(found, extent), f"{label}: the labels cover {found}"
+
+
+def main():
+    names = [os.environ.get("CHROME_PATH"), os.environ.get("CHROME"), "chromium", "google-chrome"]
+    program = next(filter(None, map(shutil.which, filter(None, names))), None)
+    if program is None:
+        sys.exit("This needs Chromium, as the page tests do.")
+
+    signal.signal(signal.SIGALRM, lambda *_: sys.exit("The page didn't finish in time."))
+    signal.alarm(240)
+    files = functools.partial(http.server.SimpleHTTPRequestHandler, directory=os.environ["SITE"])
+    server = http.server.ThreadingHTTPServer(("127.0.0.1", 0), files)
+    threading.Thread(target=server.serve_forever, daemon=True).start()
+    with tempfile.TemporaryDirectory(ignore_cleanup_errors=True) as profile:
+        browser = Chromium(program, profile)
+        try:
+            browser.open(f"http://127.0.0.1:{server.server_port}/")
+            for label, sheet in SHEETS.items():
+                check(browser, label, *sheet)
+        finally:
+            browser.close()
+
+
+main()
