@@ -71,6 +71,24 @@ pub proof fn stamps_differ(
 
 // The next date that has the same stamp as `day`, unless that's after the year 9999.
 pub fn Dating.next_repeat(self, alphabet_size: Radix, day: DayNumber) -> DayNumber? {
+  claim if result is some(repeat) {
+    repeat > day and @stamp(alphabet_size, repeat) == @stamp(alphabet_size, day)
+  }
+
+  claim every other: DayNumber {
+    if other > day and @stamp(alphabet_size, other) == @stamp(alphabet_size, day) {
+      result is some(repeat) and repeat <= other
+    }
+  }
+
+  prove every other: DayNumber {
+    if day < other < day + @cycle(alphabet_size) {
+      @stamp(alphabet_size, other) != @stamp(alphabet_size, day)
+    }
+  } by {
+    stamps_differ(self, alphabet_size, day, other)
+  }
+
   stamp = @stamp(alphabet_size, day)
   var later = try DayNumber.of(day + @cycle(alphabet_size))
   while @stamp(alphabet_size, later) != stamp { later = try DayNumber.of(later + 1) }

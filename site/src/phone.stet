@@ -33,6 +33,8 @@ pub data Guess { code: List<u8>, tag: Tag }
 
 // Codes that a refused one might have been, likeliest first. They're only to ask the caller about.
 pub fn guesses(desk: Desk, code: [u8]) -> List<Guess> {
+  claim every guess in result { desk.read_bare(guess.code) == :item(guess.tag) }
+
   design = desk.scheme.design
   if code.size != design.layout.length() { return [] }
   mended = code.map(character => usual_mend(design.layout.alphabet, character))

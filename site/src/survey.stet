@@ -24,6 +24,12 @@ pub fn Tally.add(edit self, result: Outcome) {
 // A misreading of `code` that passes as the item `taken_for`.
 pub data MixUp { code: List<u8>, misreading: List<u8>, taken_for: Tag }
 
+spec fn MixUp.is_real(self, desk: Desk, mistake: Mistake) -> Bool {
+  opaque
+
+  mistake.can_turn(@code, @misreading) and desk.read_bare(@misreading) == :item(@taken_for)
+}
+
 pub type Trial {
   pub readonly mistake: Mistake,
   pub readonly is_always_caught: Bool,
@@ -57,17 +63,20 @@ fn trial(desk: Desk, mistake: Mistake, codes: [List<u8>]) -> Trial {
   proved require every code in codes { desk.scheme.design.layout.parse(code) returns _ }
   claim result.mistake == mistake
   claim result.is_always_caught == mistake.is_always_caught(desk.scheme.design.layout)
+  claim every mix_up in result.examples { mix_up.is_real(desk, mistake) }
 
   layout = desk.scheme.design.layout
   is_always_caught = mistake.is_always_caught(layout)
   var tally = Tally {}, examples = List<MixUp>()
   for number, code in codes {
+    invariant every mix_up in examples { mix_up.is_real(desk, mistake) }
     invariant if is_always_caught {
       tally.names_nothing == 0 and tally.passed == 0 and examples.is_empty()
     }
 
     var mix_ups = List<MixUp>()
     for misreading in mistake.misreadings(layout.alphabet, code) {
+      invariant every mix_up in mix_ups { mix_up.is_real(desk, mistake) }
       invariant if is_always_caught {
         tally.names_nothing == 0 and tally.passed == 0 and mix_ups.is_empty()
       }
