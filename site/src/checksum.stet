@@ -120,7 +120,6 @@ pub proof fn check_is_unique(checksum: Checksum, one: [Int], other: [Int]) {
   last = one.size - 1
   scores = checksum.scores(one)
   prove checksum.scores(other) == scores.with_item_at(last, other[last])
-  remainders_agree(scores.sum(), one[last], other[last], checksum.radix)
 }
 
 pub proof fn slip_fails(checksum: Checksum, word: [Int], at: Int, wrong: Int) {

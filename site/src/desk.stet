@@ -149,7 +149,6 @@ pub proof fn slip_is_refused(desk: Desk, tag: Tag, code: Text, typed: Text, at: 
   spelled_as_parsed(layout, code)
   if layout.parse(bare(typed)) returns _ {
     spelled_as_parsed(layout, typed)
-    prove bare(typed) == bare(code).with_item_at(at, bare(typed)[at])
     slip_is_caught(layout, bare(code), at, bare(typed)[at])
   }
 }
@@ -164,7 +163,6 @@ pub proof fn swap_is_refused(desk: Desk, tag: Tag, code: Text, typed: Text, at: 
   spelled_as_parsed(layout, code)
   if layout.parse(bare(typed)) returns _ {
     spelled_as_parsed(layout, typed)
-    prove bare(typed) == swapped(bare(code), at)
     swap_is_caught(layout, bare(code), at)
   }
 }

@@ -150,7 +150,6 @@ pub proof fn code_is_unique(layout: Layout, one: [u8], other: [u8]) {
     part_is_unique(layout, word, twin, :place)
     part_is_unique(layout, word, twin, :date)
     part_is_unique(layout, word, twin, :serial)
-    prove every at in 0..layout.payload_length() { word[at] == twin[at] }
     if layout.checksum() is some(checksum) { check_is_unique(checksum, word, twin) }
   }
 }

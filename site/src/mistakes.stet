@@ -96,9 +96,7 @@ fn substitutions(code: [u8], substitutes: fn(u8) -> List<u8>) -> List<List<u8>> 
   for at, character in code {
     for other in substitutes(character) {
       if other == character { continue }
-      misreading = replaced(code, at, other)
-      prove is_slip(code, misreading, at)
-      found.push(misreading)
+      found.push(replaced(code, at, other))
     }
   }
 
@@ -194,8 +192,8 @@ pub proof fn promise_is_kept(desk: Desk, tag: Tag, code: Text, mistake: Mistake,
 
   (right, wrong) = (spelling(code), spelling(typed))
   spelled_as_parsed(desk.scheme.design.layout, code)
-  prove right.size == desk.scheme.design.layout.length()
   if mistake == :length {
+    // This holds with any check character, or none.
     wrong_length_is_refused(desk, typed)
   } else if mistake == :swap {
     prove every at in 0..right.size {

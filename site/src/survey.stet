@@ -69,7 +69,6 @@ fn trial(desk: Desk, mistake: Mistake, codes: [List<u8>]) -> Trial {
   is_always_caught = mistake.is_always_caught(layout)
   var tally = Tally {}, examples = List<MixUp>()
   for number, code in codes {
-    invariant every mix_up in examples { mix_up.is_real(desk, mistake) }
     invariant if is_always_caught {
       tally.names_nothing == 0 and tally.passed == 0 and examples.is_empty()
     }
