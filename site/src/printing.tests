@@ -107,3 +107,43 @@ test "a browser that can't save the log says so, and still warns until it's clos
   expect tab.is_visible("Go on from 22")
   expect tab.has_text(role(:alert), "Your changes couldn't be saved on this device.")
 }
+
+test "after a change is kept, a sheet that repeats a code on the shelf still brings a warning" {
+  tab = open_tool("Print tags")
+  tab.type("Date style", "Day of the month, DD")
+  keep_for(tab, "27")
+  tab.type("Date", "2027-02-05")
+  expect tab.texts(css(".label:first-child :is(.code, .details div:last-child span)"))
+    == ["P-05-01-7", "5 Feb 2027", "Keep to 4 Mar 2027"]
+  print(tab)
+  keep_for(tab, "14")
+  tab.click("Keep my changes")
+
+  tab.type("Date", "2027-03-05")
+  expect tab.texts(css(".label:first-child .code")) == ["P-05-01-7"]
+  expect tab.texts(css(".tool .alert")) == [
+    "P-05-01-7 may already be on a tag that's in use, for Pool, 5 Feb 2027, item 1. Start from a higher serial, so that two items don't share a code.",
+  ]
+  tab.type("First serial", "21")
+  expect tab.has_text(css(".tool .alert"), "5 Feb 2027, item 21.")
+  tab.type("First serial", "22")
+  expect tab.count(css(".tool .alert")) == 0
+}
+
+test "after a change is kept, the box doesn't quietly take a printed tag for another item" {
+  tab = open_tool("Print tags")
+  print(tab)
+  expect reading_of(tab, "P-P1-01-S")[0] == "Pool" and tab.count(css(".answer .warning")) == 0
+  show_tool(tab, "Your resort")
+  tab.type("Mark for Pool", "W")
+  tab.type("Mark for Marina", "P")
+  tab.click("Keep my changes")
+
+  warning =
+    "Before the scheme was changed, this code may have been printed for Pool, 1 Mar 2027, item 1."
+  expect reading_of(tab, "p p1 01 s")[0] == "Marina"
+  expect tab.texts(css(".answer .warning")) == [warning]
+  choose_check(tab, "none")
+  expect tab.is_visible("This isn't the code of any item")
+  expect tab.texts(css(".answer .warning")) == [warning]
+}
