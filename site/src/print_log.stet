@@ -242,7 +242,28 @@ pub proof fn unwarned_tag_reads_back(
   }
 }
 
-// While there's no warning of either kind, a new tag never has the code of one that's on the shelf.
+// Whatever changes have been kept, a printed tag is never read as something else with no warning.
+pub proof fn unwarned_reading_is_right(
+  log: PrintLog,
+  run: Run,
+  printer: Design,
+  tag: Tag,
+  code: Text,
+  desk: Desk,
+) {
+  spec design = desk.scheme.design
+
+  require log.runs.has(run) and run.has(printer, tag) and printer.code(tag) == code
+  require desk.today <= tag.day + printer.keep_days
+  require not log.has_stranded_tags(design, desk.today)
+
+  claim desk.read(code) is :item(found)
+    and design.places[found.place].name == printer.places[tag.place].name
+    and found.day == tag.day
+    and found.serial == tag.serial
+}
+
+// Nor, with no warning, does a new tag ever have the code of one that's on the shelf.
 pub proof fn unwarned_batch_is_new(
   log: PrintLog,
   run: Run,
@@ -256,7 +277,7 @@ pub proof fn unwarned_batch_is_new(
   spec design = desk.scheme.design
 
   require log.runs.has(run) and run.has(printer, tag) and printer.code(tag) == code
-  require not log.has_stranded_tags(design, desk.today) and not log.excuses(run, design)
+  require not log.has_stranded_tags(design, desk.today)
   require desk.today <= tag.day + printer.keep_days
   require batch.tags(desk) returns tags
     and 0 <= at < tags.size
@@ -264,5 +285,5 @@ pub proof fn unwarned_batch_is_new(
 
   claim design.code(batch.tags(desk)[at]) is some(fresh) and bare(fresh) != bare(code)
 
-  unwarned_tag_reads_back(log, run, printer, tag, code, desk.today, desk)
+  unwarned_reading_is_right(log, run, printer, tag, code, desk)
 }
