@@ -36,9 +36,11 @@ pub Design is Json
 // start from 1 every day.
 pub data Tag { place: Int, day: DayNumber, serial: Int }
 
-pub fn Place.title(self) -> Text {
-  if @name.is_blank() { "Unnamed place" } else { @name.trim() }
+pub fn place_title(name: Str) -> Text {
+  if name.is_blank() { "Unnamed place" } else { name.trim() }
 }
+
+pub fn Place.title(self) -> Text { place_title(@name) }
 
 // Returns none unless the mark has the right length, and is written in the alphabet.
 pub fn mark_number(layout: Layout, mark: Str) -> Int? {

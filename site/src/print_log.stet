@@ -3,7 +3,7 @@
 import json { Json }
 import time { DayNumber }
 import ./batch { Batch }
-import ./design { Design, Place, Tag }
+import ./design { Design, Place, Tag, mark_number }
 import ./desk { Desk, days_ahead, numbers_read_back }
 import ./grouping { bare }
 import ./layout { Layout }
@@ -213,6 +213,55 @@ pub fn PrintLog.give_up_stranded_tags(edit self, design: Design, today: Int) {
   @kept_design = design
 }
 
+// A tag on the shelf, by what it shows, which the desk refuses or takes for something else.
+pub data MisreadTag { code: List<u8>, name: Text, day: DayNumber, serial: Int }
+
+// Reads the code as the run's own layout would. Returns none if the run has no tag with it.
+fn Run.serial_in(self, code: [u8]) -> Int? {
+  numbers = @layout.parse(code) catch _ { return none }
+  is_ours = numbers.place == mark_number(@layout, @mark)
+    and numbers.stamp == @layout.dating.stamp(@layout.alphabet.size(), @day)
+    and 1 <= numbers.serial <= @last
+  if is_ours { numbers.serial } else { none }
+}
+
+fn Run.misread_tag(self, desk: Desk, code: [u8]) -> MisreadTag? {
+  serial = try @serial_in(code)
+  is_read_right = desk.read_bare(code) is :item(found)
+    and desk.scheme.design.places[found.place].name == @name
+    and found.day == @day
+    and found.serial == serial
+  if is_read_right { none } else { MisreadTag { code, name: @name, day: @day, serial } }
+}
+
+// Finds a misread tag that has one of these bare codes. "Keep my changes" doesn't hide it, since
+// the tag is still on its item.
+pub fn PrintLog.misread_tag(self, desk: Desk, codes: [List<u8>]) -> MisreadTag? {
+  claim (result is none) == every run in @runs {
+    if run.is_stranded(desk.scheme.design, desk.today) {
+      every code in codes { run.misread_tag(desk, code) is none }
+    }
+  }
+
+  for run in @runs {
+    if not run.is_stranded(desk.scheme.design, desk.today) { continue }
+    for code in codes {
+      if run.misread_tag(desk, code) is some(tag) { return tag }
+    }
+  }
+
+  none
+}
+
+// Finds another item's tag whose code one of these new tags would repeat.
+pub fn PrintLog.repeated_tag(self, desk: Desk, tags: [Tag]) -> MisreadTag? {
+  @misread_tag(desk, bare_codes(desk.scheme.design, tags))
+}
+
+fn bare_codes(design: Design, tags: [Tag]) -> List<List<u8>> {
+  tags.map(tag => bare(design.shown_code(tag)))
+}
+
 // While there's no warning, and none was waved away, a printed tag reads as the place, date and
 // serial that it shows. It goes on doing so until the day that it says to keep its item to.
 pub proof fn unwarned_tag_reads_back(
@@ -250,17 +299,25 @@ pub proof fn unwarned_reading_is_right(
   tag: Tag,
   code: Text,
   desk: Desk,
+  codes: [List<u8>],
 ) {
   spec design = desk.scheme.design
 
   require log.runs.has(run) and run.has(printer, tag) and printer.code(tag) == code
   require desk.today <= tag.day + printer.keep_days
-  require not log.has_stranded_tags(design, desk.today)
+  require codes.has(bare(code)) and log.misread_tag(desk, codes) is none
 
   claim desk.read(code) is :item(found)
     and design.places[found.place].name == printer.places[tag.place].name
     and found.day == tag.day
     and found.serial == tag.serial
+
+  if run.is_stranded(design, desk.today) {
+    prove run.serial_in(bare(code)) == tag.serial
+  } else if design.places.find_where(place => place.mark == run.mark and place.name == run.name)
+      is some(at) {
+    numbers_read_back(desk, Tag { ..tag, place: at }, bare(code))
+  }
 }
 
 // Nor, with no warning, does a new tag ever have the code of one that's on the shelf.
@@ -277,13 +334,15 @@ pub proof fn unwarned_batch_is_new(
   spec design = desk.scheme.design
 
   require log.runs.has(run) and run.has(printer, tag) and printer.code(tag) == code
-  require not log.has_stranded_tags(design, desk.today)
   require desk.today <= tag.day + printer.keep_days
   require batch.tags(desk) returns tags
     and 0 <= at < tags.size
     and not log.is_reprint(design, batch)
+    and log.repeated_tag(desk, tags) is none
 
   claim design.code(batch.tags(desk)[at]) is some(fresh) and bare(fresh) != bare(code)
 
-  unwarned_reading_is_right(log, run, printer, tag, code, desk)
+  if batch.tags(desk) returns tags and bare(design.shown_code(tags[at])) == bare(code) {
+    unwarned_reading_is_right(log, run, printer, tag, code, desk, bare_codes(design, tags))
+  }
 }

@@ -136,3 +136,31 @@ test "the log agrees with a list of every tag that was ever printed" (steps: Lis
     }
   }
 }
+
+test "a tag is misread only if it's on the shelf, and the desk gets it wrong" {
+  log = log_of([spa_batch])
+  short = Design { ..lodge, keep_days: 5 }
+  last_tag = MisreadTag { code: bare("7-0108-21"), name: "Spa", day: friday, serial: 21 }
+  for (today, is_misread) in [(5, false), (6, true), (30, true), (31, false)] {
+    desk = Desk(Scheme.accept(short) else panic("refused"), friday + today)
+    expect (log.misread_tag(desk, [last_tag.code]) == last_tag) == is_misread
+    others = ["7-0108-22", "7-0108-00", "1-0108-21", "7-0109-21", "7-0108"].map(it => bare(it))
+    expect log.misread_tag(desk, others) is none
+  }
+}
+
+test "a new tag can repeat one that was printed with its parts in another order" {
+  var design = lodge, log = PrintLog()
+  design.layout.dating = :day_of_month
+  design.keep_days = 20
+  log.record(design, spa_batch, friday)
+  design.layout.order = [:place, :serial, :date]
+  log.give_up_stranded_tags(design, friday)
+  desk = Desk(Scheme.accept(design) else panic("refused"), friday)
+
+  // The eighth item of 9 January is now 7-08-09, which was the ninth of 8 January.
+  tags = Batch { ..spa_batch, day: friday + 1 }.tags(desk)
+  expect log.repeated_tag(desk, tags)
+    == MisreadTag { code: bare("7-08-09"), name: "Spa", day: friday, serial: 9 }
+  expect log.repeated_tag(desk, tags[8..]) is none
+}

@@ -1,7 +1,7 @@
 // Phrases that several parts of the page share.
 import time { Date, DayNumber }
 import zone
-import ./design { Design, Tag }
+import ./design { Design, Tag, place_title }
 import ./desk { Desk }
 import ./layout { Fault, Layout }
 import ./survey { Trial }
@@ -11,8 +11,12 @@ pub fn date_text(day: DayNumber) -> Text {
   zone.format("%-d %b %Y", Date.from_day_number(day).start_of_day())
 }
 
+pub fn item_text(place_name: Str, day: DayNumber, serial: Int) -> Text {
+  "{place_title(place_name)}, {date_text(day)}, item {serial.with_commas()}"
+}
+
 pub fn tag_text(design: Design, tag: Tag) -> Text {
-  "{design.places[tag.place].title()}, {date_text(tag.day)}, item {tag.serial.with_commas()}"
+  item_text(design.places[tag.place].name, tag.day, tag.serial)
 }
 
 // A survey that finds nothing isn't a promise, so only a proved result says "always".

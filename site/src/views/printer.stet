@@ -4,7 +4,7 @@ import ../batch { Batch, Obstacle, largest_batch }
 import ../design { Design, Tag }
 import ../desk { Desk }
 import ../printing
-import ../wording { date_text }
+import ../wording { date_text, item_text }
 import ./sheets { Sheets }
 
 type Plan = ready(List<Tag>) | blocked(Text)
@@ -85,6 +85,13 @@ pub view Printer(desk: Desk) {
         <button class="small" on.click={start_from_next()}>
           "Go on from {@next.with_commas()}"
         </button>
+      </p>
+    }
+    if @plan is :ready(tags) and printing.log.repeated_tag(desk, tags) is some(other) {
+      <p class="alert warning screen-only" role="status">
+        "{@design.grouped(other.code)} may already be on a tag that's in use, for "
+        "{item_text(other.name, other.day, other.serial)}. "
+        "Start from a higher serial, so that two items don't share a code."
       </p>
     }
     match @plan {

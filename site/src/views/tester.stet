@@ -5,7 +5,8 @@ import ../grouping { bare }
 import ../load { is_unusual }
 import ../mistakes { Mistake }
 import ../phone { guesses, say_aloud }
-import ../wording { date_text, reading_text, tag_text }
+import ../printing
+import ../wording { date_text, item_text, reading_text, tag_text }
 import ../workshop
 import ./code { Code }
 
@@ -45,6 +46,12 @@ pub view Tester(desk: Desk) {
         <Found desk={desk} code={@code} tag={tag}/>
       } else {
         <Rejected desk={desk} code={@code}/>
+      }
+      if printing.log.misread_tag(desk, [@code]) is some(printed) {
+        <p class="warning">
+          "Before the scheme was changed, this code may have been printed for "
+          "{item_text(printed.name, printed.day, printed.serial)}."
+        </p>
       }
     </div>
   </section>
