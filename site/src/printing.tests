@@ -147,3 +147,23 @@ test "after a change is kept, the box doesn't quietly take a printed tag for ano
   expect tab.is_visible("This isn't the code of any item")
   expect tab.texts(css(".answer .warning")) == [warning]
 }
+
+test "going back to the printed scheme keeps what's been entered about the resort since" {
+  tab = open_tool("Print tags")
+  print(tab)
+  show_tool(tab, "Your resort")
+  tab.type("Resort", "Otter Lodge")
+  tab.type("Name of place 5", "Jetty")
+  tab.click("Remove Tennis courts")
+  tab.type("New place", "Spa")
+  tab.press("enter")
+  tab.type("Spa on Monday", "2000")
+  tab.press("enter")
+  tab.click("Give the serial 3 characters")
+  tab.click("Go back to the printed scheme")
+
+  expect not is_warning(tab) and tab.value("Resort") == "Otter Lodge"
+  expect tab.count(css("input.name")) == 6 and tab.value("Mark for Jetty") == "M"
+  expect tab.texts(css("#busiest-week :is(strong, p)"))
+    == ["Runs out", "Spa takes in 2,000 items on Monday, and has 1,023 codes a day."]
+}
