@@ -198,6 +198,16 @@ pub fn PrintLog.has_stranded_tags(self, design: Design, today: Int) -> Bool {
   @runs.any(run => run.is_stranded(design, today) and not @excuses(run, design))
 }
 
+// The marks on the tags that are on the shelf.
+pub fn PrintLog.marks_in_use(self, design: Design, today: Int) -> List<Text> {
+  var marks = List<Text>()
+  for run in @runs {
+    if run.is_kept(design, today) and not marks.has(run.mark) { marks.push(run.mark) }
+  }
+
+  marks
+}
+
 // Stops warning of those tags, until the design changes for them again. Their serials still count
 // as used.
 pub fn PrintLog.give_up_stranded_tags(edit self, design: Design, today: Int) {

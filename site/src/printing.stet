@@ -1,7 +1,9 @@
 // The log of printed tags, which is saved in the browser.
 import storage
 import ./batch { Batch }
+import ./design { Design }
 import ./print_log { PrintLog }
+import ./way_back { go_back }
 import ./workshop
 
 live saved = storage.slot("printed", PrintLog(), from_text: PrintLog.from_text)
@@ -17,4 +19,9 @@ pub fn record(batch: Batch) {
 pub fn give_up_stranded_tags() {
   (design, today) = (copy workshop.design, workshop.today)
   @saved.change(it => it.give_up_stranded_tags(design, today))
+}
+
+pub fn go_back_to(printed: Design) {
+  in_use = @log.marks_in_use(printed, workshop.today)
+  workshop.change(it => it = go_back(it, printed, in_use))
 }

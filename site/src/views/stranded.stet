@@ -12,7 +12,7 @@ pub view StrandedTags() {
     </span>
     if printing.log.design is some(printed)
         and not printing.log.has_stranded_tags(printed, workshop.today) {
-      <button class="small" on.click={workshop.change(it => it = copy printed)}>
+      <button class="small" on.click={printing.go_back_to(printed)}>
         "Go back to the printed scheme"
       </button>
     }

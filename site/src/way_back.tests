@@ -1,0 +1,59 @@
+import ./alphabet { Preset }
+import ./batch { Batch }
+import ./design { ItemCount }
+import ./helpers { day, lodge }
+import ./layout { Layout, PlaceWidth }
+import ./marks { add_place, change_layout }
+import ./print_log { PrintLog }
+import ./scheme { Scheme, mark_problem }
+
+const friday = day("2027-01-08")
+const names: List<Text> = ["Pool", "Spa", "Park", "Ski hut"]
+
+type Edit =
+  | print(u8)
+  | keep_changes
+  | add(u8)
+  | remove(u8)
+  | rename(u8, u8)
+  | mark(u8, u8)
+  | count(u8, ItemCount)
+  | layout(Preset, PlaceWidth)
+
+test "after any edits, going back ends the warning and loses no figures" (edits: List<Edit>) {
+  var design = lodge, log = PrintLog()
+  log.record(design, Batch { place: 1, day: friday, first: 1, count: 1 }, friday)
+  for step in edits {
+    size = design.places.size
+    match step {
+      :print(at) if Scheme.accept(design) is not none =>
+        log.record(design, Batch { place: Int(at) % size, day: friday, first: 1, count: 1 }, friday)
+      :keep_changes => log.give_up_stranded_tags(design, friday)
+      :add(name) => add_place(edit design, names[name % 4])
+      :remove(at) if size > 1 => { _ = design.places.remove(Int(at) % size) }
+      :rename(at, name) => design.places[Int(at) % size].name = names[name % 4]
+      :mark(at, mark) => design.places[Int(at) % size].mark = "{mark % 8}"
+      :count(at, count) => design.places[Int(at) % size].busiest_week[0] = count % 100
+      :layout(preset, place_width) => {
+        layout = Layout { ..design.layout, alphabet: preset.alphabet(), place_width }
+        change_layout(edit design, layout)
+      }
+      else => continue
+    }
+
+    printed = log.design else panic("something was printed")
+    in_use = log.marks_in_use(printed, friday)
+    back = go_back(design, printed, in_use)
+    expect log.has_stranded_tags(back, friday) == log.has_stranded_tags(printed, friday)
+    expect go_back(printed, printed, in_use) == printed
+    expect back.places.size >= design.places.size
+    for at, place in design.places {
+      expect back.places[at].busiest_week == place.busiest_week
+      expect back.places[at].name == place.name or in_use.has(place.mark)
+    }
+
+    if back.places.size + in_use.size <= back.layout.room_in(:place) {
+      for at in 0..back.places.size { expect mark_problem(back, at) is none }
+    }
+  }
+}
