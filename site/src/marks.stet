@@ -40,12 +40,18 @@ pub fn choose_marks(edit design: Design) {
   for edit place in design.places {
     fits = mark_number(layout, place.mark) is not none and not taken.has(place.mark)
     place.is_mark_typed = place.is_mark_typed and fits
-    if place.is_mark_typed { taken.push(place.mark) }
+    if place.is_mark_typed { taken.push(place.mark) } else { place.mark = "" }
   }
 
-  for edit place in design.places {
-    if place.is_mark_typed { continue }
+  fill_marks(edit design.places, layout, taken)
+}
+
+// Chooses a mark for each place that has none.
+pub fn fill_marks(edit places: [Place], layout: Layout, take taken: List<Text>) {
+  for edit place in places {
+    if not place.mark.is_empty() { continue }
     place.mark = free_mark(layout, place.name, taken)
+    place.is_mark_typed = false
     taken.push(place.mark)
   }
 }

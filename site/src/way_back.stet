@@ -1,7 +1,9 @@
 // Going back to the scheme that printed the latest tags.
-import ./design { Design }
+import ./design { Design, Place, mark_number }
+import ./marks { fill_marks }
 
-// `in_use` has the marks on the tags that are still on the shelf.
+// Puts back the settings and the marks, and keeps what's been entered about the resort. `in_use`
+// has the marks on the tags that are still on the shelf, whose places come back if they've gone.
 pub fn go_back(design: Design, printed: Design, in_use: [Text]) -> Design {
   claim result == Design { ..printed, resort: design.resort, places: result.places }
 
@@ -9,5 +11,37 @@ pub fn go_back(design: Design, printed: Design, in_use: [Text]) -> Design {
   claim result.places.size >= design.places.size
     and every at, place in design.places { result.places[at].busiest_week == place.busiest_week }
 
-  printed
+  var places = copy design.places, unclaimed = copy printed.places
+  var taken: List<Text> = in_use, newcomers = List<Int>()
+  for at, place in design.places {
+    if find_former_self(place, unclaimed, in_use) is some(found) {
+      was = unclaimed.remove(found)
+      taken.push(was.mark)
+      places[at] = Place { ..was, busiest_week: place.busiest_week }
+    } else {
+      newcomers.push(at)
+    }
+  }
+
+  for at in newcomers {
+    edit place = places[at]
+    if mark_number(printed.layout, place.mark) is none or taken.has(place.mark) { place.mark = "" }
+    taken.push(place.mark)
+  }
+
+  places.extend(unclaimed.filter(was => in_use.has(was.mark)))
+  fill_marks(edit places, printed.layout, taken)
+  Design { ..printed, resort: design.resort, places }
+}
+
+fn find_former_self(place: Place, printed: [Place], in_use: [Text]) -> Int? {
+  if printed.find_where(was => was.name == place.name) is some(namesake) {
+    return printed.find_where(was => was.name == place.name and was.mark == place.mark)
+      else namesake
+  }
+
+  // A new name is undone only where tags show the old one. The figures have to match too, since a
+  // new place can be given the mark of one that was removed.
+  if not in_use.has(place.mark) { return none }
+  printed.find_where(was => was.mark == place.mark and was.busiest_week == place.busiest_week)
 }

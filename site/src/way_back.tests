@@ -10,6 +10,32 @@ import ./scheme { Scheme, mark_problem }
 const friday = day("2027-01-08")
 const names: List<Text> = ["Pool", "Spa", "Park", "Ski hut"]
 
+fn places_after_going_back(design: Design) -> List<Text> {
+  go_back(design, lodge, ["7"]).places.map(place => "{place.mark} {place.name}")
+}
+
+test "a place gets its old name back only if its tags are on the shelf" {
+  var design = lodge
+  design.places[0].name = "Lido"
+  design.places[1].name = "Sauna"
+  expect places_after_going_back(design) == ["1 Lido", "7 Spa"]
+}
+
+test "a removed place comes back if it has tags, and a new one gives up its mark" {
+  var design = Design { ..lodge, places: [] }
+  add_place(edit design, "Gym")
+  add_place(edit design, "Bar")
+  design.places[0].mark = "7"
+  expect places_after_going_back(design) == ["1 Gym", "2 Bar", "7 Spa"]
+}
+
+test "the marks that a new alphabet chose go back too" {
+  var design = lodge
+  change_layout(edit design, Layout { ..lodge.layout, alphabet: Preset.crockford.alphabet() })
+  add_place(edit design, "Gym")
+  expect places_after_going_back(design) == ["1 Pool", "7 Spa", "2 Gym"]
+}
+
 type Edit =
   | print(u8)
   | keep_changes
