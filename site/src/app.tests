@@ -1,6 +1,6 @@
 // A page test begins on 1 March 2027. The codes that these tests expect were worked out apart from
 // the page.
-import test_tabs { css, open_tab, wait }
+import test_tabs { css, open_tab, role, wait }
 import ./helpers { choose_check, choose_serial_width, open_tool, sample_code, show_tool }
 
 with test_tabs
@@ -59,13 +59,15 @@ test "two tabs share the design, and neither undoes the other's work" {
   expect one.is_disabled("Undo")
 }
 
-test "a saved design that's been damaged gives way to the example" {
+test "a saved design that's been damaged gives way to the example, and the page says so" {
   tab = open_tab("/")
   tab.click("Dot")
   saved = tab.stored(:local, "design") else ""
   tab.store(:local, "design", saved.replace("0123456789", "0023456789"))
   tab.reload()
   expect sample_code(tab) == "P-P1-0K-M"
+  expect tab.texts(role(:alert))
+    == ["Your saved design couldn't be read, so this is the example. Its codes may not be yours."]
 }
 
 test "every tool fits a phone, even with the longest code" {

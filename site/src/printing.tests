@@ -167,3 +167,15 @@ test "going back to the printed scheme keeps what's been entered about the resor
   expect tab.texts(css("#busiest-week :is(strong, p)"))
     == ["Runs out", "Spa takes in 2,000 items on Monday, and has 1,023 codes a day."]
 }
+
+test "a log that can't be read doesn't start the serials again unannounced" {
+  tab = open_tool("Print tags")
+  print(tab)
+  tab.store(:local, "printed", (tab.stored(:local, "printed") else "").first_bytes(200))
+  tab.reload()
+  show_tool(tab, "Print tags")
+  expect tab.value("First serial") == "1"
+  expect tab.texts(role(:alert)) == [
+    "The record of printed tags couldn't be read, so every place's serials start from 1 again. Check which tags are in use before you print.",
+  ]
+}
