@@ -5,6 +5,7 @@ import ./views/findings { Findings }
 import ./views/sample { Sample }
 import ./views/stranded { StrandedTags }
 import ./views/tools { Tools }
+import ./views/unreadable { UnreadableSaves }
 import ./workshop
 
 view Page() {
@@ -25,7 +26,7 @@ view Page() {
       </button>
     </header>
     <main class="bench">
-      <div class="stage"><Sample/><Findings/><StrandedTags/></div>
+      <div class="stage"><Sample/><Findings/><UnreadableSaves/><StrandedTags/></div>
       <Controls/>
       <Tools/>
     </main>

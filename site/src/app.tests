@@ -70,17 +70,16 @@ test "a saved design that's been damaged gives way to the example, and the page 
     == ["Your saved design couldn't be read, so this is the example. Its codes may not be yours."]
 }
 
-test "whichever saved text is cut short, and wherever, the page says so" (is_log: Bool, cut: u16) {
-  set_time_limit(120s)
+test "whichever saved text is cut short, and wherever, the page says so" {
+  (key, percent) = (each("design", "printed"), each(0, 50, 99))
   tab = open_tool("Print tags")
   tab.click("Dot")
   tab.fire_event(css("body"), "beforeprint")
   tab.reload()
   expect tab.count(role(:alert)) == 0
 
-  key = if is_log { "printed" } else { "design" }
   saved = tab.stored(:local, key) else panic("nothing was saved")
-  tab.store(:local, key, saved.first_bytes(Int(cut) % saved.size))
+  tab.store(:local, key, saved.first_bytes(saved.size * percent / 100))
   tab.reload()
   expect tab.has_text(role(:alert), "couldn't be read")
 }

@@ -9,6 +9,7 @@ import ./workshop
 live saved = storage.slot("printed", PrintLog(), from_text: PrintLog.from_text)
 
 pub live log = @saved.value
+pub live is_unreadable = @saved.is_unreadable
 pub live has_stranded_tags = @log.has_stranded_tags(workshop.design, workshop.today)
 
 pub fn record(batch: Batch) {
@@ -23,5 +24,8 @@ pub fn give_up_stranded_tags() {
 
 pub fn go_back_to(printed: Design) {
   in_use = @log.marks_in_use(printed, workshop.today)
-  workshop.change(it => it = go_back(it, printed, in_use))
+
+  // The example that stands in for a lost design has nothing of the supervisor's to keep.
+  is_lost = workshop.is_unreadable
+  workshop.change(it => it = if is_lost { copy printed } else { go_back(it, printed, in_use) })
 }

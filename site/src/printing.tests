@@ -1,6 +1,7 @@
 // The warnings about printed tags, over the weeks that their items are kept.
+import json
 import test_tabs { BrowserTab, css, role, wait }
-import ./helpers { choose_check, keep_for, open_tool, show_tool }
+import ./helpers { choose_check, keep_for, lodge, open_design, open_tool, show_tool }
 
 with test_tabs
 
@@ -178,4 +179,15 @@ test "a log that can't be read doesn't start the serials again unannounced" {
   expect tab.texts(role(:alert)) == [
     "The record of printed tags couldn't be read, so every place's serials start from 1 again. Check which tags are in use before you print.",
   ]
+}
+
+test "a design that can't be read comes back whole from the log" {
+  tab = open_design(lodge)
+  show_tool(tab, "Print tags")
+  print(tab)
+  tab.store(:local, "design", "")
+  tab.reload()
+  expect tab.count(role(:alert)) == 2
+  tab.click("Go back to the printed scheme")
+  expect tab.count(role(:alert)) == 0 and tab.stored(:local, "design") == json.encode(lodge)
 }

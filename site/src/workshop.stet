@@ -25,6 +25,7 @@ data SampleWish { place: Int, age: Int, serial: Int }
 var wish = SampleWish { place: 0, age: 0, serial: 19 }
 
 pub live design = @saved.value
+pub live is_unreadable = @saved.is_unreadable
 pub live can_undo = @history.can_undo()
 pub live can_redo = @history.can_redo()
 
