@@ -126,3 +126,12 @@ test "the browser's own Print command uses up serials too" {
   tab.fire_event(css("body"), "beforeprint")
   expect tab.is_visible("Go on from 22")
 }
+
+test "the sheet stays with its place when Undo brings back one that's above it" {
+  tab = open_tool("Your resort")
+  tab.click("Remove Pool")
+  show_tool(tab, "Print tags")
+  tab.type("Place", "Marina")
+  tab.click("Undo")
+  expect tab.texts(css(".label:first-child .where")) == ["Marina"]
+}
