@@ -135,3 +135,21 @@ test "the sheet stays with its place when Undo brings back one that's above it" 
   tab.click("Undo")
   expect tab.texts(css(".label:first-child .where")) == ["Marina"]
 }
+
+test "whichever place another tab removes, the sheet is never for one that wasn't chosen" {
+  removed = each("Pool", "Front desk", "Restaurant", "Kids' club", "Marina", "Tennis courts")
+  (printer, editor) = (open_tool("Print tags"), open_tool("Your resort"))
+  printer.type("Place", "Restaurant")
+  printer.type("How many", "1")
+  editor.click("Remove {removed}")
+  editor.click("Digits")
+  if removed == "Restaurant" {
+    expect printer.texts(css(".tool [role=alert]")) == ["Choose a place."]
+    expect printer.is_disabled("Print") and printer.count(css(".sheet")) == 0
+    printer.type("Place", "Pool")
+    expect printer.texts(css(".label .where")) == ["Pool"]
+  } else {
+    expect printer.texts(css(".label .where")) == ["Restaurant"]
+    expect printer.value("Place") == if removed is "Pool" | "Front desk" { "1" } else { "2" }
+  }
+}
