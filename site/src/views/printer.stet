@@ -1,7 +1,7 @@
 import icons { Icon }
 import time { Date }
 import ../batch { Batch, Obstacle, largest_batch }
-import ../design { Design, Tag }
+import ../design { Design, Place, Tag }
 import ../desk { Desk }
 import ../printing
 import ../wording { date_text, item_text }
@@ -10,19 +10,26 @@ import ./sheets { Sheets }
 type Plan = ready(List<Tag>) | blocked(Text)
 
 pub view Printer(desk: Desk) {
-  var place = 0
+  // Undo or another tab can move the places about, so a position wouldn't do.
+  var chosen = desk.scheme.design.places[0]
   var date: Date? = Date.from_day_number(desk.today)
   var first: Int? = next_serial(desk, 0, Date.from_day_number(desk.today))
   var count: Int? = one_sheet(desk.scheme.design)
 
   live design = desk.scheme.design
+  live place = position_of(@design, @chosen)
   live batch = batch_of(@place, @date, @first, @count)
-  live plan = plan_for(desk, @batch)
+  live plan = plan_for(desk, @place, @batch)
   live next = next_serial(desk, @place, @date)
   live is_reprint = @batch is some(wanted) and printing.log.is_reprint(@design, wanted)
   live is_forgotten = @batch is some(wanted) and printing.log.forgotten_serial(wanted.day) > 0
 
   fn start_from_next() { @first = next_serial(desk, @place, @date) }
+
+  fn choose(at: Int?) {
+    @chosen = @design.places[at else return]
+    start_from_next()
+  }
 
   // The sheets stay as they are afterward, in case the printer jams or the dialog is canceled.
   fn record() {
@@ -56,7 +63,7 @@ pub view Printer(desk: Desk) {
     <div class="order screen-only">
       <label>
         "Place"
-        <select value={edit @place} on.change={start_from_next()}>
+        <select value={@place} on.change={choose(value)}>
           for at, choice in @design.places key at { <option value="{at}">{choice.title()}</option> }
         </select>
       </label>
@@ -103,17 +110,26 @@ pub view Printer(desk: Desk) {
 
 fn one_sheet(design: Design) -> Int { min(design.label.per_sheet(), design.serials_a_day()) }
 
-fn next_serial(desk: Desk, place: Int, date: Date?) -> Int {
-  chosen = desk.scheme.design.places.get(place) else return 1
+// A new alphabet gives a place a new mark, so the mark only tells namesakes apart.
+fn position_of(design: Design, place: Place) -> Int? {
+  is_alone = design.places.count(other => other.name == place.name) == 1
+  design.places.find_where(
+    other => other.name == place.name and (is_alone or other.mark == place.mark)
+  )
+}
+
+fn next_serial(desk: Desk, place: Int?, date: Date?) -> Int {
+  at = place else return 1
   day = date else return 1
-  printing.log.last_serial(chosen, day.day_number()) + 1
+  printing.log.last_serial(desk.scheme.design.places[at], day.day_number()) + 1
 }
 
-fn batch_of(place: Int, date: Date?, first: Int?, count: Int?) -> Batch? {
-  Batch { place, day: (try date).day_number(), first: try first, count: try count }
+fn batch_of(place: Int?, date: Date?, first: Int?, count: Int?) -> Batch? {
+  Batch { place: try place, day: (try date).day_number(), first: try first, count: try count }
 }
 
-fn plan_for(desk: Desk, wanted: Batch?) -> Plan {
+fn plan_for(desk: Desk, place: Int?, wanted: Batch?) -> Plan {
+  if place is none { return :blocked(explain(desk, :no_such_place)) }
   batch = wanted else return :blocked("Fill in the date, the first serial and how many tags.")
   :ready(batch.tags(desk) catch obstacle { return :blocked(explain(desk, obstacle)) })
 }

@@ -153,3 +153,12 @@ test "whichever place another tab removes, the sheet is never for one that wasn'
     expect printer.value("Place") == if removed is "Pool" | "Front desk" { "1" } else { "2" }
   }
 }
+
+test "two places with one name each get their own tags" {
+  tab = open_tool("Your resort")
+  tab.type("Name of place 5", "Pool")
+  show_tool(tab, "Print tags")
+  expect tab.texts(css(".label:first-child .code .place")) == ["P"]
+  tab.type("Place", "4")
+  expect tab.texts(css(".label:first-child .code .place")) == ["M"]
+}
