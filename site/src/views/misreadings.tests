@@ -1,5 +1,6 @@
 // The counts here come from a separate program, which listed the whole shelf and read each code.
-import test_tabs { css, open_tab }
+import test_tabs { css, open_tab, wait }
+import ../grouping { bare }
 import ../helpers { choose_check, choose_serial_width }
 
 with test_tabs
@@ -53,5 +54,21 @@ test "a bar's parts are as wide as their counts" {
   for (part, count) in [("names_nothing", 496.0), ("passes", 239.0)] {
     expect (tab.bounding_box(css("#trial-leap .{part}")).width - bar.width * count / 735.0).abs()
       < 1.0
+  }
+}
+
+test "the search finds a code or its misreading as it's shown, or with no separators" {
+  tab = open_tab("/")
+  tab.click(each("By part", "Threes", "Dot", "Space"))
+  row = tab.texts(css("#examples tbody tr:nth-child(2) .code"))
+  for shown in row {
+    for typed in [copy shown, bare(shown).utf8_lossy()] {
+      tab.type(css("#examples input[type=search]"), "nothing")
+      wait(1s)
+      expect tab.count(css("#examples .code")) == 0
+      tab.type(css("#examples input[type=search]"), typed)
+      wait(1s)
+      expect tab.texts(css("#examples .code")).has(shown)
+    }
   }
 }
