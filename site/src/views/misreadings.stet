@@ -63,17 +63,29 @@ view TrialBar(trial: Trial) {
   </li>
 }
 
-data Row { id: Text, mistake: Text, code: Text, misreading: Text, taken_for: Text }
+// The search looks in these fields, so each code is here both as it's shown and with no separators.
+data Row {
+  id: Text,
+  mistake: Text,
+  code: Text,
+  misreading: Text,
+  bare_code: Text,
+  bare_misreading: Text,
+  taken_for: Text,
+}
+
 Row is fields.Fields
 
 fn row(design: Design, trial: Trial, mix_up: MixUp) -> Row {
-  code = mix_up.code.utf8_lossy()
+  bare_code = mix_up.code.utf8_lossy()
   note = if is_unusual(design, mix_up.taken_for) { " (unusually high)" } else { "" }
   Row {
-    id: "{trial.mistake.name} {code}",
+    id: "{trial.mistake.name} {bare_code}",
     mistake: trial.mistake.title,
-    code,
-    misreading: mix_up.misreading.utf8_lossy(),
+    code: design.grouped(mix_up.code),
+    misreading: design.grouped(mix_up.misreading),
+    bare_code,
+    bare_misreading: mix_up.misreading.utf8_lossy(),
     taken_for: tag_text(design, mix_up.taken_for) + note,
   }
 }
@@ -82,8 +94,8 @@ view Examples(design: Design, survey: Survey) {
   live rows = survey.trials.flat_map(trial => trial.examples.map(it => row(design, trial, it)))
   live columns = [
     data_table.column("mistake", "Mistake", filter: true),
-    data_table.column("code", "On the tag"),
-    data_table.column("misreading", "Read as"),
+    data_table.column("code", "On the tag", also_shows: ["bare_code"]),
+    data_table.column("misreading", "Read as", also_shows: ["bare_misreading"]),
     data_table.column("taken_for", "Passes as", sortable: false),
   ]
   var query = data_table.Query { page_size: 10 }
@@ -106,12 +118,8 @@ view Examples(design: Design, survey: Survey) {
     >
       view cell(it, field) {
         match field {
-          "code" => <Code design={design} text={design.grouped(it.code)}/>
-          "misreading" => <Code
-            design={design}
-            text={design.grouped(it.misreading)}
-            original={it.code}
-          />
+          "code" => <Code design={design} text={it.code}/>
+          "misreading" => <Code design={design} text={it.misreading} original={it.bare_code}/>
           else => "{@table.cell_text(it, field)}"
         }
       }
