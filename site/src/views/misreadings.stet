@@ -106,7 +106,7 @@ view Examples(design: Design, survey: Survey) {
       <hgroup>
         <h2>"Misreadings that pass as another item"</h2>
         <p>
-          "The desk would accept each of these without a murmur. Up to {most_examples} of a kind are shown."
+          "The desk would take each of these for a valid code. Up to {most_examples} of a kind are shown."
         </p>
       </hgroup>
     </header>
