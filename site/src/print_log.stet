@@ -179,7 +179,7 @@ fn Run.is_stranded(self, design: Design, today: Int) -> Bool {
 
 // Giving up on a run excuses the changes that had been made by then, and no later ones.
 fn PrintLog.excuses(self, run: Run, design: Design) -> Bool {
-  // The lemmas below leave out the runs that are excused, so this keeps that exception narrow.
+  // `unwarned_tag_reads_back` leaves out the runs that are excused, so this keeps them few.
   claim if result { run.is_given_up }
 
   run.is_given_up
