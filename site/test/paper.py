@@ -5,19 +5,13 @@ A page test has the print styles but no paper, so only this sees the paper's siz
 shrinking to fit, and a blank sheet between two full ones.
 """
 import base64
-import functools
-import http.server
-import json
-import os
 import re
-import shutil
-import signal
-import subprocess
 import sys
 import tempfile
-import threading
-import time
 import zlib
+
+sys.dont_write_bytecode = True
+from chromium import Chromium, serve_site
 
 A4, LETTER = (210.0, 297.0), (215.9, 279.4)
 
@@ -52,49 +46,6 @@ SET_UP = """(async () => {
   while (document.querySelectorAll(".label").length != 2 * %(count)d) await settle();
   for (const label of document.querySelectorAll(".label")) label.style.background = "#f00";
 })()"""
-
-
-class Chromium:
-    """One tab, driven through the DevTools pipe, which is file descriptors 3 and 4."""
-
-    def __init__(self, program, profile):
-        # It has its sandbox unless Stet's own tests have been told to do without.
-        sandbox = ["--no-sandbox"] if os.environ.get("STET_NO_BROWSER_SANDBOX") == "1" else []
-        self.process = subprocess.Popen(
-            ["sh", "-c", 'exec "$@" 3<&0 4>&1 </dev/null >/dev/null 2>&1', "sh", program,
-             "--headless", "--remote-debugging-pipe", "--disable-background-networking",
-             f"--user-data-dir={profile}", *sandbox],
-            stdin=subprocess.PIPE, stdout=subprocess.PIPE)
-        self.unread, self.calls, self.session = b"", 0, {}
-
-    def open(self, address):
-        target = self.call("Target.createTarget", url=address)
-        self.session = self.call("Target.attachToTarget", **target, flatten=True)
-        while not self.evaluate("document.querySelector('[role=tab]') != null"):
-            time.sleep(0.05)
-
-    def call(self, method, **params):
-        self.calls += 1
-        request = {"id": self.calls, "method": method, "params": params, **self.session}
-        self.process.stdin.write(json.dumps(request).encode() + b"\0")
-        self.process.stdin.flush()
-        while True:
-            while b"\0" not in self.unread:
-                self.unread += self.process.stdout.read1() or sys.exit("Chromium has gone.")
-            message, self.unread = self.unread.split(b"\0", 1)
-            reply = json.loads(message)
-            if reply.get("id") == self.calls:
-                assert "error" not in reply, reply
-                return reply["result"]
-
-    def evaluate(self, script):
-        reply = self.call("Runtime.evaluate", expression=script, awaitPromise=True)
-        assert "exceptionDetails" not in reply, reply
-        return reply["result"].get("value")
-
-    def close(self):
-        self.process.terminate()
-        self.process.wait()
 
 
 def red_boxes(drawing, paper_height):
@@ -146,20 +97,11 @@ def check(browser, label, paper, count, extent):
 
 
 def main():
-    names = [os.environ.get("CHROME_PATH"), os.environ.get("CHROME"), "chromium", "google-chrome"]
-    program = next(filter(None, map(shutil.which, filter(None, names))), None)
-    if program is None:
-        sys.exit("This needs Chromium, as the page tests do.")
-
-    signal.signal(signal.SIGALRM, lambda *_: sys.exit("The page didn't finish in time."))
-    signal.alarm(240)
-    files = functools.partial(http.server.SimpleHTTPRequestHandler, directory=os.environ["SITE"])
-    server = http.server.ThreadingHTTPServer(("127.0.0.1", 0), files)
-    threading.Thread(target=server.serve_forever, daemon=True).start()
+    address = serve_site()
     with tempfile.TemporaryDirectory(ignore_cleanup_errors=True) as profile:
-        browser = Chromium(program, profile)
+        browser = Chromium(profile)
         try:
-            browser.open(f"http://127.0.0.1:{server.server_port}/")
+            browser.open(address)
             for label, sheet in SHEETS.items():
                 check(browser, label, *sheet)
         finally:
