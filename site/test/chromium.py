@@ -36,12 +36,15 @@ class Chromium:
             ["sh", "-c", 'exec "$@" 3<&0 4>&1 </dev/null >/dev/null 2>&1', "sh", program,
              "--headless", "--remote-debugging-pipe", "--disable-background-networking",
              f"--user-data-dir={profile}", *sandbox],
-            stdin=subprocess.PIPE, stdout=subprocess.PIPE)
+            stdin=subprocess.PIPE, stdout=subprocess.PIPE, start_new_session=True)
         self.unread, self.calls, self.session = b"", 0, {}
 
-    def open(self, address):
-        target = self.call("Target.createTarget", url=address)
+    def open(self, address, first_script=""):
+        target = self.call("Target.createTarget", url="about:blank")
         self.session = self.call("Target.attachToTarget", **target, flatten=True)
+        self.call("Page.enable")
+        self.call("Page.addScriptToEvaluateOnNewDocument", source=first_script)
+        self.call("Page.navigate", url=address)
         while not self.evaluate("document.querySelector('[role=tab]') != null"):
             time.sleep(0.05)
 
@@ -66,4 +69,9 @@ class Chromium:
 
     def close(self):
         self.process.terminate()
+        self.process.wait()
+
+    def kill(self):
+        """Ends all of this browser's processes, with no chance to save anything."""
+        os.killpg(self.process.pid, signal.SIGKILL)
         self.process.wait()
