@@ -1,7 +1,8 @@
 // The warnings about printed tags, over the weeks that their items are kept.
 import json
 import test_tabs { BrowserTab, css, role, wait }
-import ./helpers { choose_check, keep_for, lodge, open_design, open_tool, show_tool }
+import ./example { example }
+import ./helpers { choose_check, day, keep_for, lodge, open_design, open_tool, show_tool }
 
 with test_tabs
 
@@ -190,4 +191,36 @@ test "a design that can't be read comes back whole from the log" {
   expect tab.count(role(:alert)) == 2
   tab.click("Go back to the printed scheme")
   expect tab.count(role(:alert)) == 0 and tab.stored(:local, "design") == json.encode(lodge)
+}
+
+type Event = print | print_in_earlier_version | crash
+
+// Earlier versions keep their log in :local, and a crash can undo any save that's made there.
+test "whichever version printed a sheet, and in any order, no crash frees its serials" {
+  events = [each(Event.all), each(Event.all), each(Event.all), Event.crash]
+  tab = open_tool("Print tags")
+  var next = 1, earlier_text: Text? = none
+  for event in events {
+    match event {
+      :print => {
+        tab.type("First serial", "{next}")
+        print(tab)
+        next += 21
+      }
+      :print_in_earlier_version => {
+        var earlier = PrintLog.from_text(tab.stored(:local, "printed") else "") else PrintLog()
+        today = day("2027-03-01")
+        earlier.record(example, Batch { place: 0, day: today, first: next, count: 21 }, today)
+        earlier_text = json.encode(earlier)
+        tab.store(:local, "printed", earlier_text)
+        next += 21
+      }
+      :crash => {
+        tab.store(:local, "printed", earlier_text)
+        tab.reload()
+        show_tool(tab, "Print tags")
+        expect tab.value("First serial") == "{next}"
+      }
+    }
+  }
 }
