@@ -80,6 +80,7 @@ test "whichever saved text is cut short, and wherever, the page says so" {
 
   saved = tab.stored(:local, key) else panic("nothing was saved")
   tab.store(:local, key, saved.first_bytes(saved.size * percent / 100))
+  tab.store_file("printed", none)
   tab.reload()
   expect tab.has_text(role(:alert), "couldn't be read")
 }

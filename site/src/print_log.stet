@@ -62,6 +62,26 @@ pub fn PrintLog.from_text(text: Str) -> PrintLog? {
   log
 }
 
+// Puts back the sheets that a copy of the log has, and this one has lost. Neither need be the
+// newer.
+pub fn PrintLog.recover(edit self, backup: PrintLog) {
+  claim every printer: Design {
+    every tag: Tag {
+      @has(printer, tag) == ((old self).has(printer, tag) or backup.has(printer, tag))
+    }
+  }
+
+  // A run is no less on record for having been given up.
+  known = Set.of(@runs.map(run => Run { ..run, is_given_up: false }))
+  lost = backup.runs.filter(run => not known.has(Run { ..run, is_given_up: false }))
+  if not lost.is_empty() {
+    (@design, @kept_design) = (backup.design, backup.kept_design)
+  }
+
+  @runs.extend(lost)
+  if backup.forgotten is some(gone) { @forget(gone) }
+}
+
 // A place is the same one after it's been renamed, or been given a new mark.
 fn Run.is_for(self, place: Place, day: Int) -> Bool {
   @day == day and (@mark == place.mark or @name == place.name)
@@ -155,9 +175,13 @@ fn PrintLog.forget_old_runs(edit self, design: Design, today: Int) {
   gone = @runs.filter(run => not run.is_kept(design, today))
   day = gone.map(run => run.day).max() else return
   last = gone.map(run => run.last).max() else return
-  earlier = @forgotten else Forgotten { day, last }
-  @forgotten = Forgotten { day: max(earlier.day, day), last: max(earlier.last, last) }
+  @forget(Forgotten { day, last })
   @runs.retain(run => run.is_kept(design, today))
+}
+
+fn PrintLog.forget(edit self, gone: Forgotten) {
+  earlier = @forgotten else gone
+  @forgotten = Forgotten { day: max(earlier.day, gone.day), last: max(earlier.last, gone.last) }
 }
 
 // An item may be on the shelf for as long as either its tag or the design says.

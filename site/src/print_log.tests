@@ -164,3 +164,15 @@ test "a new tag can repeat one that was printed with its parts in another order"
     == MisreadTag { code: bare("7-08-09"), name: "Spa", day: friday, serial: 9 }
   expect log.repeated_tag(desk, tags[8..]) is none
 }
+
+test "a lost log comes back whole from its copy, and an older copy undoes nothing" {
+  var log = log_of([spa_batch]), lost = PrintLog()
+  log.record(lodge, Batch { ..spa_batch, day: friday + 31 }, friday + 31)
+  older = copy log
+  log.give_up_stranded_tags(Design { ..lodge, keep_days: 5 }, friday + 31)
+  expect log.forgotten is not none and log.runs[0].is_given_up
+  lost.recover(log)
+  expect lost == log
+  lost.recover(older)
+  expect lost == log
+}

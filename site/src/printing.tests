@@ -1,6 +1,6 @@
 // The warnings about printed tags, over the weeks that their items are kept.
 import json
-import test_tabs { BrowserTab, css, role, wait }
+import test_tabs { BrowserTab, css, open_blank_tab, role, wait }
 import ./example { example }
 import ./helpers { choose_check, day, keep_for, lodge, open_design, open_tool, show_tool }
 
@@ -60,6 +60,7 @@ test "tags that an earlier version of the page printed are watched too" {
   earlier = stored.replace(`"is_given_up":false,"keep_days":90`, `"is_given_up":false`)
   expect earlier != stored
   tab.store(:local, "printed", earlier)
+  tab.store_file("printed", none)
   tab.reload()
   expect not is_warning(tab)
   keep_for(tab, "30")
@@ -108,6 +109,7 @@ test "a browser that can't save the log says so, and still warns until it's clos
   print(tab)
   expect tab.is_visible("Go on from 22")
   expect tab.has_text(role(:alert), "Your changes couldn't be saved on this device.")
+  expect tab.has_text(css("body"), "This browser may forget its latest sheets if it crashes.")
 }
 
 test "after a change is kept, a sheet that repeats a code on the shelf still brings a warning" {
@@ -174,6 +176,7 @@ test "a log that can't be read doesn't start the serials again unannounced" {
   tab = open_tool("Print tags")
   print(tab)
   tab.store(:local, "printed", (tab.stored(:local, "printed") else "").first_bytes(200))
+  tab.store_file("printed", each(none, some("[".bytes)))
   tab.reload()
   show_tool(tab, "Print tags")
   expect tab.value("First serial") == "1"
@@ -223,4 +226,28 @@ test "whichever version printed a sheet, and in any order, no crash frees its se
       }
     }
   }
+}
+
+test "a log that can't be read comes back from its copy" {
+  tab = open_tool("Print tags")
+  print(tab)
+  tab.store(:local, "printed", "[")
+  tab.reload()
+  show_tool(tab, "Print tags")
+  expect tab.value("First serial") == "22" and tab.count(role(:alert)) == 0
+}
+
+// What the version before this one saved, once it had printed Pool's first sheet.
+const earlier_log = `{"runs":[{"layout":LAYOUT,"name":"Pool","mark":"P","day":20878,"last":21,"is_given_up":false,"keep_days":90}],"design":DESIGN}`
+
+test "a sheet that the earlier version printed is on record, and can be printed again" {
+  tab = open_blank_tab()
+  text = earlier_log.replace("LAYOUT", json.encode(example.layout))
+  tab.store(:local, "printed", text.replace("DESIGN", json.encode(example)))
+  tab.visit("/")
+  show_tool(tab, "Print tags")
+  expect tab.value("First serial") == "22"
+  tab.type("First serial", "1")
+  expect tab.has_text(css(".alert.warning"), "Serials up to 21 have been sent")
+  expect tab.is_enabled("Print again") and tab.texts(css(".label .code"))[0] == "P-P1-01-S"
 }

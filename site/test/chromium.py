@@ -67,11 +67,18 @@ class Chromium:
         assert "exceptionDetails" not in reply, reply
         return reply["result"].get("value")
 
+    def quit(self):
+        """Closes the browser as a person would, which lets it save."""
+        self.session = {}
+        self.call("Browser.close")
+        self.process.wait()
+
     def close(self):
         self.process.terminate()
         self.process.wait()
 
     def kill(self):
         """Ends all of this browser's processes, with no chance to save anything."""
-        os.killpg(self.process.pid, signal.SIGKILL)
+        if self.process.returncode is None:
+            os.killpg(self.process.pid, signal.SIGKILL)
         self.process.wait()

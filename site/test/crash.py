@@ -4,6 +4,7 @@
 A page test's browser never loses what it has stored, so only this can show it.
 """
 import contextlib
+import json
 import sys
 import tempfile
 import time
@@ -49,15 +50,50 @@ def press_print(browser):
     browser.evaluate('named("button", "Print").click()')
 
 
+def use_print_command(browser):
+    browser.call("Page.printToPDF")
+
+
+def crash_after_each_way_of_printing(profile, address):
+    for offer, print_sheet in [("1 is P-P1-01-S", press_print), ("22 is P-P1-0P-E", use_print_command)]:
+        with doomed_browser(profile, address) as browser:
+            expect_offer(browser, offer)
+            print_sheet(browser)
+            time.sleep(2)
+    with doomed_browser(profile, address) as browser:
+        expect_offer(browser, "43 is P-P1-1B-4")
+
+
+def crash_with_a_large_log(profile, address):
+    with doomed_browser(profile, address) as browser:
+        browser.evaluate(f"localStorage.setItem('printed', {json.dumps(large_earlier_log())})")
+        time.sleep(2)  # The text has to reach the browser from its tab.
+        browser.quit()
+    with doomed_browser(profile, address) as browser:
+        expect_offer(browser, "22 is P-P1-0P-E")
+        press_print(browser)
+        time.sleep(2)
+    with doomed_browser(profile, address) as browser:
+        expect_offer(browser, "43 is P-P1-1B-4")
+
+
+def large_earlier_log():
+    """Pool's first sheet among 15,000 others, as the earlier version saved them."""
+    layout = {
+        "alphabet": {"characters": "0123456789ABCDEFGHJKMNPQRSTVWXYZ"},
+        "order": ["place", "date", "serial"],
+        "place_width": 1, "dating": {"count": 2}, "serial_width": 2, "check": "luhn",
+    }
+    run = {"layout": layout, "mark": "P", "last": 21, "is_given_up": False, "keep_days": 90}
+    runs = [{**run, "name": f"Hut {n}", "day": 20877 - n % 90} for n in range(15_000)]
+    return json.dumps({"runs": runs + [{**run, "name": "Pool", "day": 20878}]}, separators=",:")
+
+
 def main():
     address = serve_site()
-    with tempfile.TemporaryDirectory(ignore_cleanup_errors=True) as profile:
-        with doomed_browser(profile, address) as browser:
-            expect_offer(browser, "1 is P-P1-01-S")
-            press_print(browser)
-            time.sleep(2)
-        with doomed_browser(profile, address) as browser:
-            expect_offer(browser, "22 is P-P1-0P-E")
+    for trial in [crash_after_each_way_of_printing, crash_with_a_large_log]:
+        with tempfile.TemporaryDirectory(ignore_cleanup_errors=True) as profile:
+            trial(profile, address)
 
 
 main()
