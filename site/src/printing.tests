@@ -112,7 +112,11 @@ test "a browser that can't save the log says so, and still warns until it's clos
   expect tab.has_text(css("body"), "This browser may forget its latest sheets if it crashes.")
 }
 
-test "after a change is kept, a sheet that repeats a code on the shelf still brings a warning" {
+fn first_code(tab: BrowserTab) -> List<Text> { tab.texts(css(".label:first-child .code")) }
+
+fn refusal(tab: BrowserTab) -> List<Text> { tab.texts(css(".tool [role=alert] span")) }
+
+fn print_february_and_shorten_the_period() -> BrowserTab {
   tab = open_tool("Print tags")
   tab.type("Date style", "Day of the month, DD")
   keep_for(tab, "27")
@@ -122,16 +126,53 @@ test "after a change is kept, a sheet that repeats a code on the shelf still bri
   print(tab)
   keep_for(tab, "14")
   tab.click("Keep my changes")
+  tab
+}
 
+test "after a change is kept, a sheet that repeats a code on the shelf is refused" {
+  tab = print_february_and_shorten_the_period()
   tab.type("Date", "2027-03-05")
-  expect tab.texts(css(".label:first-child .code")) == ["P-05-01-7"]
-  expect tab.texts(css(".tool .alert")) == [
-    "P-05-01-7 may already be on a tag that's in use, for Pool, 5 Feb 2027, item 1. Start from a higher serial, so that two items don't share a code.",
-  ]
+  expect tab.is_disabled("Print") and tab.count(css(".label")) == 0
+  expect refusal(tab)
+    == ["This sheet is refused, since P-05-01-7 may be on the tag for Pool, 5 Feb 2027, item 1."]
+  before = tab.stored(:local, "printed")
+  print(tab)
+  expect tab.stored(:local, "printed") == before
+
   tab.type("First serial", "21")
   expect tab.has_text(css(".tool .alert"), "5 Feb 2027, item 21.")
+  tab.click("Go on from 22")
+  expect tab.count(css(".tool .alert")) == 0 and first_code(tab) == ["P-05-0P-W"]
+  print(tab)
+  expect tab.is_visible("Go on from 43") and first_code(tab) == ["P-05-0P-W"]
+}
+
+test "a code can be printed again once its tag has left the shelf, and no sooner" {
+  fourth = reopen_after(print_february_and_shorten_the_period(), 3)
+  fourth.type("Date", "2027-03-05")
+  expect fourth.is_disabled("Print")
+  fifth = reopen_after(fourth, 1)
+  expect fifth.is_enabled("Print") and first_code(fifth) == ["P-05-01-7"]
+}
+
+fn give_marks(tab: BrowserTab, pool: Str, marina: Str) {
+  show_tool(tab, "Your resort")
+  tab.type("Mark for Pool", pool)
+  tab.type("Mark for Marina", marina)
+  show_tool(tab, "Print tags")
+}
+
+test "a place that's given another's mark can't print that place's codes" {
+  tab = open_tool("Print tags")
+  print(tab)
+  give_marks(tab, "W", "P")
+  tab.click("Keep my changes")
+  tab.type("Place", "Marina")
+  tab.type("First serial", "21")
+  expect tab.is_disabled("Print") and tab.count(css(".label")) == 0
+  expect tab.has_text(css(".tool [role=alert]"), "Pool, 1 Mar 2027, item 21.")
   tab.type("First serial", "22")
-  expect tab.count(css(".tool .alert")) == 0
+  expect tab.is_enabled("Print") and first_code(tab) == ["P-P1-0P-E"]
 }
 
 test "after a change is kept, the box doesn't quietly take a printed tag for another item" {
