@@ -1,6 +1,7 @@
 // All that the supervisor chooses. A design may be unsound, and scheme.stet decides that.
 import json { Json }
 import time { DayNumber }
+import unicode
 import ./digits { number_from }
 import ./grouping { Grouping, Separator, bare }
 import ./labels { Label }
@@ -38,6 +39,11 @@ pub data Tag { place: Int, day: DayNumber, serial: Int }
 
 pub fn place_title(name: Str) -> Text {
   if name.is_blank() { "Unnamed place" } else { name.trim() }
+}
+
+// Case makes no difference, and nor do spaces at either end.
+pub fn is_same_name(one: Str, other: Str) -> Bool {
+  unicode.name_key(one) == unicode.name_key(other)
 }
 
 pub fn Place.title(self) -> Text { place_title(@name) }

@@ -3,7 +3,7 @@
 import json { Json }
 import time { DayNumber }
 import ./batch { Batch }
-import ./design { Design, Place, Tag, mark_number }
+import ./design { Design, Place, Tag, is_same_name, mark_number }
 import ./desk { Desk, days_ahead, numbers_read_back }
 import ./grouping { bare }
 import ./layout { Layout }
@@ -294,6 +294,32 @@ pub fn PrintLog.repeated_tag(self, desk: Desk, tags: [Tag]) -> MisreadTag? {
 
 fn bare_codes(design: Design, tags: [Tag]) -> List<List<u8>> {
   tags.map(tag => bare(design.shown_code(tag)))
+}
+
+// The only source of the tags on a sheet.
+pub fn PrintLog.tags_to_print(self, desk: Desk, batch: Batch) -> List<Tag> { batch.tags(desk) }
+
+// Whatever changes have been kept, a code that's printed is on no other item's tag on the shelf.
+pub proof fn no_code_on_two_items(
+  log: PrintLog,
+  run: Run,
+  printer: Design,
+  tag: Tag,
+  code: Text,
+  desk: Desk,
+  batch: Batch,
+  fresh: Tag,
+) {
+  spec design = desk.scheme.design
+
+  require log.runs.has(run) and run.has(printer, tag) and printer.code(tag) == code
+  require desk.today <= tag.day + max(printer.keep_days, design.keep_days)
+  require log.tags_to_print(desk, batch) returns tags and tags.has(fresh)
+  require design.code(fresh) is some(fresh_code) and bare(fresh_code) == bare(code)
+
+  claim is_same_name(printer.places[tag.place].name, design.places[fresh.place].name)
+    and tag.day == fresh.day
+    and tag.serial == fresh.serial
 }
 
 // While there's no warning, and none was waved away, a printed tag reads as the place, date and

@@ -1,4 +1,5 @@
 import ./helpers { day, lodge }
+import ./layout { Order }
 import ./scheme { Scheme }
 
 const friday = day("2027-01-08")
@@ -175,4 +176,74 @@ test "a lost log comes back whole from its copy, and an older copy undoes nothin
   expect lost == log
   lost.recover(older)
   expect lost == log
+}
+
+type Change = none_at_all | swap_marks | rename(u8) | keep(u8) | wait(u8) | swap_parts | check(Bool)
+data Request { change: Change, is_spa: Bool, age: u8, first: u8, count: u8 }
+
+// A tag as it was on paper, or as it would have been if its serial hadn't been skipped.
+data Paper { code: Text, item: Text, day: Int, keep_days: Int, is_skipped: Bool }
+
+fn paper(design: Design, tag: Tag, is_skipped: Bool = false) -> Paper {
+  Paper {
+    code: bare(design.shown_code(tag)).utf8_lossy(),
+    item: "{design.places[tag.place].name.trim().lower_ascii()} {tag.day} {tag.serial}",
+    day: tag.day,
+    keep_days: design.keep_days,
+    is_skipped,
+  }
+}
+
+// A skipped serial counts as used, but not against a tag that's replacing itself.
+fn is_allowed(shelf: [Paper], design: Design, batch: Batch) -> Bool {
+  List.filled_by(batch.count, at => batch.first + at).all(serial => {
+    fresh = paper(design, Tag { place: batch.place, day: batch.day, serial })
+    same_code = shelf.filter(it => it.code == fresh.code)
+    printed = same_code.filter(it => not it.is_skipped)
+    (if printed.is_empty() { same_code } else { printed }).all(it => it.item == fresh.item)
+  })
+}
+
+test "a sheet is refused just when one of its codes is another item's" (requests: List<Request>) {
+  var log = PrintLog(), shelf = List<Paper>(), design = lodge, today: Int = friday
+  design.layout = Layout { ..design.layout, dating: :count(1), serial_width: 1 }
+  design.places[0].busiest_week = [0; 7]
+  design.keep_days = 9
+  for request in requests {
+    match request.change {
+      :none_at_all => {}
+      :swap_marks => {
+        mark = copy design.places[0].mark
+        design.places[0].mark = replace(edit design.places[1].mark, mark)
+      }
+      :rename(name) => design.places[0].name = ["Pool", " POOL", "Lido"][name % 3]
+      :keep(days) => design.keep_days = Int(days) % 9 + 1
+      :wait(days) => today += Int(days) % 6
+      :swap_parts =>
+        design.layout.order = Order.of(design.layout.order.reversed()) else panic("lost")
+      :check(is_sum) => design.layout.check = if is_sum { :sum } else { :luhn }
+    }
+
+    log.give_up_stranded_tags(design, today)
+    desk = Desk(Scheme.accept(design) else panic("refused"), today)
+    place = if request.is_spa { 1 } else { 0 }
+    date = if request.age % 2 == 0 { desk.first_day() } else { desk.last_day() }
+    batch = Batch {
+      place,
+      day: date,
+      first: Int(request.first) % 7 + 1,
+      count: Int(request.count) % 3 + 1,
+    }
+
+    kept = shelf.filter(it => today <= it.day + max(it.keep_days, design.keep_days))
+    tags = log.tags_to_print(desk, batch) catch _ { [] }
+    expect tags.is_empty() != is_allowed(kept, design, batch)
+    if tags.is_empty() { continue }
+
+    log.record(design, batch, today)
+    shelf = kept
+    for serial in 1..batch.first + batch.count {
+      shelf.push(paper(design, Tag { place, day: date, serial }, is_skipped: serial < batch.first))
+    }
+  }
 }

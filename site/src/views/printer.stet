@@ -131,7 +131,7 @@ fn batch_of(place: Int?, date: Date?, first: Int?, count: Int?) -> Batch? {
 fn plan_for(desk: Desk, place: Int?, wanted: Batch?) -> Plan {
   if place is none { return :blocked(explain(desk, :no_such_place)) }
   batch = wanted else return :blocked("Fill in the date, the first serial and how many tags.")
-  :ready(batch.tags(desk) catch obstacle { return :blocked(explain(desk, obstacle)) })
+  :ready(printing.log.tags_to_print(desk, batch) catch obstacle { return :blocked(explain(desk, obstacle)) })
 }
 
 fn explain(desk: Desk, obstacle: Obstacle) -> Text {
