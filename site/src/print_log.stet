@@ -1,5 +1,6 @@
 // The tags that have been sent to the printer. A scheme can't stop one serial from being printed
-// twice, or itself from being changed while its tags are on the shelf, so this warns of both.
+// twice, or itself from being changed while its tags are on the shelf, so this warns of both. It
+// refuses a sheet that would put one code on two items.
 import json { Json }
 import time { DayNumber }
 import ./batch { Batch }
@@ -11,8 +12,9 @@ import ./layout { Layout }
 // A design's period, or 0 in a run that was saved before runs had their own.
 type PrintedDays = Int where 0 <= it <= 3650
 
-// The serials from 1 to `last` count as used, at one place on one day. `keep_days` is the period
-// that their tags were printed with, and promise, whatever becomes of the design's.
+// The serials from `first` to `last` were printed, at one place on one day, and those below count
+// as used too. `keep_days` is the period that their tags were printed with, and promise, whatever
+// becomes of the design's.
 pub data Run {
   layout: Layout,
   name: Text,
@@ -21,6 +23,7 @@ pub data Run {
   last: Int,
   is_given_up: Bool,
   keep_days: PrintedDays = 0,
+  first: Int = 1,
 }
 
 Run is Json
@@ -84,7 +87,7 @@ pub fn PrintLog.recover(edit self, backup: PrintLog) {
 
 // A place is the same one after it's been renamed, or been given a new mark.
 fn Run.is_for(self, place: Place, day: Int) -> Bool {
-  @day == day and (@mark == place.mark or @name == place.name)
+  @day == day and (@mark == place.mark or is_same_name(@name, place.name))
 }
 
 // Whether the run stands for a tag that the design `printer` made.
@@ -95,7 +98,7 @@ pub spec fn Run.has(self, printer: Design, tag: Tag) -> Bool {
     and @name == place.name
     and @mark == place.mark
     and @day == tag.day
-    and tag.serial <= @last
+    and @first <= tag.serial <= @last
 }
 
 pub spec fn PrintLog.has(self, printer: Design, tag: Tag) -> Bool {
@@ -153,21 +156,47 @@ pub fn PrintLog.record(edit self, design: Design, batch: Batch, today: Int) {
   }
 
   place = design.places[batch.place]
-  last = max(batch.first + batch.count - 1, @last_serial(place, batch.day))
   run = Run {
     layout: design.layout,
     name: place.name,
     mark: place.mark,
     day: batch.day,
-    last,
+    first: batch.first,
+    last: batch.first + batch.count - 1,
     is_given_up: false,
     keep_days: design.keep_days,
   }
 
   @forget_old_runs(design, today)
-  @runs.retain(other => Run { ..other, last } != run)
-  @runs.push(run)
+  joined = run.joined_with(@runs)
+  @runs.retain(other => not run.adjoins(other))
+  @runs.push(joined)
   @design = design
+}
+
+// Stretches the run over each of the others that it adjoins.
+fn Run.joined_with(self, others: [Run]) -> Run {
+  claim result == Run { ..self, first: result.first, last: result.last }
+  claim result.first <= @first and @last <= result.last
+  claim every other in others {
+    if @adjoins(other) { result.first <= other.first and other.last <= result.last }
+  }
+
+  var first = @first, last = @last
+  for other in others {
+    if @adjoins(other) {
+      (first, last) = (min(first, other.first), max(last, other.last))
+    }
+  }
+
+  Run { ..self, first, last }
+}
+
+// Whether the two differ only in their serials, and leave no gap between them.
+fn Run.adjoins(self, other: Run) -> Bool {
+  Run { ..other, first: @first, last: @last } == self
+    and other.first - 1 <= @last
+    and @first - 1 <= other.last
 }
 
 // This keeps the log small, however many years it's used for.
@@ -287,17 +316,98 @@ pub fn PrintLog.misread_tag(self, desk: Desk, codes: [List<u8>]) -> MisreadTag? 
   none
 }
 
-// Finds another item's tag whose code one of these new tags would repeat.
-pub fn PrintLog.repeated_tag(self, desk: Desk, tags: [Tag]) -> MisreadTag? {
-  @misread_tag(desk, bare_codes(desk.scheme.design, tags))
+// The runs on the shelf that could share a code with this batch's place and date.
+fn PrintLog.runs_near(self, desk: Desk, batch: Batch) -> List<Run> {
+  design = desk.scheme.design
+  @runs.filter(run => {
+    run.is_kept(design, desk.today)
+      and if run.layout == design.layout {
+        mark_number(run.layout, run.mark) == design.place_number(batch.place)
+          and design.stamp(run.day) == design.stamp(batch.day)
+      } else {
+        run.layout.length() == design.layout.length()
+      }
+  })
 }
 
-fn bare_codes(design: Design, tags: [Tag]) -> List<List<u8>> {
-  tags.map(tag => bare(design.shown_code(tag)))
+// If the run printed this tag's code, that was for the same item.
+spec fn Run.leaves_room_for(self, design: Design, tag: Tag) -> Bool {
+  if design.code(tag) is some(code)
+      and @serial_in(bare(code)) is some(serial)
+      and serial >= @first {
+    @day == tag.day and serial == tag.serial and is_same_name(@name, design.places[tag.place].name)
+  } else {
+    true
+  }
 }
 
-// The only source of the tags on a sheet.
-pub fn PrintLog.tags_to_print(self, desk: Desk, batch: Batch) -> List<Tag> { batch.tags(desk) }
+// Finds another item's tag that has this new tag's code. A skipped serial counts as such a tag,
+// unless the new one only replaces itself.
+fn repeated_tag(runs: [Run], design: Design, tag: Tag) -> MisreadTag? {
+  claim if result is none {
+    every run in runs { run.leaves_room_for(design, tag) }
+  }
+
+  code = bare(design.shown_code(tag))
+  var skipped: MisreadTag? = none, is_replacement = false
+  for run in runs {
+    serial = run.serial_in(code) else continue
+    is_printed = serial >= run.first
+    if run.day == tag.day
+        and serial == tag.serial
+        and is_same_name(run.name, design.places[tag.place].name) {
+      is_replacement = is_replacement or is_printed
+      continue
+    }
+
+    other = MisreadTag { code, name: run.name, day: run.day, serial }
+    if is_printed { return other }
+    if skipped is none { skipped = other }
+  }
+
+  if is_replacement { none } else { skipped }
+}
+
+// The only source of the tags on a sheet. It fails with an Obstacle, or with the first tag on the
+// shelf whose code the sheet would repeat.
+pub fn PrintLog.tags_to_print(self, desk: Desk, batch: Batch) -> List<Tag> {
+  claim if succeeds { batch.tags(desk) returns tags and result == tags }
+  claim if succeeds {
+    every tag in result {
+      every run in @runs_near(desk, batch) { run.leaves_room_for(desk.scheme.design, tag) }
+    }
+  }
+
+  tags = batch.tags(desk)
+  runs = @runs_near(desk, batch)
+  for tag in tags {
+    if repeated_tag(runs, desk.scheme.design, tag) is some(other) { fail other }
+  }
+
+  tags
+}
+
+// The lowest serial above the batch's first from which as many tags would repeat no other item's.
+pub fn PrintLog.next_clear_serial(self, desk: Desk, batch: Batch) -> Int? {
+  design = desk.scheme.design
+  runs = @runs_near(desk, batch)
+
+  // Under one layout, the answer for a serial changes only where some run starts or ends.
+  is_one_layout = runs.all(run => run.layout == design.layout)
+  edges = runs.flat_map(run => [run.first, run.last + 1])
+
+  var first = batch.first + 1, serial = first
+  while first <= design.serials_a_day() - batch.count + 1 {
+    if serial == first + batch.count { return first }
+    tag = Tag { place: batch.place, day: batch.day, serial }
+    serial += 1
+    if repeated_tag(runs, design, tag) is none { continue }
+    if is_one_layout { serial = try edges.filter(edge => edge >= serial).min() }
+    first = serial
+  }
+
+  none
+}
 
 // Whatever changes have been kept, a code that's printed is on no other item's tag on the shelf.
 pub proof fn no_code_on_two_items(
@@ -317,9 +427,12 @@ pub proof fn no_code_on_two_items(
   require log.tags_to_print(desk, batch) returns tags and tags.has(fresh)
   require design.code(fresh) is some(fresh_code) and bare(fresh_code) == bare(code)
 
+  claim tag.day == fresh.day and tag.serial == fresh.serial
   claim is_same_name(printer.places[tag.place].name, design.places[fresh.place].name)
-    and tag.day == fresh.day
-    and tag.serial == fresh.serial
+
+  prove fresh.place == batch.place and fresh.day == batch.day
+  prove run.serial_in(bare(code)) == tag.serial
+  prove log.runs_near(desk, batch).has(run)
 }
 
 // While there's no warning, and none was waved away, a printed tag reads as the place, date and
@@ -395,14 +508,23 @@ pub proof fn unwarned_batch_is_new(
 
   require log.runs.has(run) and run.has(printer, tag) and printer.code(tag) == code
   require desk.today <= tag.day + printer.keep_days
-  require batch.tags(desk) returns tags
+  require log.tags_to_print(desk, batch) returns tags
     and 0 <= at < tags.size
     and not log.is_reprint(design, batch)
-    and log.repeated_tag(desk, tags) is none
+
+  // It always does, short of running out of memory, but the prover can't see that.
+  require is_same_name(run.name, design.places[batch.place].name) returns _
 
   claim design.code(batch.tags(desk)[at]) is some(fresh) and bare(fresh) != bare(code)
 
-  if batch.tags(desk) returns tags and bare(design.shown_code(tags[at])) == bare(code) {
-    unwarned_reading_is_right(log, run, printer, tag, code, desk, bare_codes(design, tags))
+  prove run.day == tag.day and run.last >= tag.serial and run.name == printer.places[tag.place].name
+  if log.tags_to_print(desk, batch) returns tags
+      and design.code(tags[at]) is some(fresh)
+      and bare(fresh) == bare(code) {
+    prove tags[at] == Tag { place: batch.place, day: batch.day, serial: batch.first + at }
+    no_code_on_two_items(log, run, printer, tag, code, desk, batch, tags[at])
+    prove is_same_name(run.name, design.places[batch.place].name)
+    prove tag.day == batch.day
+    prove tag.serial >= batch.first
   }
 }

@@ -160,10 +160,14 @@ test "a new tag can repeat one that was printed with its parts in another order"
   desk = Desk(Scheme.accept(design) else panic("refused"), friday)
 
   // The eighth item of 9 January is now 7-08-09, which was the ninth of 8 January.
-  tags = Batch { ..spa_batch, day: friday + 1 }.tags(desk)
-  expect log.repeated_tag(desk, tags)
-    == MisreadTag { code: bare("7-08-09"), name: "Spa", day: friday, serial: 9 }
-  expect log.repeated_tag(desk, tags[8..]) is none
+  batch = Batch { ..spa_batch, day: friday + 1 }
+  names_that_tag = log.tags_to_print(desk, batch).is_empty() catch MisreadTag(found) {
+    found == MisreadTag { code: bare("7-08-09"), name: "Spa", day: friday, serial: 9 }
+  }
+
+  expect names_that_tag
+  expect log.tags_to_print(desk, Batch { ..batch, first: 9, count: 13 }).size == 13
+  expect log.next_clear_serial(desk, batch) == 9
 }
 
 test "a lost log comes back whole from its copy, and an older copy undoes nothing" {
@@ -238,6 +242,9 @@ test "a sheet is refused just when one of its codes is another item's" (requests
     kept = shelf.filter(it => today <= it.day + max(it.keep_days, design.keep_days))
     tags = log.tags_to_print(desk, batch) catch _ { [] }
     expect tags.is_empty() != is_allowed(kept, design, batch)
+    higher = List.filled_by(10 - batch.count - batch.first, at => batch.first + 1 + at)
+    expect log.next_clear_serial(desk, batch)
+      == higher.first_where(first => is_allowed(kept, design, Batch { ..batch, first }))
     if tags.is_empty() { continue }
 
     log.record(design, batch, today)

@@ -49,6 +49,9 @@ fn warn_of_no_backup() {
   toasts.show("This browser may forget its latest sheets if it crashes.", kind: :error)
 }
 
+// A tab that was frozen may not have heard of another's latest sheet.
+pub fn catch_up() { @saved.read_again() }
+
 pub fn record(batch: Batch) {
   (design, today) = (copy workshop.design, workshop.today)
   change(it => it.record(design, batch, today))

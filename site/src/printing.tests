@@ -110,6 +110,10 @@ test "a browser that can't save the log says so, and still warns until it's clos
   expect tab.is_visible("Go on from 22")
   expect tab.has_text(role(:alert), "Your changes couldn't be saved on this device.")
   expect tab.has_text(css("body"), "This browser may forget its latest sheets if it crashes.")
+  tab.type("Place", "Marina")
+  print(tab)
+  tab.type("Place", "Pool")
+  expect tab.value("First serial") == "22"
 }
 
 fn first_code(tab: BrowserTab) -> List<Text> { tab.texts(css(".label:first-child .code")) }
@@ -173,6 +177,52 @@ test "a place that's given another's mark can't print that place's codes" {
   expect tab.has_text(css(".tool [role=alert]"), "Pool, 1 Mar 2027, item 21.")
   tab.type("First serial", "22")
   expect tab.is_enabled("Print") and first_code(tab) == ["P-P1-0P-E"]
+}
+
+test "two places that have had one mark can each replace their own tags, and no others" {
+  tab = open_tool("Print tags")
+  print(tab)
+  give_marks(tab, "W", "P")
+  tab.type("Place", "Marina")
+  print(tab)
+  expect tab.is_enabled("Print again") and first_code(tab) == ["P-P1-0P-E"]
+
+  give_marks(tab, "P", "M")
+  tab.type("First serial", "1")
+  expect tab.is_enabled("Print again") and first_code(tab) == ["P-P1-01-S"]
+  expect tab.has_text(css(".tool .warning"), "Print them again only to replace spoiled tags.")
+  tab.type("First serial", "2")
+  expect tab.has_text(css(".tool [role=alert]"), "Marina, 1 Mar 2027, item 22.")
+  expect tab.is_visible("Go on from 43")
+}
+
+test "skipped serials count as used, and a refusal says when no higher serial would do" {
+  tab = open_tool("Print tags")
+  tab.type("First serial", "983")
+  print(tab)
+  give_marks(tab, "W", "P")
+  tab.type("Place", "Marina")
+  tab.type("First serial", "1")
+  expect refusal(tab) == [
+    "This sheet is refused, since P-P1-01-S may be on the tag for Pool, 1 Mar 2027, item 1. No higher serial leaves room for this many tags.",
+  ]
+  expect tab.count(css(".tool .alert button")) == 0
+  tab.type("How many", "20")
+  tab.click("Go on from 1,004")
+  expect tab.is_enabled("Print")
+}
+
+test "a tab that hasn't heard of another's sheet still won't print its codes" {
+  set_time_limit(120s)
+  tab = open_tool("Print tags")
+  var other_design = example, other_log = PrintLog()
+  other_design.places[0].name = "Lido"
+  today = day("2027-03-01")
+  other_log.record(other_design, Batch { place: 0, day: today, first: 1, count: 21 }, today)
+  tab.store(:local, "printed", json.encode(other_log), is_heard: false)
+  expect tab.count(css(".label")) == 21
+  if each(true, false) { tab.click("Print") } else { tab.set_printing(true) }
+  expect tab.count(css(".label")) == 0 and tab.stored(:local, "printed") == json.encode(other_log)
 }
 
 test "after a change is kept, the box doesn't quietly take a printed tag for another item" {

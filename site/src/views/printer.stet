@@ -3,11 +3,12 @@ import time { Date }
 import ../batch { Batch, Obstacle, largest_batch }
 import ../design { Design, Place, Tag }
 import ../desk { Desk }
+import ../print_log { MisreadTag }
 import ../printing
 import ../wording { date_text, item_text }
 import ./sheets { Sheets }
 
-type Plan = ready(List<Tag>) | blocked(Text)
+type Plan = ready(List<Tag>) | blocked(Text) | refused(older: MisreadTag, next_clear: Int?)
 
 pub view Printer(desk: Desk) {
   // Undo or another tab can move the places about, so a position wouldn't do.
@@ -33,6 +34,7 @@ pub view Printer(desk: Desk) {
 
   // The sheets stay as they are afterward, in case the printer jams or the dialog is canceled.
   fn record() {
+    printing.catch_up()
     if @plan is :ready(_) and @batch is some(printed) { printing.record(printed) }
   }
 
@@ -72,14 +74,14 @@ pub view Printer(desk: Desk) {
       <label>"How many" <input inputmode="numeric" value={edit @count}/></label>
       <button
         class="primary"
-        disabled={@plan is :blocked(_)}
+        disabled={@plan is not :ready(_)}
         on.click={
           record()
-          Window.print()
+          if @plan is :ready(_) { Window.print() }
         }
       >
         <Icon name={icons.printer}/>
-        if @is_reprint { "Print again" } else { "Print" }
+        if @is_reprint and @plan is not :refused(_, _) { "Print again" } else { "Print" }
       </button>
     </div>
     if @is_reprint and @plan is :ready(_) {
@@ -94,15 +96,20 @@ pub view Printer(desk: Desk) {
         </button>
       </p>
     }
-    if @plan is :ready(tags) and printing.log.repeated_tag(desk, tags) is some(other) {
-      <p class="alert warning screen-only" role="status">
-        "{@design.grouped(other.code)} may already be on a tag that's in use, for "
-        "{item_text(other.name, other.day, other.serial)}. "
-        "Start from a higher serial, so that two items don't share a code."
-      </p>
-    }
     match @plan {
       :blocked(why) => <p class="alert danger" role="alert">{why}</p>
+      :refused(older, next_clear) => <p class="alert danger" role="alert">
+        <span>
+          "This sheet is refused, since {@design.grouped(older.code)} may be on the tag for "
+          "{item_text(older.name, older.day, older.serial)}."
+          if next_clear is none { " No higher serial leaves room for this many tags." }
+        </span>
+        if next_clear is some(serial) {
+          <button class="small screen-only" on.click={@first = serial}>
+            "Go on from {serial.with_commas()}"
+          </button>
+        }
+      </p>
       :ready(tags) => <Sheets design={@design} tags={tags}/>
     }
   </section>
@@ -131,7 +138,14 @@ fn batch_of(place: Int?, date: Date?, first: Int?, count: Int?) -> Batch? {
 fn plan_for(desk: Desk, place: Int?, wanted: Batch?) -> Plan {
   if place is none { return :blocked(explain(desk, :no_such_place)) }
   batch = wanted else return :blocked("Fill in the date, the first serial and how many tags.")
-  :ready(printing.log.tags_to_print(desk, batch) catch obstacle { return :blocked(explain(desk, obstacle)) })
+  tags = printing.log.tags_to_print(desk, batch) catch why {
+    return match why {
+      Obstacle(obstacle) => :blocked(explain(desk, obstacle))
+      MisreadTag(older) => :refused(older, printing.log.next_clear_serial(desk, batch))
+    }
+  }
+
+  :ready(tags)
 }
 
 fn explain(desk: Desk, obstacle: Obstacle) -> Text {

@@ -37,8 +37,9 @@ pub view Tools() {
           <p>"A refused scheme can't be used. Mend it above, and this will come back."</p>
         </div>
         (:tester, some(desk)) => <Tester desk={desk}/>
-        (:printer, _) if printing.is_loading =>
-          <p class="muted">"Reading the record of printed tags…"</p>
+        (:printer, _) if printing.is_loading => <p class="muted">
+          "Reading the record of printed tags…"
+        </p>
         (:printer, some(desk)) => <Printer key={desk.today} desk={desk}/>
         (:handout, some(desk)) => <Handout desk={desk}/>
         (:misreadings, some(desk)) => <Misreadings desk={desk}/>
