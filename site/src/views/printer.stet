@@ -60,6 +60,7 @@ pub view Printer(desk: Desk) {
           "{@design.label.per_sheet()} labels of {@design.label.size_text()} fit on each "
           "{@design.label.paper.title} sheet. Print at 100%, with no margins."
         </p>
+        <p>"Print a place's tags from one browser, since two know nothing of each other's tags."</p>
       </hgroup>
     </header>
     <div class="order screen-only">

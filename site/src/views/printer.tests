@@ -162,3 +162,11 @@ test "two places with one name each get their own tags" {
   tab.type("Place", "4")
   expect tab.texts(css(".label:first-child .code .place")) == ["M"]
 }
+
+test "the advice to print from one browser is on the screen, and not on paper" {
+  advice = "Print a place's tags from one browser, since two know nothing of each other's tags."
+  tab = open_tool("Print tags")
+  expect tab.is_visible(advice)
+  tab.set_printing(true)
+  expect not tab.is_visible(advice)
+}
