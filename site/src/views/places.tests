@@ -1,5 +1,5 @@
 import test_tabs { css }
-import ../helpers { open_tool, sample_code }
+import ../helpers { open_tool, sample_code, show_tool }
 
 with test_tabs
 
@@ -71,4 +71,22 @@ test "a rush that no serial could carry points to the alphabet" {
 test "each day's field is filled by its share of the worst day" {
   tab = open_tool("Your resort")
   expect (tab.attribute("Front desk on Saturday", "style") else "").contains("100% 50%")
+}
+
+test "two places with one name are refused, even after a reload, until one is renamed" {
+  tab = open_tool("Your resort")
+  tab.type("Name of place 5", " pool")
+  for _ in 0..2 {
+    expect tab.is_visible("Scheme refused") and tab.value("Name of place 5") == " pool"
+    expect tab.texts(css(".reason > *"))
+      == ["More than one place is named “Pool”.", "Rename one under Your resort."]
+    show_tool(tab, "Print tags")
+    tab.fire_event(css("body"), "beforeprint")
+    expect tab.count(css(".label")) == 0 and tab.stored(:local, "printed") is none
+    tab.reload()
+    show_tool(tab, "Your resort")
+  }
+
+  tab.type("Name of place 5", "Pool bar")
+  expect tab.is_visible("Scheme accepted")
 }
