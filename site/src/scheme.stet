@@ -1,7 +1,7 @@
 // Whether a design is accepted. Only a Scheme can print tags or read codes, and only this file can
 // make one.
 import ./dating { stamps_differ }
-import ./design { Design, Tag }
+import ./design { Design, Tag, is_same_name }
 import ./grouping { bare }
 
 // Each Int is a position in the design's places.
@@ -75,4 +75,13 @@ pub proof fn every_item_has_a_code(scheme: Scheme, tag: Tag, weekday: Int) {
   require 0 <= tag.place < scheme.design.places.size and 0 <= weekday < 7
   require 1 <= tag.serial <= scheme.design.places[tag.place].busiest_week[weekday]
   claim scheme.design.code(tag) is not none
+}
+
+// A place's name is enough to tell the desk which shelf to go to.
+pub proof fn no_name_is_shared(scheme: Scheme, one: Int, other: Int) {
+  spec places = scheme.design.places
+
+  require 0 <= one < other < places.size
+
+  claim not is_same_name(places[one].name, places[other].name)
 }

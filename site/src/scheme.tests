@@ -1,5 +1,5 @@
 import ./dating { Dating }
-import ./design { KeepDays }
+import ./design { KeepDays, Place }
 import ./helpers { day, lodge }
 
 test "a tag's code has its mark, its date and its serial" {
@@ -37,4 +37,26 @@ test "each place needs a mark of its own" {
   expect problems(design) == [:shared_mark(0, 1)]
   design.places.clear()
   expect problems(design) == [:no_places]
+}
+
+// The names in each row are the same as each other, and differ from those in every other row.
+const names: List<List<Text>> = [
+  ["Pool", "pool", " POOL  ", "Pool\u{a0}"],
+  ["Pool bar"],
+  ["Poolbar"],
+  ["Café", "CAFÉ"],
+  ["Cafe"],
+  ["", " "],
+]
+
+test "a scheme is accepted just when its places' names all differ" (picks: [(u8, u8); 3]) {
+  var design = Design { ..lodge, places: [] }
+  for at, (row, spelling) in picks {
+    same = names[Int(row) % names.size]
+    name = same[Int(spelling) % same.size]
+    design.places.push(Place { name, mark: "{at}", busiest_week: [0; 7] })
+  }
+
+  rows = Set.of(picks.map(pick => Int(pick.0) % names.size))
+  expect (Scheme.accept(design) is not none) == (rows.size == 3)
 }
