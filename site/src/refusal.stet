@@ -13,15 +13,25 @@ pub type Remedy =
   | choose_marks
   | add_place
 
-pub data Refusal { reason: Text, remedy: Remedy? }
+// `advice` is given where there's no remedy.
+pub data Refusal { reason: Text, remedy: Remedy?, advice: Text = "Try a larger alphabet." }
 
-// Problems that have the same remedy are told once.
+// Problems that have the same remedy are told once, and so is each name that's shared.
 pub fn refusals(design: Design) -> List<Refusal> {
-  var told = List<Refusal>()
+  var told = List<Refusal>(), shared_names = Set<Text>()
   for problem in problems(design) {
+    if problem is :shared_name(_, _) {
+      _ = shared_names.add(reason_for(design, problem))
+      continue
+    }
+
     remedy = remedy_for(design, problem)
     if told.any(earlier => earlier.remedy == remedy) { continue }
     told.push(Refusal { reason: reason_for(design, problem), remedy })
+  }
+
+  for reason in shared_names {
+    told.push(Refusal { reason, remedy: none, advice: "Rename one under Your resort." })
   }
 
   told
@@ -40,6 +50,9 @@ fn reason_for(design: Design, problem: Problem) -> Text {
     }
     :shared_mark(first, second) =>
       "{design.places[first].title()} and {design.places[second].title()} have the same mark."
+    :shared_name(first, _) if design.places[first].name.is_blank() =>
+      "More than one place has no name."
+    :shared_name(first, _) => "More than one place is named “{design.places[first].title()}”."
   }
 }
 
@@ -57,6 +70,7 @@ fn remedy_for(design: Design, problem: Problem) -> Remedy? {
   layout = design.layout
   match problem {
     :no_places => :add_place
+    :shared_name(_, _) => none
     :repeats_too_soon => {
       widths: List<CountWidth> = [1, 2, 3, 4]
       :count_days(try widths.first_where(width => {

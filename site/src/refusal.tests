@@ -27,7 +27,19 @@ test "taking the remedies gets a design accepted" (
   extra: u8,
 ) {
   var design = Design { ..lodge, layout: choices.layout(), keep_days }
-  for _ in 0..extra % 40 { marks.add_place(edit design, "Villa") }
+  for number in 0..extra % 40 { marks.add_place(edit design, "Villa {number}") }
   for refusal in refusals(design) { (refusal.remedy else panic("no remedy")).apply(edit design) }
   expect problems(design).is_empty()
+}
+
+test "each shared name is told once, and hides no other problem" {
+  var design = lodge
+  for name in ["POOL", "", "pool ", " ", "spa", "Gym"] { marks.add_place(edit design, name) }
+  design.places[7].busiest_week[0] = 10_000
+  expect refusals(design).map(refusal => refusal.reason) == [
+    "Gym would have no code for 9,901 items on Monday.",
+    "More than one place is named “Pool”.",
+    "More than one place has no name.",
+    "More than one place is named “Spa”.",
+  ]
 }

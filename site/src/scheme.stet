@@ -1,5 +1,6 @@
 // Whether a design is accepted. Only a Scheme can print tags or read codes, and only this file can
 // make one.
+import unicode
 import ./dating { stamps_differ }
 import ./design { Design, Tag, is_same_name }
 import ./grouping { bare }
@@ -11,6 +12,7 @@ pub type Problem =
   | runs_out(Int)
   | bad_mark(Int)
   | shared_mark(Int, Int)
+  | shared_name(Int, Int)
 
 pub spec fn is_sound(design: Design) -> Bool {
   design.keep_days < design.cycle()
@@ -21,6 +23,9 @@ pub spec fn is_sound(design: Design) -> Bool {
 spec fn is_sound_place(design: Design, at: Int) -> Bool {
   design.place_number(at) is not none
     and (every earlier in 0..at { design.place_number(earlier) != design.place_number(at) })
+    and (every earlier in 0..at {
+      not is_same_name(design.places[earlier].name, design.places[at].name)
+    })
     and every count in design.places[at].busiest_week { count <= design.serials_a_day() }
 }
 
@@ -30,9 +35,11 @@ pub fn problems(design: Design) -> List<Problem> {
   var found = List<Problem>()
   if design.places.is_empty() { found.push(:no_places) }
   if design.cycle() <= design.keep_days { found.push(:repeats_too_soon) }
+  names = design.places.map(place => unicode.name_key(place.name))
   for at, place in design.places {
     if place.busiest_week.any(count => count > design.serials_a_day()) { found.push(:runs_out(at)) }
     if mark_problem(design, at) is some(problem) { found.push(problem) }
+    if names[..at].find(names[at]) is some(earlier) { found.push(:shared_name(earlier, at)) }
   }
 
   found

@@ -1,5 +1,5 @@
 // Going back to the scheme that printed the latest tags.
-import ./design { Design, Place, mark_number }
+import ./design { Design, Place, is_same_name, mark_number }
 import ./marks { fill_marks }
 
 // Puts back the settings and the marks, and keeps what's been entered about the resort. `in_use`
@@ -38,6 +38,12 @@ fn find_former_self(place: Place, printed: [Place], in_use: [Text]) -> Int? {
   if printed.find_where(was => was.name == place.name) is some(namesake) {
     return printed.find_where(was => was.name == place.name and was.mark == place.mark)
       else namesake
+  }
+
+  // This place would otherwise come back beside itself, and the two would share a name.
+  if printed.find_where(was => in_use.has(was.mark) and is_same_name(was.name, place.name))
+      is some(respelled) {
+    return respelled
   }
 
   // A new name is undone only where tags show the old one. The figures have to match too, since a

@@ -36,7 +36,7 @@ view Reason(refusal: Refusal) {
         {remedy.title()}
       </button>
     } else {
-      <b>"Try a larger alphabet."</b>
+      <b>{refusal.advice}</b>
     }
   </p>
 }

@@ -1,7 +1,7 @@
 import icons { Icon }
 import time { Date }
 import ../batch { Batch, Obstacle, largest_batch }
-import ../design { Design, Place, Tag }
+import ../design { Design, Tag }
 import ../desk { Desk }
 import ../print_log { MisreadTag }
 import ../printing
@@ -12,13 +12,13 @@ type Plan = ready(List<Tag>) | blocked(Text) | refused(older: MisreadTag, next_c
 
 pub view Printer(desk: Desk) {
   // Undo or another tab can move the places about, so a position wouldn't do.
-  var chosen = desk.scheme.design.places[0]
+  var chosen = desk.scheme.design.places[0].name
   var date: Date? = Date.from_day_number(desk.today)
   var first: Int? = next_serial(desk, 0, Date.from_day_number(desk.today))
   var count: Int? = one_sheet(desk.scheme.design)
 
   live design = desk.scheme.design
-  live place = position_of(@design, @chosen)
+  live place = @design.places.find_where(it => it.name == @chosen)
   live batch = batch_of(@place, @date, @first, @count)
   live plan = plan_for(desk, @place, @batch)
   live next = next_serial(desk, @place, @date)
@@ -28,7 +28,7 @@ pub view Printer(desk: Desk) {
   fn start_from_next() { @first = next_serial(desk, @place, @date) }
 
   fn choose(at: Int?) {
-    @chosen = @design.places[at else return]
+    @chosen = @design.places[at else return].name
     start_from_next()
   }
 
@@ -117,14 +117,6 @@ pub view Printer(desk: Desk) {
 }
 
 fn one_sheet(design: Design) -> Int { min(design.label.per_sheet(), design.serials_a_day()) }
-
-// A new alphabet gives a place a new mark, so the mark only tells namesakes apart.
-fn position_of(design: Design, place: Place) -> Int? {
-  is_alone = design.places.count(other => other.name == place.name) == 1
-  design.places.find_where(
-    other => other.name == place.name and (is_alone or other.mark == place.mark)
-  )
-}
 
 fn next_serial(desk: Desk, place: Int?, date: Date?) -> Int {
   at = place else return 1

@@ -154,15 +154,6 @@ test "whichever place another tab removes, the sheet is never for one that wasn'
   }
 }
 
-test "two places with one name each get their own tags" {
-  tab = open_tool("Your resort")
-  tab.type("Name of place 5", "Pool")
-  show_tool(tab, "Print tags")
-  expect tab.texts(css(".label:first-child .code .place")) == ["P"]
-  tab.type("Place", "4")
-  expect tab.texts(css(".label:first-child .code .place")) == ["M"]
-}
-
 test "the advice to print from one browser is on the screen, and not on paper" {
   advice = "Print a place's tags from one browser, since two know nothing of each other's tags."
   tab = open_tool("Print tags")
