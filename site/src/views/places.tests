@@ -1,4 +1,4 @@
-import test_tabs { css }
+import test_tabs { BrowserTab, css }
 import ../helpers { open_tool, sample_code, show_tool }
 
 with test_tabs
@@ -89,4 +89,27 @@ test "two places with one name are refused, even after a reload, until one is re
 
   tab.type("Name of place 5", "Pool bar")
   expect tab.is_visible("Scheme accepted")
+}
+
+fn marks_shown(tab: BrowserTab) -> List<Text> {
+  List.filled_by(6, row => tab.value(css("tbody tr:nth-child({row + 1}) input.mark")))
+}
+
+test "choosing marks changes only the one that's wrong" {
+  tab = open_tool("Your resort")
+  tab.type("Name of place 4", "Playroom")
+  tab.type("Mark for Marina", "U")
+  tab.click("Choose marks for me")
+  expect marks_shown(tab) == ["P", "F", "R", "K", "M", "T"]
+}
+
+test "a shared mark stays with the place that has tags, or else where it was typed" {
+  is_printed = each(false, true)
+  tab = open_tool("Print tags")
+  if is_printed { tab.fire_event(css("body"), "beforeprint") }
+  show_tool(tab, "Your resort")
+  tab.type("Mark for Marina", "P")
+  tab.click("Choose marks for me")
+  expect marks_shown(tab).join("") == if is_printed { "PFRKMT" } else { "1FRKPT" }
+  expect tab.is_visible("Scheme accepted") and tab.count(css(".stranded")) == 0
 }
