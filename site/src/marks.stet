@@ -46,6 +46,25 @@ pub fn choose_marks(edit design: Design) {
   fill_marks(edit design.places, layout, taken)
 }
 
+// What "Choose marks for me" does. `tagged` has the places whose own tags on the shelf show their
+// mark.
+pub fn mend_marks(edit design: Design, tagged: [Place]) {
+  spec before = old design.places
+
+  claim design == Design { ..old design, places: design.places }
+  claim design.places.size == before.size
+
+  // A mark that fits, and that no other place has, never changes.
+  claim every at, place in before {
+    if mark_number(design.layout, place.mark) is not none
+        and every other in 0..before.size { other == at or before[other].mark != place.mark } {
+      design.places[at] == place
+    }
+  }
+
+  choose_marks(edit design)
+}
+
 // Chooses a mark for each place that has none.
 pub fn fill_marks(edit places: [Place], layout: Layout, take taken: List<Text>) {
   for edit place in places {

@@ -39,3 +39,27 @@ test "every place gets a mark of its own while there are enough" (choices: Choic
     expect (mark_problem(design, at) is none) == (at < design.layout.room_in(:place))
   }
 }
+
+data Entry { mark: u8, is_typed: Bool, has_tags: Bool }
+
+test "mending leaves each mark that fits with the place that has most right to it" (
+  entries: List<Entry>,
+) {
+  var design = Design { ..lodge, layout: lettered, places: [] }, tagged = List<Place>()
+  for at, entry in entries[..min(entries.size, 32)] {
+    mark = ["P", "1", "K", "7", "U", "PP", ""][entry.mark % 7]
+    place = Place { name: "Pool {at}", mark, busiest_week: [0; 7], is_mark_typed: entry.is_typed }
+    design.places.push(place)
+    if entry.has_tags { tagged.push(place) }
+  }
+
+  before = copy design.places
+  mend_marks(edit design, tagged)
+  for at in 0..before.size { expect mark_problem(design, at) is none }
+  for mark in ["P", "1", "K", "7"] {
+    var rivals = before.filter(place => place.mark == mark)
+    if rivals.any(place => tagged.has(place)) { rivals.retain(place => tagged.has(place)) }
+    if rivals.any(place => place.is_mark_typed) { rivals.retain(place => place.is_mark_typed) }
+    if rivals.first() is some(keeper) { expect design.places.has(keeper) }
+  }
+}

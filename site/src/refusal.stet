@@ -1,5 +1,5 @@
 // What to tell the supervisor about a refused design, and the smallest change that would mend it.
-import ./design { Design, weekdays }
+import ./design { Design, Place, weekdays }
 import ./layout { Layout, SerialWidth }
 import ./dating { CountWidth }
 import ./load { peak }
@@ -103,7 +103,8 @@ pub fn Remedy.title(self) -> Text {
   }
 }
 
-pub fn Remedy.apply(self, edit design: Design) {
+// `tagged` has the places whose own tags on the shelf show their mark.
+pub fn Remedy.apply(self, edit design: Design, tagged: [Place]) {
   match self {
     :count_days(width) => design.layout.dating = :count(width)
     :lengthen_serial(width) => design.layout.serial_width = width
@@ -111,7 +112,7 @@ pub fn Remedy.apply(self, edit design: Design) {
       design.layout.place_width = 2
       marks.choose_marks(edit design)
     }
-    :choose_marks => marks.choose_marks(edit design)
+    :choose_marks => marks.mend_marks(edit design, tagged)
     :add_place => marks.add_place(edit design, "Front desk")
   }
 }

@@ -32,7 +32,7 @@ view Reason(refusal: Refusal) {
   <p class="reason">
     <span>{refusal.reason}</span>
     if refusal.remedy is some(remedy) {
-      <button class="small" on.click={workshop.change(it => remedy.apply(edit it))}>
+      <button class="small" on.click={workshop.change(it => remedy.apply(edit it, []))}>
         {remedy.title()}
       </button>
     } else {
