@@ -32,8 +32,8 @@ pub fn free_mark(layout: Layout, name: Str, taken: [Text]) -> Text {
   ""
 }
 
-// Gives every place a usable mark, as far as there are enough. One that the supervisor typed stays
-// if it can.
+// Gives every place a usable mark afresh, as far as there are enough. One that the supervisor typed
+// stays if it can.
 pub fn choose_marks(edit design: Design) {
   layout = copy design.layout
   var taken = List<Text>()
@@ -62,7 +62,31 @@ pub fn mend_marks(edit design: Design, tagged: [Place]) {
     }
   }
 
-  choose_marks(edit design)
+  layout = copy design.layout
+  keeps = List.filled_by(design.places.size, at => keeps_mark(design, at, tagged))
+  for at, edit place in design.places {
+    if not keeps[at] { place.mark = "" }
+  }
+
+  taken = design.places.map(place => place.mark)
+  fill_marks(edit design.places, layout, taken)
+}
+
+// A shared mark stays with the place whose tags show it, then where it was typed, then with the
+// first.
+fn keeps_mark(design: Design, at: Int, tagged: [Place]) -> Bool {
+  place = design.places[at]
+  if mark_number(design.layout, place.mark) is none { return false }
+  for position, rival in design.places {
+    if position != at
+        and rival.mark == place.mark
+        and (not tagged.has(rival), not rival.is_mark_typed, position)
+          < (not tagged.has(place), not place.is_mark_typed, at) {
+      return false
+    }
+  }
+
+  true
 }
 
 // Chooses a mark for each place that has none.

@@ -261,8 +261,17 @@ pub fn PrintLog.marks_in_use(self, design: Design, today: Int) -> List<Text> {
   marks
 }
 
-// Stops warning of those tags, until the design changes for them again. Their serials still count
-// as used.
+// The places that have tags on the shelf with their present name and mark.
+pub fn PrintLog.tagged_places(self, design: Design, today: Int) -> List<Place> {
+  design.places.filter(place => {
+    @runs.any(run => {
+      run.mark == place.mark and run.is_kept(design, today) and is_same_name(run.name, place.name)
+    })
+  })
+}
+
+// Stops warning of stranded tags, until the design changes for them again. Their serials still
+// count as used.
 pub fn PrintLog.give_up_stranded_tags(edit self, design: Design, today: Int) {
   claim not @has_stranded_tags(design, today)
   claim every printer: Design {

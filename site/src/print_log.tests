@@ -32,6 +32,17 @@ test "tags are stranded by a change to their codes, for as long as they're kept"
   expect not log.has_stranded_tags(design, friday + 31)
 }
 
+test "a place is tagged while tags with its name and its mark are on the shelf" {
+  log = log_of([spa_batch])
+  var design = lodge
+  design.places[0].mark = "7"
+  design.places[1].name = "SPA"
+  expect log.tagged_places(design, friday + 30) == [design.places[1]]
+  expect log.tagged_places(design, friday + 31).is_empty()
+  design.places[1].mark = "1"
+  expect log.tagged_places(design, friday).is_empty()
+}
+
 test "runs whose items have gone are forgotten, but their serials don't come free" {
   var log = log_of([spa_batch])
   log.record(lodge, Batch { ..spa_batch, day: friday + 31 }, friday + 31)

@@ -28,7 +28,10 @@ test "taking the remedies gets a design accepted" (
 ) {
   var design = Design { ..lodge, layout: choices.layout(), keep_days }
   for number in 0..extra % 40 { marks.add_place(edit design, "Villa {number}") }
-  for refusal in refusals(design) { (refusal.remedy else panic("no remedy")).apply(edit design, []) }
+  for refusal in refusals(design) {
+    (refusal.remedy else panic("no remedy")).apply(edit design, [])
+  }
+
   expect problems(design).is_empty()
 }
 

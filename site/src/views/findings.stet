@@ -1,7 +1,8 @@
 import icons { Icon }
 import ../design { weekdays }
 import ../load { peak }
-import ../refusal { Refusal, refusals }
+import ../printing
+import ../refusal { Refusal, Remedy, refusals }
 import ../survey { Survey }
 import ../wording { date_text, trial_text }
 import ../workshop
@@ -32,13 +33,18 @@ view Reason(refusal: Refusal) {
   <p class="reason">
     <span>{refusal.reason}</span>
     if refusal.remedy is some(remedy) {
-      <button class="small" on.click={workshop.change(it => remedy.apply(edit it, []))}>
+      <button class="small" on.click={take_remedy(remedy)}>
         {remedy.title()}
       </button>
     } else {
       <b>{refusal.advice}</b>
     }
   </p>
+}
+
+fn take_remedy(remedy: Remedy) {
+  tagged = printing.log.tagged_places(workshop.design, workshop.today)
+  workshop.change(it => remedy.apply(edit it, tagged))
 }
 
 view BusiestWeek() {
