@@ -113,3 +113,11 @@ test "a shared mark stays with the place that has tags, or else where it was typ
   expect marks_shown(tab).join("") == if is_printed { "PFRKMT" } else { "1FRKPT" }
   expect tab.is_visible("Scheme accepted") and tab.count(css(".stranded")) == 0
 }
+
+test "a double click removes one place, and one Undo brings it back" {
+  tab = open_tool("Your resort")
+  tab.double_click("Remove Restaurant")
+  expect tab.count(css("input.name")) == 5 and tab.value("Name of place 3") == "Kids' club"
+  tab.click("Undo")
+  expect tab.count(css("input.name")) == 6 and tab.is_disabled("Undo")
+}
