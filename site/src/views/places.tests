@@ -50,9 +50,7 @@ test "names appear on the tag as they're typed" {
 
 test "a resort with no places is refused" {
   tab = open_tool("Your resort")
-  for name in ["Pool", "Front desk", "Restaurant", "Kids' club", "Marina", "Tennis courts"] {
-    tab.click("Remove {name}")
-  }
+  for name in names { tab.click("Remove {name}") }
 
   expect tab.is_visible("There are no places to find things in.")
   tab.click("Another tag")
@@ -120,4 +118,20 @@ test "a double click removes one place, and one Undo brings it back" {
   expect tab.count(css("input.name")) == 5 and tab.value("Name of place 3") == "Kids' club"
   tab.click("Undo")
   expect tab.count(css("input.name")) == 6 and tab.is_disabled("Undo")
+}
+
+const names: List<Text> = [
+  "Pool", "Front desk", "Restaurant", "Kids' club", "Marina", "Tennis courts",
+]
+
+test "whichever place is double clicked it alone goes, and the next click still counts" {
+  name = each(names)
+  tab = open_tool("Your resort")
+  tab.double_click("Remove {name}")
+  left = names.filter(other => other != name)
+  expect tab.count(css("input.name")) == 5
+  for at, other in left { expect tab.value("Name of place {at + 1}") == other }
+  tab.click("Remove {left[0]}")
+  tab.press_in("Remove {left[1]}", "enter")
+  expect tab.count(css("input.name")) == 3
 }
