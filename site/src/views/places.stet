@@ -77,10 +77,15 @@ view Cell(at: Int, field: Str) {
       on.input={set_mark(at, value)}
     />
   } else {
+    // The next place moves up under this button, where a double click's second half would land.
     <button
       class="ghost icon small"
       aria-label="Remove {place.title()}"
-      on.click={workshop.change(it => { _ = it.places.remove(at) })}
+      on.click={
+        if event.click_count <= 1 {
+          workshop.change(it => { _ = it.places.remove(at) })
+        }
+      }
     >
       <Icon name={icons.trash_2}/>
     </button>
