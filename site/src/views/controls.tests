@@ -1,4 +1,4 @@
-import test_tabs { css, open_tab }
+import test_tabs { css, open_tab, wait }
 import ../helpers { choose_check, choose_serial_width, keep_for, sample_code }
 
 with test_tabs
@@ -87,4 +87,20 @@ test "the sample's serial shrinks to one that the scheme has" {
   tab.click("Digits")
   choose_serial_width(tab, 1)
   expect tab.texts(css(".key .serial :is(dt, dd)")) == ["9", "Item 9"]
+}
+
+test "the settings that are out of sight are named, and a click brings them into view" {
+  (width, height) = each((1400, 900), (1000, 600))
+  tab = open_tab("/")
+  tab.resize(width, height)
+  sign = tab.bounding_box("Grouping and Label")
+  expect sign.y + sign.height <= F64(height)
+  expect tab.bounding_box("Label size").y > F64(height)
+
+  tab.click("Grouping and Label")
+  wait(1s)
+  for control in ["By part", "Label size"] {
+    box = tab.bounding_box(control)
+    expect 0.0 < box.y and box.y + box.height <= F64(height)
+  }
 }

@@ -1,7 +1,10 @@
 // The counts here come from a separate program, which listed the whole shelf and read each code.
 import test_tabs { css, open_tab, wait }
+import ../example { example }
 import ../grouping { bare }
-import ../helpers { choose_check, choose_serial_width }
+import ../helpers { choose_check, choose_serial_width, open_design }
+import ../layout { Layout }
+import ../marks { change_layout }
 
 with test_tabs
 
@@ -70,5 +73,23 @@ test "the search finds a code or its misreading as it's shown, or with no separa
       wait(1s)
       expect tab.texts(css("#examples .code")).has(shown)
     }
+  }
+}
+
+test "a listed misreading shows whole on a narrow screen, even with the longest code" {
+  set_time_limit(120s)
+  var design = example
+  if each(false, true) {
+    design.grouping = :twos
+    longest = Layout { ..design.layout, place_width: 2, dating: :count(4), serial_width: 4 }
+    change_layout(edit design, longest)
+  }
+
+  tab = open_design(design)
+  for width in [390, 360, 900] {
+    tab.resize(width, 800)
+    expect tab.texts(css("#examples tbody tr:first-child td")).size == 4
+    expect not tab.overflows_horizontally(css("#examples :is(td, div:has(> table))"))
+    for box in tab.bounding_boxes(css("#examples td")) { expect box.x + box.width <= F64(width) }
   }
 }
