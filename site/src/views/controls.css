@@ -31,6 +31,8 @@ section > :global(.segmented) > :global(button) { flex: 1 1 auto; padding-inline
   font-size: 1.3rem;
 }
 
+.more { display: none }
+
 /* The settings scroll by themselves, so that the tag stays in sight while they're changed. */
 @media (width > 56rem) {
   .reminder { display: none }
@@ -41,11 +43,19 @@ section > :global(.segmented) > :global(button) { flex: 1 1 auto; padding-inline
     max-height: calc(100dvh - 5.5rem);
     overflow-y: auto;
     scrollbar-width: thin;
+    scroll-padding-bottom: 3rem;
+  }
 
-    /* The first layer covers the shadow once there's no more to scroll to. */
-    background:
-      linear-gradient(transparent, var(--card) 40%) bottom / 100% 3rem no-repeat local,
-      linear-gradient(transparent, #0003) bottom / 100% 1.25rem no-repeat scroll,
-      var(--card);
+  /* This stays at the foot of the panel until the settings that it names come into view. */
+  .more {
+    position: sticky;
+    z-index: 1;
+    bottom: 0;
+    display: flex;
+    width: 100%;
+    border-width: 1px 0;
+    border-radius: 0;
+    background: color-mix(in srgb, var(--primary) 14%, var(--card));
+    color: var(--primary-text);
   }
 }

@@ -1,3 +1,4 @@
+import icons { Icon }
 import ../grouping { Grouping, Separator }
 import ../labels { Label }
 import ../workshop
@@ -41,11 +42,15 @@ pub view Controls() {
         "of 23, 29 or 31 characters."
       </small>
     </section>
+    <button class="more" on.click={Window.scroll_into_view("label-settings")}>
+      <Icon name={icons.chevrons_down}/>
+      "Grouping and Label"
+    </button>
     <section>
       <header><h2>"Grouping"</h2></header>
       <Groups/>
     </section>
-    <section>
+    <section id="label-settings">
       <header><h2>"Label"</h2></header>
       <LabelSize/>
     </section>
