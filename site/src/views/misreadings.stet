@@ -111,10 +111,10 @@ view Examples(design: Design, survey: Survey) {
       </hgroup>
     </header>
     <data_table.DataTable
+      class="in-pane"
       table={@table}
       label="Misreadings that pass"
       empty="None of those tried would pass."
-      cards={false}
     >
       view cell(it, field) {
         match field {
