@@ -119,6 +119,8 @@ pub proof fn check_is_unique(checksum: Checksum, one: [Int], other: [Int]) {
 
   last = one.size - 1
   scores = checksum.scores(one)
+
+  // The two words' scores differ only in the last, which is the check's own value.
   prove checksum.scores(other) == scores.with_item_at(last, other[last])
 }
 

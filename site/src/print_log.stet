@@ -439,7 +439,6 @@ pub proof fn no_code_on_two_items(
   claim tag.day == fresh.day and tag.serial == fresh.serial
   claim is_same_name(printer.places[tag.place].name, design.places[fresh.place].name)
 
-  prove fresh.place == batch.place and fresh.day == batch.day
   prove run.serial_in(bare(code)) == tag.serial
   prove log.runs_near(desk, batch).has(run)
 }
@@ -532,7 +531,6 @@ pub proof fn unwarned_batch_is_new(
       and bare(fresh) == bare(code) {
     prove tags[at] == Tag { place: batch.place, day: batch.day, serial: batch.first + at }
     no_code_on_two_items(log, run, printer, tag, code, desk, batch, tags[at])
-    prove is_same_name(run.name, design.places[batch.place].name)
     prove tag.day == batch.day
     prove tag.serial >= batch.first
   }

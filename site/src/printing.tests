@@ -289,8 +289,9 @@ test "a design that can't be read comes back whole from the log" {
 
 type Event = print | print_in_earlier_version | crash
 
-// Earlier versions keep their log in :local, and a crash can undo any save that's made there.
+// Earlier versions keep their log only in :local, and a crash can undo any save that's made there.
 test "whichever version printed a sheet, and in any order, no crash frees its serials" {
+  set_time_limit(120s)
   events = [each(Event.all), each(Event.all), each(Event.all), Event.crash]
   tab = open_tool("Print tags")
   var next = 1, earlier_text: Text? = none

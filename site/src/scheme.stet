@@ -37,6 +37,11 @@ pub fn problems(design: Design) -> List<Problem> {
   if design.cycle() <= design.keep_days { found.push(:repeats_too_soon) }
   names = design.places.map(place => unicode.name_key(place.name))
   for at, place in design.places {
+    invariant found.is_empty()
+      == (design.keep_days < design.cycle()
+        and design.places.size > 0
+        and every earlier in 0..at { is_sound_place(design, earlier) })
+
     if place.busiest_week.any(count => count > design.serials_a_day()) { found.push(:runs_out(at)) }
     if mark_problem(design, at) is some(problem) { found.push(problem) }
     if names[..at].find(names[at]) is some(earlier) { found.push(:shared_name(earlier, at)) }

@@ -33,9 +33,7 @@ view Reason(refusal: Refusal) {
   <p class="reason">
     <span>{refusal.reason}</span>
     if refusal.remedy is some(remedy) {
-      <button class="small" on.click={take_remedy(remedy)}>
-        {remedy.title()}
-      </button>
+      <button class="small" on.click={take_remedy(remedy)}>{remedy.title()}</button>
     } else {
       <b>{refusal.advice}</b>
     }
