@@ -4,7 +4,7 @@
 import json { Json }
 import time { DayNumber }
 import ./batch { Batch }
-import ./design { Design, Place, Tag, is_same_name, mark_number }
+import ./design { Design, Place, Tag, is_same_name, mark_number, place_title }
 import ./desk { Desk, days_ahead, numbers_read_back }
 import ./grouping { bare }
 import ./layout { Layout }
@@ -214,9 +214,9 @@ fn PrintLog.forget(edit self, gone: Forgotten) {
 }
 
 // An item may be on the shelf for as long as either its tag or the design says.
-fn Run.is_kept(self, design: Design, today: Int) -> Bool {
-  today <= @day + max(@keep_days, design.keep_days)
-}
+fn Run.kept_until(self, design: Design) -> Int { @day + max(@keep_days, design.keep_days) }
+
+fn Run.is_kept(self, design: Design, today: Int) -> Bool { today <= @kept_until(design) }
 
 // A longer period can leave no room for a date that was printed ahead, which then means an old one.
 fn Run.reads_as_printed(self, design: Design, today: Int) -> Bool {
@@ -249,6 +249,17 @@ fn name_with_mark(design: Design, mark: Str) -> Text? {
 // Whether there are tags on the shelf that this design may not read as they were printed.
 pub fn PrintLog.has_stranded_tags(self, design: Design, today: Int) -> Bool {
   @runs.any(run => run.is_stranded(design, today) and not @excuses(run, design))
+}
+
+// The places that those tags show, and the last day that any of them is on the shelf.
+pub data Stranded { places: List<Text>, last_day: Int }
+
+pub fn PrintLog.stranded_tags(self, design: Design, today: Int) -> Stranded? {
+  claim (result is not none) == @has_stranded_tags(design, today)
+
+  runs = @runs.filter(run => run.is_stranded(design, today) and not @excuses(run, design))
+  last_day = try runs.map(run => run.kept_until(design)).max()
+  Stranded { places: Set.of(runs.map(run => place_title(run.name))).keys(), last_day }
 }
 
 // The marks on the tags that are on the shelf.

@@ -19,7 +19,7 @@ pub var is_loading = true
 
 pub live log = @saved.value
 pub live is_unreadable = @saved.is_unreadable
-pub live has_stranded_tags = @log.has_stranded_tags(workshop.design, workshop.today)
+pub live stranded_tags = @log.stranded_tags(workshop.design, workshop.today)
 
 task recover {
   match await Storage.get_file(backup_key) {

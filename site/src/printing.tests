@@ -166,6 +166,43 @@ fn give_marks(tab: BrowserTab, pool: Str, marina: Str) {
   show_tool(tab, "Print tags")
 }
 
+test "the warning names the places as their tags show them, and the last date on the shelf" {
+  tab = open_tool("Print tags")
+  print(tab)
+  for (place, date) in [("Marina", "03-04"), ("Marina", "03-02"), ("Restaurant", "03-08")] {
+    tab.type("Place", place)
+    tab.type("Date", "2027-{date}")
+    print(tab)
+  }
+
+  show_tool(tab, "Your resort")
+  tab.type("Mark for Pool", "W")
+  expect tab.texts(css(".stranded span")) == [
+    "Tags that you've printed for Pool are still in use, and may no longer read as they were printed. The last of them is on the shelf through 30 May 2027.",
+  ]
+  tab.type("Name of place 5", "Jetty")
+  expect tab.has_text(css(".stranded"), "for Pool and Marina are")
+  expect tab.has_text(css(".stranded"), "through 2 Jun 2027.")
+  keep_for(tab, "100")
+  expect tab.has_text(css(".stranded"), "through 12 Jun 2027.")
+  keep_for(tab, "30")
+  expect tab.has_text(css(".stranded"), "for Pool, Marina and Restaurant are")
+  expect tab.has_text(css(".stranded"), "through 6 Jun 2027.")
+}
+
+test "the warning leaves out tags whose change was kept" {
+  tab = open_tool("Print tags")
+  print(tab)
+  tab.type("Place", "Marina")
+  tab.type("Date", "2027-03-08")
+  print(tab)
+  give_marks(tab, "P", "N")
+  tab.click("Keep my changes")
+  give_marks(tab, "W", "N")
+  expect tab.has_text(css(".stranded"), "for Pool are")
+  expect tab.has_text(css(".stranded"), "through 30 May 2027.")
+}
+
 test "a place that's given another's mark can't print that place's codes" {
   tab = open_tool("Print tags")
   print(tab)

@@ -11,6 +11,12 @@ pub fn date_text(day: DayNumber) -> Text {
   zone.format("%-d %b %Y", Date.from_day_number(day).start_of_day())
 }
 
+// As in "Pool, Marina and Spa".
+pub fn list_text(names: [Text]) -> Text {
+  if names.size < 2 { return names.join("") }
+  "{names[..names.size - 1].join(", ")} and {names[names.size - 1]}"
+}
+
 pub fn item_text(place_name: Str, day: DayNumber, serial: Int) -> Text {
   "{place_title(place_name)}, {date_text(day)}, item {serial.with_commas()}"
 }

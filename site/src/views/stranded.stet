@@ -1,14 +1,20 @@
 import icons { Icon }
+import time { DayNumber }
 import ../printing
+import ../wording { date_text, list_text }
 import ../workshop
 
 // Warns that the design has moved away from tags that are already on the shelf.
 pub view StrandedTags() {
-  if not printing.has_stranded_tags { return }
+  stranded = printing.stranded_tags else return
   <div class="alert warning stranded" role="alert">
     <Icon name={icons.triangle_alert}/>
     <span>
-      "Tags that you've printed are still in use, and may no longer read as they were printed."
+      "Tags that you've printed for {list_text(stranded.places)} are still in use, and may no "
+      "longer read as they were printed."
+      if DayNumber.of(stranded.last_day) is some(last) {
+        " The last of them is on the shelf through {date_text(last)}."
+      }
     </span>
     if printing.log.design is some(printed)
         and not printing.log.has_stranded_tags(printed, workshop.today) {
