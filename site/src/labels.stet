@@ -29,6 +29,9 @@ const smallest_clear_height = 3.0
 
 pub fn Label.per_sheet(self) -> Int { @columns * @rows }
 
+// A sheet that's put in the printer has at least one label left.
+pub fn Label.can_have_used(self, used: Int) -> Bool { 0 <= used < @per_sheet() }
+
 pub fn Label.margin(self) -> F64 { @height * 0.1 }
 
 // The text starts to the right of the punched hole.

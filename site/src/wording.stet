@@ -3,6 +3,7 @@ import time { Date, DayNumber }
 import zone
 import ./design { Design, Tag, place_title }
 import ./desk { Desk }
+import ./labels { Label }
 import ./layout { Fault, Layout }
 import ./survey { Trial }
 
@@ -23,6 +24,10 @@ pub fn item_text(place_name: Str, day: DayNumber, serial: Int) -> Text {
 
 pub fn tag_text(design: Design, tag: Tag) -> Text {
   item_text(design.places[tag.place].name, tag.day, tag.serial)
+}
+
+pub fn used_labels_text(label: Label) -> Text {
+  "Enter from 0 to {label.per_sheet() - 1} labels already used."
 }
 
 // A survey that finds nothing isn't a promise, so only a proved result says "always".

@@ -1,26 +1,29 @@
 import icons { Icon }
 import time { Date }
 import ../batch { Batch, Obstacle, largest_batch }
-import ../design { Design, Tag }
+import ../design { Design }
 import ../desk { Desk }
 import ../print_log { MisreadTag }
 import ../printing
-import ../wording { date_text, item_text }
+import ../sheet { Sheet, fill_sheets }
+import ../wording { date_text, item_text, used_labels_text }
 import ./sheets { Sheets }
 
-type Plan = ready(List<Tag>) | blocked(Text) | refused(older: MisreadTag, next_clear: Int?)
+type Plan = ready(List<Sheet>) | blocked(Text) | refused(older: MisreadTag, next_clear: Int?)
 
 pub view Printer(desk: Desk) {
   // Undo or another tab can move the places about, so a position wouldn't do.
   var chosen = desk.scheme.design.places[0].name
   var date: Date? = Date.from_day_number(desk.today)
   var first: Int? = next_serial(desk, 0, Date.from_day_number(desk.today))
-  var count: Int? = one_sheet(desk.scheme.design)
+  var used: Int? = 0
+  var count: Int? = one_sheet(desk.scheme.design, @first, @used)
+  var is_count_typed = false
 
   live design = desk.scheme.design
   live place = @design.places.find_where(it => it.name == @chosen)
   live batch = batch_of(@place, @date, @first, @count)
-  live plan = plan_for(desk, @place, @batch)
+  live plan = plan_for(desk, @place, @batch, @used)
   live next = next_serial(desk, @place, @date)
   live is_reprint = @batch is some(wanted) and printing.log.is_reprint(@design, wanted)
   live is_forgotten = @batch is some(wanted) and printing.log.forgotten_serial(wanted.day) > 0
@@ -41,7 +44,14 @@ pub view Printer(desk: Desk) {
   task follow_the_label {
     restart on @design.label
 
-    @count = one_sheet(@design)
+    @is_count_typed = false
+  }
+
+  task fill_the_first_sheet {
+    run while not @is_count_typed
+    restart on @design, @first, @used
+
+    @count = one_sheet(@design, @first, @used)
   }
 
   // The browser's own Print command prints these sheets too.
@@ -72,7 +82,11 @@ pub view Printer(desk: Desk) {
       </label>
       <label>"Date" <input type="date" value={edit @date} on.input={start_from_next()}/></label>
       <label>"First serial" <input inputmode="numeric" value={edit @first}/></label>
-      <label>"How many" <input inputmode="numeric" value={edit @count}/></label>
+      <label>
+        "How many"
+        <input inputmode="numeric" value={edit @count} on.input={@is_count_typed = true}/>
+      </label>
+      <label>"Labels already used" <input inputmode="numeric" value={edit @used}/></label>
       <button
         class="primary"
         disabled={@plan is not :ready(_)}
@@ -111,12 +125,18 @@ pub view Printer(desk: Desk) {
           </button>
         }
       </p>
-      :ready(tags) => <Sheets design={@design} tags={tags}/>
+      :ready(sheets) => <Sheets design={@design} sheets={sheets}/>
     }
   </section>
 }
 
-fn one_sheet(design: Design) -> Int { min(design.label.per_sheet(), design.serials_a_day()) }
+// Fills what's left of the first sheet, unless the day's last serials are fewer.
+fn one_sheet(design: Design, first: Int?, used: Int?) -> Int {
+  blanks = if used is some(count) and design.label.can_have_used(count) { count } else { 0 }
+  labels_left = design.label.per_sheet() - blanks
+  serials_left = design.serials_a_day() - max(first else 1, 1) + 1
+  if serials_left > 0 { min(labels_left, serials_left) } else { labels_left }
+}
 
 fn next_serial(desk: Desk, place: Int?, date: Date?) -> Int {
   at = place else return 1
@@ -128,7 +148,7 @@ fn batch_of(place: Int?, date: Date?, first: Int?, count: Int?) -> Batch? {
   Batch { place: try place, day: (try date).day_number(), first: try first, count: try count }
 }
 
-fn plan_for(desk: Desk, place: Int?, wanted: Batch?) -> Plan {
+fn plan_for(desk: Desk, place: Int?, wanted: Batch?, used: Int?) -> Plan {
   if place is none { return :blocked(explain(desk, :no_such_place)) }
   batch = wanted else return :blocked("Fill in the date, the first serial and how many tags.")
   tags = printing.log.tags_to_print(desk, batch) catch why {
@@ -138,7 +158,12 @@ fn plan_for(desk: Desk, place: Int?, wanted: Batch?) -> Plan {
     }
   }
 
-  :ready(tags)
+  label = desk.scheme.design.label
+  if used is some(blanks) and label.can_have_used(blanks) {
+    :ready(fill_sheets(tags, label.per_sheet(), blanks, false))
+  } else {
+    :blocked(used_labels_text(label))
+  }
 }
 
 fn explain(desk: Desk, obstacle: Obstacle) -> Text {

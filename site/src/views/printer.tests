@@ -37,6 +37,7 @@ test "tags run on to a second sheet" {
 
 test "an order that can't be printed says why, and shows no tags" {
   tab = open_tool("Print tags")
+  tab.type("How many", "3")
   for (field, entry, why) in [
     ("First serial", "1022", "A day's serials end at 1,023, which leaves room for 2 tags."),
     ("First serial", "0", "Serials start from 1."),
@@ -48,6 +49,46 @@ test "an order that can't be printed says why, and shows no tags" {
     expect tab.texts(css(".tool [role=alert]")) == [why]
     expect tab.is_disabled("Print") and tab.count(css(".sheet")) == 0
   }
+}
+
+test "used labels stay blank and take no serials, and the rest of their sheet is filled" {
+  tab = open_tool("Print tags")
+  tab.type("Labels already used", "3")
+  expect tab.value("How many") == "18" and tab.count(css(".sheet")) == 1
+  expect tab.count(css(".sheet > :nth-child(-n + 3):empty")) == 3
+  expect tab.texts(css(".label:nth-child(4) .code")) == ["P-P1-01-S"]
+  tab.fire_event(css("body"), "beforeprint")
+  expect tab.is_visible("Go on from 19")
+
+  tab.type("How many", "19")
+  tab.type("Labels already used", "20")
+  expect tab.value("How many") == "19" and tab.count(css(".used")) == 20
+  expect tab.count(css(".sheet:nth-child(2) > *")) == 18
+}
+
+test "a sheet can't have all of its labels used, or fewer than none" {
+  tab = open_tool("Print tags")
+  tab.type("Labels already used", each("21", "-1", "", "1.5"))
+  expect tab.texts(css(".tool [role=alert]")) == ["Enter from 0 to 20 labels already used."]
+  expect tab.is_disabled("Print") and tab.count(css(".sheet")) == 0
+  tab.fire_event(css("body"), "beforeprint")
+  expect tab.stored(:local, "printed") is none
+}
+
+test "until it's typed over, How many stops at the day's last serial" {
+  tab = open_tool("Print tags")
+  tab.click("Digits")
+  for (first, count) in [("90", "10"), ("99", "1"), ("79", "21"), ("80", "20"), ("100", "21")] {
+    tab.type("First serial", first)
+    expect tab.value("How many") == count
+  }
+
+  expect tab.has_text(css(".tool [role=alert]"), "leaves room for 0 tags")
+  tab.type("How many", "12")
+  tab.type("First serial", "90")
+  expect tab.value("How many") == "12" and tab.is_disabled("Print")
+  tab.type("Label size", "small")
+  expect tab.value("How many") == "10" and tab.count(css(".label")) == 10
 }
 
 test "on paper, the labels are their true size and in their true places" {

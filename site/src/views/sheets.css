@@ -15,7 +15,7 @@
 @media screen {
   .sheets { display: grid; grid-template-columns: minmax(0, 1fr); justify-items: center; gap: 1rem; padding: 3%; border-radius: 0.6rem; background: var(--accent) }
   .sheet { max-width: 100%; box-shadow: 0 2px 10px #0003 }
-  .label { border-radius: 4px; outline: 1px dashed #ccc; outline-offset: -1px }
+  .label, .used { border-radius: 4px; outline: 1px dashed #ccc; outline-offset: -1px }
 }
 
 @media print {

@@ -1,13 +1,14 @@
-import ../design { Design, Tag }
+import ../design { Design }
+import ../sheet { Sheet }
 import ./tag_face { TagFace }
 
 // Tags laid out on sheets of labels. On paper each sheet is its true size.
-pub view Sheets(design: Design, tags: [Tag]) {
+pub view Sheets(design: Design, sheets: [Sheet]) {
   live label = design.label
   live paper = @label.paper
 
   <div class="sheets">
-    for number, page in tags.chunks(@label.per_sheet()).list() key number {
+    for number, sheet in sheets key number {
       <div
         class="sheet {@paper.name}"
         role="group"
@@ -18,7 +19,8 @@ pub view Sheets(design: Design, tags: [Tag]) {
         style.grid-template-rows="repeat({@label.rows}, {@label.height / @paper.height * 100.0}%)"
         style.column-gap="{@label.gap / @paper.width * 100.0}%"
       >
-        for tag in page key tag.serial {
+        for _ in 0..sheet.blanks { <div class="used"></div> }
+        for at, tag in sheet.tags key at {
           <div class="label"><TagFace design={design} tag={tag}/></div>
         }
       </div>

@@ -43,6 +43,18 @@ test "on paper, every label of every size is where its sheet has it" {
   }
 }
 
+test "on paper, the first tag follows the used labels, and the next sheet starts at its top left" {
+  tab = open_design(example)
+  show_tool(tab, "Print tags")
+  tab.type("Labels already used", "4")
+  tab.type("How many", "18")
+  tab.set_printing(true)
+
+  boxes = tab.bounding_boxes(css(".label"))
+  expect is_near(boxes[0].x, 7.25 + 66.0) and is_near(boxes[0].y, 15.15 + 38.1)
+  expect is_near(boxes[17].x, 7.25) and is_near(boxes[17].y, 297.0 + 15.15)
+}
+
 fn is_inside(inner: BoundingBox, outer: BoundingBox) -> Bool {
   outer.x <= inner.x
     and outer.y <= inner.y
