@@ -128,6 +128,42 @@ pub fn PrintLog.forgotten_serial(self, day: Int) -> Int {
   if @forgotten is some(gone) and day <= gone.day { max(gone.last, 0) } else { 0 }
 }
 
+// Whether the run's tags are for this place and day, and would bring no warning even if no change
+// had been kept.
+fn Run.counts_for(self, design: Design, today: Int, place: Place, day: Int) -> Bool {
+  @day == day and @mark == place.mark and @name == place.name and @reads_as_printed(design, today)
+}
+
+pub spec fn PrintLog.is_printed(self, design: Design, today: Int, tag: Tag) -> Bool {
+  any run in @runs {
+    run.counts_for(design, today, design.places[tag.place], tag.day)
+      and run.first <= tag.serial <= run.last
+  }
+}
+
+// How many of the serials from 1 to `last` are printed.
+pub spec fn PrintLog.printed_up_to(self, desk: Desk, place: Int, day: DayNumber, last: Int) -> Int {
+  range_list(1, last + 1).count(serial => {
+    @is_printed(desk.scheme.design, desk.today, Tag { place, day, serial })
+  })
+}
+
+// How many good tags a place has for a day. Runs can overlap, and a serial counts once.
+pub fn PrintLog.printed_count(self, desk: Desk, place: Int, day: DayNumber) -> Int {
+  require 0 <= place < desk.scheme.design.places.size
+  claim result == @printed_up_to(desk, place, day, desk.scheme.design.serials_a_day())
+
+  design = desk.scheme.design
+  runs = @runs.filter(run => run.counts_for(design, desk.today, design.places[place], day))
+  last = min(runs.map(run => run.last).max() else 0, design.serials_a_day())
+  var count = 0
+  for serial in 1..=last {
+    if runs.any(run => run.first <= serial <= run.last) { count += 1 }
+  }
+
+  count
+}
+
 // Whether to warn that a batch has serials that were printed before.
 pub fn PrintLog.is_reprint(self, design: Design, batch: Batch) -> Bool {
   design.places.get(batch.place) is some(place)
