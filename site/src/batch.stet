@@ -15,12 +15,12 @@ pub type Obstacle =
   | too_few_serials(left: Int)
 
 // The tags to print. Each is one that the desk reads back today, and no two are the same.
-pub fn Batch.tags(self, desk: Desk) -> List<Tag> {
+pub fn Batch.tags(self, desk: Desk, most: Int = largest_batch) -> List<Tag> {
   spec design = desk.scheme.design
   claim succeeds
     == (0 <= @place < design.places.size
       and desk.covers(@day)
-      and 1 <= @count <= largest_batch
+      and 1 <= @count <= most
       and 1 <= @first <= design.serials_a_day() - @count + 1)
   claim if succeeds {
     result.size == @count and every at, tag in result {
@@ -33,7 +33,7 @@ pub fn Batch.tags(self, desk: Desk) -> List<Tag> {
   serials = desk.scheme.design.serials_a_day()
   if not (0 <= @place < desk.scheme.design.places.size) { fail Obstacle.no_such_place }
   if not desk.covers(@day) { fail Obstacle.day_out_of_use }
-  if not (1 <= @count <= largest_batch) { fail Obstacle.bad_count }
+  if not (1 <= @count <= most) { fail Obstacle.bad_count }
   if @first < 1 { fail Obstacle.bad_first }
   if @first > serials - @count + 1 { fail Obstacle.too_few_serials(max(serials - @first + 1, 0)) }
 

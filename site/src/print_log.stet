@@ -3,7 +3,7 @@
 // refuses a sheet that would put one code on two items.
 import json { Json }
 import time { DayNumber }
-import ./batch { Batch }
+import ./batch { Batch, largest_batch }
 import ./design { Design, Place, Tag, is_same_name, mark_number, place_title }
 import ./desk { Desk, days_ahead, numbers_read_back }
 import ./grouping { bare }
@@ -426,15 +426,15 @@ fn repeated_tag(runs: [Run], design: Design, tag: Tag) -> MisreadTag? {
 
 // The only source of the tags on a sheet. It fails with an Obstacle, or with the first tag on the
 // shelf whose code the sheet would repeat.
-pub fn PrintLog.tags_to_print(self, desk: Desk, batch: Batch) -> List<Tag> {
-  claim if succeeds { batch.tags(desk) returns tags and result == tags }
+pub fn PrintLog.tags_to_print(self, desk: Desk, batch: Batch, most: Int = largest_batch) -> List<Tag> {
+  claim if succeeds { batch.tags(desk, most: most) returns tags and result == tags }
   claim if succeeds {
     every tag in result {
       every run in @runs_near(desk, batch) { run.leaves_room_for(desk.scheme.design, tag) }
     }
   }
 
-  tags = batch.tags(desk)
+  tags = batch.tags(desk, most: most)
   runs = @runs_near(desk, batch)
   for tag in tags {
     if repeated_tag(runs, desk.scheme.design, tag) is some(other) { fail other }
@@ -474,13 +474,14 @@ pub proof fn no_code_on_two_items(
   code: Text,
   desk: Desk,
   batch: Batch,
+  most: Int,
   fresh: Tag,
 ) {
   spec design = desk.scheme.design
 
   require log.runs.has(run) and run.has(printer, tag) and printer.code(tag) == code
   require desk.today <= tag.day + max(printer.keep_days, design.keep_days)
-  require log.tags_to_print(desk, batch) returns tags and tags.has(fresh)
+  require log.tags_to_print(desk, batch, most: most) returns tags and tags.has(fresh)
   require design.code(fresh) is some(fresh_code) and bare(fresh_code) == bare(code)
 
   claim tag.day == fresh.day and tag.serial == fresh.serial
@@ -577,7 +578,7 @@ pub proof fn unwarned_batch_is_new(
       and design.code(tags[at]) is some(fresh)
       and bare(fresh) == bare(code) {
     prove tags[at] == Tag { place: batch.place, day: batch.day, serial: batch.first + at }
-    no_code_on_two_items(log, run, printer, tag, code, desk, batch, tags[at])
+    no_code_on_two_items(log, run, printer, tag, code, desk, batch, largest_batch, tags[at])
     prove tag.day == batch.day
     prove tag.serial >= batch.first
   }
