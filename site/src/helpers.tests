@@ -7,6 +7,7 @@ import ./checksum { Method }
 import ./dating { Dating }
 import ./design { Design, Place }
 import ./desk { Desk }
+import ./example { example }
 import ./grouping { Grouping, Separator }
 import ./layout { Layout, Order, PlaceWidth, SerialWidth }
 import ./marks { choose_marks }
@@ -108,3 +109,26 @@ pub fn open_tool(name: Str) -> BrowserTab {
 }
 
 pub fn show_tool(tab: BrowserTab, name: Str) { tab.click(role(:tab, name)) }
+
+pub fn show_order(tab: BrowserTab) {
+  show_tool(tab, "Print tags")
+  tab.click("Several days")
+}
+
+pub fn open_order() -> BrowserTab {
+  tab = open_tab("/")
+  show_order(tab)
+  tab
+}
+
+// Of the example's places, leaves only this one ticked.
+pub fn tick_only(tab: BrowserTab, name: Str) {
+  for place in example.places {
+    if tab.is_checked(place.name) != (place.name == name) { tab.click(place.name) }
+  }
+}
+
+pub fn choose_dates(tab: BrowserTab, from: Str, to: Str) {
+  tab.type("To", to)
+  tab.type("From", from)
+}

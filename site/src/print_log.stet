@@ -426,7 +426,12 @@ fn repeated_tag(runs: [Run], design: Design, tag: Tag) -> MisreadTag? {
 
 // The only source of the tags on a sheet. It fails with an Obstacle, or with the first tag on the
 // shelf whose code the sheet would repeat.
-pub fn PrintLog.tags_to_print(self, desk: Desk, batch: Batch, most: Int = largest_batch) -> List<Tag> {
+pub fn PrintLog.tags_to_print(
+  self,
+  desk: Desk,
+  batch: Batch,
+  most: Int = largest_batch,
+) -> List<Tag> {
   claim if succeeds { batch.tags(desk, most: most) returns tags and result == tags }
   claim if succeeds {
     every tag in result {

@@ -12,6 +12,10 @@ pub fn date_text(day: DayNumber) -> Text {
   zone.format("%-d %b %Y", Date.from_day_number(day).start_of_day())
 }
 
+pub fn weekday_text(day: DayNumber) -> Text {
+  zone.format("%a %-d %b", Date.from_day_number(day).start_of_day())
+}
+
 // As in "Pool, Marina and Spa".
 pub fn list_text(names: [Text]) -> Text {
   if names.size < 2 { return names.join("") }

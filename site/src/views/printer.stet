@@ -7,16 +7,53 @@ import ../print_log { MisreadTag }
 import ../printing
 import ../sheet { Sheet, fill_sheets }
 import ../wording { date_text, item_text, used_labels_text }
+import ./segmented { Segmented }
+import ./several_days { SeveralDays }
 import ./sheets { Sheets }
 
 type Plan = ready(List<Sheet>) | blocked(Text) | refused(older: MisreadTag, next_clear: Int?)
 
+table Way      | title: Str {
+  one_day      | "One day"
+  several_days | "Several days"
+}
+
 pub view Printer(desk: Desk) {
+  var way = Way.one_day
+  var used: Int? = 0
+
+  live label = desk.scheme.design.label
+
+  <section class="tool">
+    <header class="screen-only">
+      <hgroup>
+        <h2>"Print tags"</h2>
+        <p>
+          "{@label.per_sheet()} labels of {@label.size_text()} fit on each "
+          "{@label.paper.title} sheet. Print at 100%, with no margins."
+        </p>
+        <p>"Print a place's tags from one browser, since two know nothing of each other's tags."</p>
+      </hgroup>
+      <Segmented
+        label="Way of printing"
+        options={Way.all}
+        chosen={@way}
+        title={way => way.title}
+        on.choose={@way = value}
+      />
+    </header>
+    match @way {
+      :one_day => <OneDay key={desk.today} desk={desk} used={edit @used}/>
+      :several_days => <SeveralDays desk={desk}/>
+    }
+  </section>
+}
+
+view OneDay(desk: Desk, edit used: Int?) {
   // Undo or another tab can move the places about, so a position wouldn't do.
   var chosen = desk.scheme.design.places[0].name
   var date: Date? = Date.from_day_number(desk.today)
   var first: Int? = next_serial(desk, 0, Date.from_day_number(desk.today))
-  var used: Int? = 0
   var count: Int? = one_sheet(desk.scheme.design, @first, @used)
   var is_count_typed = false
 
@@ -62,72 +99,58 @@ pub view Printer(desk: Desk) {
     }
   }
 
-  <section class="tool">
-    <header class="screen-only">
-      <hgroup>
-        <h2>"Print tags"</h2>
-        <p>
-          "{@design.label.per_sheet()} labels of {@design.label.size_text()} fit on each "
-          "{@design.label.paper.title} sheet. Print at 100%, with no margins."
-        </p>
-        <p>"Print a place's tags from one browser, since two know nothing of each other's tags."</p>
-      </hgroup>
-    </header>
-    <div class="order screen-only">
-      <label>
-        "Place"
-        <select value={@place} on.change={choose(value)}>
-          for at, choice in @design.places key at { <option value="{at}">{choice.title()}</option> }
-        </select>
-      </label>
-      <label>"Date" <input type="date" value={edit @date} on.input={start_from_next()}/></label>
-      <label>"First serial" <input inputmode="numeric" value={edit @first}/></label>
-      <label>
-        "How many"
-        <input inputmode="numeric" value={edit @count} on.input={@is_count_typed = true}/>
-      </label>
-      <label>"Labels already used" <input inputmode="numeric" value={edit @used}/></label>
-      <button
-        class="primary"
-        disabled={@plan is not :ready(_)}
-        on.click={
-          record()
-          if @plan is :ready(_) { Window.print() }
-        }
-      >
-        <Icon name={icons.printer}/>
-        if @is_reprint and @plan is not :refused(_, _) { "Print again" } else { "Print" }
-      </button>
-    </div>
-    if @is_reprint and @plan is :ready(_) {
-      <p class="alert warning screen-only" role="status">
-        <span>
-          "Serials up to {(@next - 1).with_commas()} {if @is_forgotten { "may have" } else { "have" }} "
-          "been sent to the printer for this place and date. "
-          "Print them again only to replace spoiled tags."
-        </span>
-        <button class="small" on.click={start_from_next()}>
-          "Go on from {@next.with_commas()}"
+  <div class="order screen-only">
+    <label>
+      "Place"
+      <select value={@place} on.change={choose(value)}>
+        for at, choice in @design.places key at { <option value="{at}">{choice.title()}</option> }
+      </select>
+    </label>
+    <label>"Date" <input type="date" value={edit @date} on.input={start_from_next()}/></label>
+    <label>"First serial" <input inputmode="numeric" value={edit @first}/></label>
+    <label>
+      "How many"
+      <input inputmode="numeric" value={edit @count} on.input={@is_count_typed = true}/>
+    </label>
+    <label>"Labels already used" <input inputmode="numeric" value={edit @used}/></label>
+    <button
+      class="primary"
+      disabled={@plan is not :ready(_)}
+      on.click={
+        record()
+        if @plan is :ready(_) { Window.print() }
+      }
+    >
+      <Icon name={icons.printer}/>
+      if @is_reprint and @plan is not :refused(_, _) { "Print again" } else { "Print" }
+    </button>
+  </div>
+  if @is_reprint and @plan is :ready(_) {
+    <p class="alert warning screen-only" role="status">
+      <span>
+        "Serials up to {(@next - 1).with_commas()} {if @is_forgotten { "may have" } else { "have" }} "
+        "been sent to the printer for this place and date. "
+        "Print them again only to replace spoiled tags."
+      </span>
+      <button class="small" on.click={start_from_next()}>"Go on from {@next.with_commas()}"</button>
+    </p>
+  }
+  match @plan {
+    :blocked(why) => <p class="alert danger" role="alert">{why}</p>
+    :refused(older, next_clear) => <p class="alert danger" role="alert">
+      <span>
+        "This sheet is refused, since {@design.grouped(older.code)} may be on the tag for "
+        "{item_text(older.name, older.day, older.serial)}."
+        if next_clear is none { " No higher serial leaves room for this many tags." }
+      </span>
+      if next_clear is some(serial) {
+        <button class="small screen-only" on.click={@first = serial}>
+          "Go on from {serial.with_commas()}"
         </button>
-      </p>
-    }
-    match @plan {
-      :blocked(why) => <p class="alert danger" role="alert">{why}</p>
-      :refused(older, next_clear) => <p class="alert danger" role="alert">
-        <span>
-          "This sheet is refused, since {@design.grouped(older.code)} may be on the tag for "
-          "{item_text(older.name, older.day, older.serial)}."
-          if next_clear is none { " No higher serial leaves room for this many tags." }
-        </span>
-        if next_clear is some(serial) {
-          <button class="small screen-only" on.click={@first = serial}>
-            "Go on from {serial.with_commas()}"
-          </button>
-        }
-      </p>
-      :ready(sheets) => <Sheets design={@design} sheets={sheets}/>
-    }
-  </section>
+      }
+    </p>
+    :ready(sheets) => <Sheets design={@design} sheets={sheets}/>
+  }
 }
 
 // Fills what's left of the first sheet, unless the day's last serials are fewer.

@@ -7,6 +7,7 @@ import ../workshop
 // Warns that the design has moved away from tags that are already on the shelf.
 pub view StrandedTags() {
   stranded = printing.stranded_tags else return
+
   <div class="alert warning stranded" role="alert">
     <Icon name={icons.triangle_alert}/>
     <span>

@@ -40,7 +40,7 @@ pub view Tools() {
         (:printer, _) if printing.is_loading => <p class="muted">
           "Reading the record of printed tags…"
         </p>
-        (:printer, some(desk)) => <Printer key={desk.today} desk={desk}/>
+        (:printer, some(desk)) => <Printer desk={desk}/>
         (:handout, some(desk)) => <Handout desk={desk}/>
         (:misreadings, some(desk)) => <Misreadings desk={desk}/>
       }
