@@ -6,6 +6,7 @@ import widgets/toasts
 import ./batch { Batch }
 import ./design { Design }
 import ./print_log { PrintLog }
+import ./print_order
 import ./way_back { go_back }
 import ./workshop
 
@@ -55,6 +56,12 @@ pub fn catch_up() { @saved.read_again() }
 pub fn record(batch: Batch) {
   (design, today) = (copy workshop.design, workshop.today)
   change(it => it.record(design, batch, today))
+}
+
+// The whole order goes in one save, so a crash can't leave part of it on record.
+pub fn record_order(batches: List<Batch>) {
+  (design, today) = (copy workshop.design, workshop.today)
+  change(it => print_order.record_order(edit it, design, batches, today))
 }
 
 pub fn give_up_stranded_tags() {

@@ -44,7 +44,7 @@ pub view Printer(desk: Desk) {
     </header>
     match @way {
       :one_day => <OneDay key={desk.today} desk={desk} used={edit @used}/>
-      :several_days => <SeveralDays desk={desk}/>
+      :several_days => <SeveralDays desk={desk} used={edit @used}/>
     }
   </section>
 }

@@ -1,26 +1,46 @@
-import ../batch { Batch }
+import icons { Icon }
+import ../batch { Batch, Obstacle }
+import ../design { Tag }
 import ../desk { Desk }
-import ../order_form { Dates, FormFault, OrderForm, highest_percent, most_dates }
+import ../order_form { Dates, FormFault, highest_percent, most_dates }
 import ../ordering
-import ../print_order { OrderRefusal, largest_order, plan_order }
+import ../print_log { MisreadTag }
+import ../print_order { OrderRefusal, largest_order, order_tags, plan_order }
 import ../printing
-import ../wording { date_text }
+import ../sheet { Sheet, fill_sheets }
+import ../wording { date_text, item_text, used_labels_text }
 import ./number_field { NumberField }
 import ./order_table { OrderTable }
+import ./sheets { Sheets }
 
-type Plan = ready(List<Batch>) | nothing_missing | refused(Text)
+type Plan = ready(batches: List<Batch>, tags: List<Tag>) | nothing_missing | refused(Text)
 
-pub view SeveralDays(desk: Desk) {
+pub view SeveralDays(desk: Desk, edit used: Int?) {
   live design = desk.scheme.design
   live dates = ordering.form.shown_dates(desk)
   live plan = plan_for(desk)
-  live batches = if @plan is :ready(planned) { planned } else { [] }
+  live batches = if @plan is :ready(planned, _) { planned } else { [] }
+  live sheets = sheets_for(desk, @plan, @used)
+  live is_reprint = ordering.printed_batches is not none
   live passed_over = @batches.filter(batch => {
     batch.count > 0
       and batch.first - 1 > printing.log.last_serial(@design.places[batch.place], batch.day)
   })
 
   fn set_dates(chosen: Dates) { ordering.change(it => it.dates = copy chosen) }
+
+  fn record() {
+    printing.catch_up()
+    if not @sheets.is_empty() { ordering.record(desk, @batches) }
+  }
+
+  // The browser's own Print command prints these sheets too.
+  task record_any_printout {
+    loop {
+      await Window.wait_for(["beforeprint"])
+      record()
+    }
+  }
 
   <div class="tool screen-only">
     <fieldset class="ticks">
@@ -60,6 +80,42 @@ pub view SeveralDays(desk: Desk) {
     if @dates.days(desk) is some(days) and @design.places.any(it => ordering.form.is_ticked(it)) {
       <OrderTable desk={desk} days={days} batches={@batches}/>
     }
+    <div class="order">
+      <label>"Labels already used" <input inputmode="numeric" value={edit @used}/></label>
+      <label class="by-place">
+        <input
+          type="checkbox"
+          checked={ordering.is_by_place}
+          on.change={ordering.set_by_place(checked)}
+        />
+        "Start each place on a new sheet"
+      </label>
+      <div class="send">
+        <strong class="totals" role="status">
+          if not @sheets.is_empty() {
+            "{@sheets.sum(sheet => sheet.tags.size).with_noun("tag", "tags")} on "
+            "{@sheets.size.with_noun("sheet", "sheets")}"
+          }
+        </strong>
+        <button
+          class="primary"
+          disabled={@sheets.is_empty()}
+          on.click={
+            record()
+            if not @sheets.is_empty() { Window.print() }
+          }
+        >
+          <Icon name={icons.printer}/>
+          if @is_reprint { "Print again" } else { "Print" }
+        </button>
+      </div>
+    </div>
+    if @is_reprint {
+      <p class="alert warning" role="status">
+        <span>"This order has been printed. Print it again only to replace spoiled tags."</span>
+        <button class="small" on.click={ordering.start_afresh()}>"Work it out afresh"</button>
+      </p>
+    }
     if @passed_over.first() is some(batch) {
       <p class="alert" role="status">
         "This order passed over codes that may be on other tags, so "
@@ -76,19 +132,44 @@ pub view SeveralDays(desk: Desk) {
     :nothing_missing => <p class="alert success" role="status">
       "No tags are missing, so there's nothing to print."
     </p>
-    :ready(_) => {}
+    :ready(_, _) if @sheets.is_empty() => <p class="alert danger" role="alert">
+      {used_labels_text(@design.label)}
+    </p>
+    :ready(_, _) => <Sheets design={@design} sheets={@sheets}/>
   }
 }
 
 fn plan_for(desk: Desk) -> Plan {
-  batches = plan_order(printing.log, desk, ordering.form.needs(desk)) catch why {
-    return :refused(match why {
+  try_plan(desk) catch why {
+    :refused(match why {
       FormFault(fault) => fault_text(desk, fault)
       OrderRefusal(refusal) => "This order is refused, since {refusal_text(desk, refusal)}."
+      MisreadTag(older) => {
+        code = desk.scheme.design.grouped(older.code)
+        item = item_text(older.name, older.day, older.serial)
+        "This order is refused, since {code} may be on the tag for {item}."
+      }
+      Obstacle(_) => panic("an order has a batch that doesn't fit its design")
     })
   }
+}
 
-  if batches.all(batch => batch.count == 0) { :nothing_missing } else { :ready(batches) }
+// An order that's been printed is checked again too, since the day or the log may have changed.
+fn try_plan(desk: Desk) -> Plan {
+  needs = ordering.form.needs(desk)
+  batches = ordering.printed_batches else plan_order(printing.log, desk, needs)
+  tags = order_tags(printing.log, desk, batches)
+  if tags.is_empty() { :nothing_missing } else { :ready(batches, tags) }
+}
+
+// There are none unless the order can be printed.
+fn sheets_for(desk: Desk, plan: Plan, used: Int?) -> List<Sheet> {
+  label = desk.scheme.design.label
+  if plan is :ready(_, tags) and used is some(blanks) and label.can_have_used(blanks) {
+    fill_sheets(tags, label.per_sheet(), blanks, ordering.is_by_place)
+  } else {
+    []
+  }
 }
 
 fn fault_text(desk: Desk, fault: FormFault) -> Text {
