@@ -14,8 +14,12 @@ pub var is_by_place = true
 var printed: Printed? = none
 
 // What the order printed, which is kept in case the printer jams or the dialog is canceled.
-pub live printed_batches: List<Batch>? =
-  if @printed is some(last) and last.design == workshop.design { last.batches } else { none }
+pub live printed_batches: List<Batch>? = if @printed is some(last)
+    and last.design == workshop.design {
+  last.batches
+} else {
+  none
+}
 
 // Undoing a change to the design doesn't bring the printed tags back.
 task follow_the_design {
