@@ -28,6 +28,10 @@ FIRST_SCRIPT = """{
 OFFER = """named("label", "First serial")?.querySelector("input").value + " is " +
   document.querySelector(".label .code")?.textContent"""
 
+ORDER = """document.querySelector(".totals")?.textContent ||
+  document.querySelector(".tool .alert")?.textContent"""
+NOTHING_MISSING = "No tags are missing, so there's nothing to print."
+
 
 @contextlib.contextmanager
 def doomed_browser(profile, address):
@@ -39,11 +43,29 @@ def doomed_browser(profile, address):
         browser.kill()
 
 
-def expect_offer(browser, wanted):
+def expect(browser, script, wanted):
     deadline = time.monotonic() + 10
-    while (offer := browser.evaluate(OFFER)) != wanted:
-        assert time.monotonic() < deadline, f"The first serial should be {wanted}, but {offer}."
+    while (found := browser.evaluate(script)) != wanted:
+        assert time.monotonic() < deadline, f"The page should show {wanted}, but shows {found}."
         time.sleep(0.05)
+
+
+def expect_offer(browser, wanted):
+    expect(browser, OFFER, wanted)
+
+
+def enter(browser, field, text):
+    browser.evaluate(f"""{{
+      const field = document.querySelector("[aria-label='{field}']") ??
+        named("label", "{field}").querySelector("input");
+      field.value = "{text}";
+      field.dispatchEvent(new Event("input", {{bubbles: true}}));
+    }}""")
+
+
+def open_order(browser):
+    expect(browser, 'named("button", "Several days") != null', True)
+    browser.evaluate('named("button", "Several days").click()')
 
 
 def press_print(browser):
@@ -64,6 +86,20 @@ def crash_after_each_way_of_printing(profile, address):
         expect_offer(browser, "43 is P-P1-1B-4")
 
 
+def crash_after_an_order(profile, address):
+    with doomed_browser(profile, address) as browser:
+        open_order(browser)
+        expect(browser, ORDER, "443 tags on 24 sheets")
+        press_print(browser)
+        time.sleep(2)
+    with doomed_browser(profile, address) as browser:
+        expect_offer(browser, "15 is P-P1-0F-X")
+        enter(browser, "Date", "2027-03-06")
+        expect(browser, f'({OFFER}).split(" ")[0]', "39")
+        open_order(browser)
+        expect(browser, ORDER, NOTHING_MISSING)
+
+
 def crash_with_a_large_log(profile, address):
     with doomed_browser(profile, address) as browser:
         browser.evaluate(f"localStorage.setItem('printed', {json.dumps(large_earlier_log())})")
@@ -75,6 +111,20 @@ def crash_with_a_large_log(profile, address):
         time.sleep(2)
     with doomed_browser(profile, address) as browser:
         expect_offer(browser, "43 is P-P1-1B-4")
+        open_largest_order(browser)
+        expect(browser, ORDER, "2,000 tags on 98 sheets")
+        use_print_command(browser)
+        time.sleep(2)
+    with doomed_browser(profile, address) as browser:
+        open_largest_order(browser)
+        expect(browser, ORDER, NOTHING_MISSING)
+
+
+def open_largest_order(browser):
+    """It has 2,000 tags, if Pool has 42 for 1 March already."""
+    open_order(browser)
+    enter(browser, "Pool on 1 Mar 2027", "1000")
+    enter(browser, "Front desk on 1 Mar 2027", "622")
 
 
 def large_earlier_log():
@@ -91,7 +141,7 @@ def large_earlier_log():
 
 def main():
     address = serve_site()
-    for trial in [crash_after_each_way_of_printing, crash_with_a_large_log]:
+    for trial in [crash_after_each_way_of_printing, crash_after_an_order, crash_with_a_large_log]:
         with tempfile.TemporaryDirectory(ignore_cleanup_errors=True) as profile:
             trial(profile, address)
 

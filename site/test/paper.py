@@ -1,5 +1,5 @@
 #!/usr/bin/env python3
-"""Prints two full sheets of each label to PDF, and measures what comes out.
+"""Prints two full sheets of each label to PDF, and then an order, and measures what comes out.
 
 A page test has the print styles but no paper, so only this sees the paper's size, its margins, any
 shrinking to fit, and a blank sheet between two full ones.
@@ -29,8 +29,7 @@ SHEETS = {
 TOLERANCE = 0.3
 MM_PER_POINT = 25.4 / 72
 
-# Each label is filled with red, so that it can be found in the PDF.
-SET_UP = """(async () => {
+HELPERS = """
   const settle = () => new Promise(done => setTimeout(done, 50));
   const enter = async (field, value) => {
     field.value = value;
@@ -39,11 +38,28 @@ SET_UP = """(async () => {
   };
   const find = (selector, text) =>
     [...document.querySelectorAll(selector)].find(it => it.textContent.trim() == text);
+"""
+
+# Each label is filled with red, so that it can be found in the PDF.
+SET_UP = "(async () => {" + HELPERS + """
   find("[role=tab]", "Print tags").click();
   await enter(document.querySelector("[aria-label='Label size']"), "%(label)s");
   while (document.querySelectorAll(".label").length != %(count)d) await settle();
   await enter(find("label", "How many").querySelector("input"), "" + 2 * %(count)d);
   while (document.querySelectorAll(".label").length != 2 * %(count)d) await settle();
+  for (const label of document.querySelectorAll(".label")) label.style.background = "#f00";
+})()"""
+
+# One tag for each place, after two rows of used labels.
+SET_UP_ORDER = "(async () => {" + HELPERS + """
+  const field = name => find("label", name).querySelector("input");
+  find("[role=tab]", "Print tags").click();
+  while (!find("button", "Several days")) await settle();
+  find("button", "Several days").click();
+  await settle();
+  await enter(field("Percent of the busiest week"), "1");
+  await enter(field("To"), field("From").value);
+  await enter(field("Labels already used"), "6");
   for (const label of document.querySelectorAll(".label")) label.style.background = "#f00";
 })()"""
 
@@ -96,16 +112,32 @@ def check(browser, label, paper, count, extent):
         assert is_near(found, extent), f"{label}: the labels cover {found}"
 
 
+def check_order(browser):
+    browser.evaluate(SET_UP_ORDER)
+    pdf = browser.call("Page.printToPDF", preferCSSPageSize=True, printBackground=True)
+    printed = list(pages(base64.b64decode(pdf["data"])))
+    assert len(printed) == 6, f"an order for six places took {len(printed)} pages"
+    for at, (size, boxes) in enumerate(printed):
+        top = 15.15 + (2 * 38.1 if at == 0 else 0)
+        assert is_near(size, A4) and len(boxes) == 1, f"page {at + 1} of the order has {boxes}"
+        assert is_near(boxes[0], (7.25, top, 70.75, top + 38.1)), f"page {at + 1} has {boxes}"
+
+
+def check_each_label(browser):
+    for label, sheet in SHEETS.items():
+        check(browser, label, *sheet)
+
+
 def main():
     address = serve_site()
-    with tempfile.TemporaryDirectory(ignore_cleanup_errors=True) as profile:
-        browser = Chromium(profile)
-        try:
-            browser.open(address)
-            for label, sheet in SHEETS.items():
-                check(browser, label, *sheet)
-        finally:
-            browser.close()
+    for trial in [check_each_label, check_order]:
+        with tempfile.TemporaryDirectory(ignore_cleanup_errors=True) as profile:
+            browser = Chromium(profile)
+            try:
+                browser.open(address)
+                trial(browser)
+            finally:
+                browser.close()
 
 
 main()
