@@ -6,7 +6,7 @@ import ../desk { Desk }
 import ../ordering
 import ../printing
 import ../wording { date_text, weekday_text }
-import ./number_field { NumberField }
+import ./entries { NumberField }
 
 data Row { at: Int }
 Row is fields.Fields

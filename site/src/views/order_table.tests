@@ -88,6 +88,14 @@ test "an entry that won't do says what would" {
   expect problem(tab) == ["Tick at least one place."]
 }
 
+test "a date that's been partly rubbed out isn't taken for the one that it was" {
+  set_time_limit(120s)
+  tab = open_order()
+  expect not tab.overflows_horizontally(css("html"))  // This moves the test to Chromium.
+  tab.press_in(each("From", "To"), "backspace")
+  expect tab.has_text(role(:alert), "Choose 1 to 8 dates") and tab.count(css(".label")) == 0
+}
+
 test "ticks and typed numbers stay with their place when another tab removes one above it" {
   (printer, editor) = (open_order(), open_tool("Your resort"))
   tick_only(printer, "Marina")

@@ -9,7 +9,7 @@ import ../print_order { OrderRefusal, largest_order, order_tags, plan_order }
 import ../printing
 import ../sheet { Sheet, fill_sheets }
 import ../wording { date_text, item_text, used_labels_text }
-import ./number_field { NumberField }
+import ./entries { DateField, NumberField }
 import ./order_table { OrderTable }
 import ./sheets { Sheets }
 
@@ -59,15 +59,11 @@ pub view SeveralDays(desk: Desk, edit used: Int?) {
     <div class="order">
       <label>
         "From"
-        <input
-          type="date"
-          value={@dates.from}
-          on.input={set_dates(Dates { ..@dates, from: value })}
-        />
+        <DateField date={@dates.from} on.enter={set_dates(Dates { ..@dates, from: value })}/>
       </label>
       <label>
         "To"
-        <input type="date" value={@dates.to} on.input={set_dates(Dates { ..@dates, to: value })}/>
+        <DateField date={@dates.to} on.enter={set_dates(Dates { ..@dates, to: value })}/>
       </label>
       <label>
         "Percent of the busiest week"
