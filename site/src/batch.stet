@@ -14,6 +14,10 @@ pub type Obstacle =
   | bad_count
   | too_few_serials(left: Int)
 
+pub spec fn Batch.has(self, tag: Tag) -> Bool {
+  tag.place == @place and tag.day == @day and @first <= tag.serial < @first + @count
+}
+
 // The tags to print. Each is one that the desk reads back today, and no two are the same.
 pub fn Batch.tags(self, desk: Desk, most: Int = largest_batch) -> List<Tag> {
   spec design = desk.scheme.design

@@ -88,8 +88,13 @@ pub fn OrderForm.needs(self, desk: Desk) -> List<Need> {
 
   var needs = List<Need>()
   for at, place in places {
+    invariant is_order(desk, needs) and every need in needs { need.place < at }
+
     if not @is_ticked(place) { continue }
-    for day in days {
+    for done, day in days {
+      invariant is_order(desk, needs)
+        and every need in needs { (need.place, Int(need.day)) < (at, days[0] + done) }
+
       count = @count(place, day) else fail FormFault.bad_number(at, day)
       if count < 0 { fail FormFault.bad_number(at, day) }
       needs.push(Need { place: at, day, count })

@@ -36,7 +36,7 @@ Forgotten is Json
 // `design` is the one that printed the latest tags, and `kept_design` the one that the supervisor
 // last chose to keep in spite of a warning.
 pub type PrintLog {
-  runs: List<Run> = [],
+  pub readonly runs: List<Run> = [],
   pub readonly design: Design? = none,
   kept_design: Design? = none,
   forgotten: Forgotten? = none,
@@ -134,31 +134,42 @@ fn Run.counts_for(self, design: Design, today: Int, place: Place, day: Int) -> B
   @day == day and @mark == place.mark and @name == place.name and @reads_as_printed(design, today)
 }
 
-pub spec fn PrintLog.is_printed(self, design: Design, today: Int, tag: Tag) -> Bool {
+pub spec fn PrintLog.is_printed(
+  self,
+  design: Design,
+  today: Int,
+  place: Place,
+  day: Int,
+  serial: Int,
+) -> Bool {
   any run in @runs {
-    run.counts_for(design, today, design.places[tag.place], tag.day)
-      and run.first <= tag.serial <= run.last
+    run.counts_for(design, today, place, day) and run.first <= serial <= run.last
   }
 }
 
 // How many of the serials from 1 to `last` are printed.
-pub spec fn PrintLog.printed_up_to(self, desk: Desk, place: Int, day: DayNumber, last: Int) -> Int {
-  range_list(1, last + 1).count(serial => {
-    @is_printed(desk.scheme.design, desk.today, Tag { place, day, serial })
-  })
+pub spec fn PrintLog.printed_up_to(self, desk: Desk, place: Place, day: Int, last: Int) -> Int {
+  if last < 1 { return 0 }
+  earlier = @printed_up_to(desk, place, day, last - 1)
+  if @is_printed(desk.scheme.design, desk.today, place, day, last) { earlier + 1 } else { earlier }
 }
 
 // How many good tags a place has for a day. Runs can overlap, and a serial counts once.
-pub fn PrintLog.printed_count(self, desk: Desk, place: Int, day: DayNumber) -> Int {
-  require 0 <= place < desk.scheme.design.places.size
+pub fn PrintLog.printed_count(self, desk: Desk, place: Place, day: Int) -> Int {
   claim result == @printed_up_to(desk, place, day, desk.scheme.design.serials_a_day())
 
   design = desk.scheme.design
-  runs = @runs.filter(run => run.counts_for(design, desk.today, design.places[place], day))
+  runs = @runs.filter(run => run.counts_for(design, desk.today, place, day))
   last = min(runs.map(run => run.last).max() else 0, design.serials_a_day())
   var count = 0
   for serial in 1..=last {
+    invariant count == @printed_up_to(desk, place, day, serial - 1)
+
     if runs.any(run => run.first <= serial <= run.last) { count += 1 }
+  }
+
+  prove every higher in max(last, 0)..=design.serials_a_day() {
+    count == @printed_up_to(desk, place, day, higher)
   }
 
   count
@@ -182,6 +193,18 @@ pub fn PrintLog.record(edit self, design: Design, batch: Batch, today: Int) {
     every tag: Tag {
       if (old self).has(printer, tag) and today <= tag.day + printer.keep_days {
         @has(printer, tag)
+      }
+    }
+  }
+
+  // A tag that counted toward an order goes on doing so.
+  claim every shown: Place {
+    every day: Int {
+      every serial: Int {
+        if (old self).is_printed(design, today, shown, day, serial)
+            and today <= day + design.keep_days {
+          @is_printed(design, today, shown, day, serial)
+        }
       }
     }
   }
@@ -450,6 +473,10 @@ pub fn PrintLog.tags_to_print(
 
 // The lowest serial above the batch's first from which as many tags would repeat no other item's.
 pub fn PrintLog.next_clear_serial(self, desk: Desk, batch: Batch) -> Int? {
+  claim if result is some(found) {
+    batch.first < found <= desk.scheme.design.serials_a_day() - batch.count + 1
+  }
+
   design = desk.scheme.design
   runs = @runs_near(desk, batch)
 
@@ -563,27 +590,28 @@ pub proof fn unwarned_batch_is_new(
   code: Text,
   desk: Desk,
   batch: Batch,
+  most: Int,
   at: Int,
 ) {
   spec design = desk.scheme.design
 
   require log.runs.has(run) and run.has(printer, tag) and printer.code(tag) == code
-  require desk.today <= tag.day + printer.keep_days
-  require log.tags_to_print(desk, batch) returns tags
+  require desk.today <= tag.day + max(printer.keep_days, design.keep_days)
+  require log.tags_to_print(desk, batch, most: most) returns tags
     and 0 <= at < tags.size
     and not log.is_reprint(design, batch)
 
   // It always does, short of running out of memory, but the prover can't see that.
   require is_same_name(run.name, design.places[batch.place].name) returns _
 
-  claim design.code(batch.tags(desk)[at]) is some(fresh) and bare(fresh) != bare(code)
+  claim design.code(batch.tags(desk, most: most)[at]) is some(fresh) and bare(fresh) != bare(code)
 
   prove run.day == tag.day and run.last >= tag.serial and run.name == printer.places[tag.place].name
-  if log.tags_to_print(desk, batch) returns tags
+  if log.tags_to_print(desk, batch, most: most) returns tags
       and design.code(tags[at]) is some(fresh)
       and bare(fresh) == bare(code) {
     prove tags[at] == Tag { place: batch.place, day: batch.day, serial: batch.first + at }
-    no_code_on_two_items(log, run, printer, tag, code, desk, batch, largest_batch, tags[at])
+    no_code_on_two_items(log, run, printer, tag, code, desk, batch, most, tags[at])
     prove tag.day == batch.day
     prove tag.serial >= batch.first
   }

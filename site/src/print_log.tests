@@ -24,8 +24,9 @@ test "a serial that was printed counts once, and one that was skipped doesn't co
   var log = log_of([Batch { ..spa_batch, first: 11, count: 5 }, Batch { ..spa_batch, first: 79 }])
   log.record(Design { ..lodge, keep_days: 20 }, Batch { ..spa_batch, first: 14, count: 4 }, friday)
   desk = desk_for(lodge)
-  expect log.runs.size == 3 and log.printed_count(desk, 1, friday) == 7 + 21
-  expect log.printed_count(desk, 0, friday) == 0 and log.printed_count(desk, 1, friday + 1) == 0
+  expect log.runs.size == 3 and log.printed_count(desk, lodge.places[1], friday) == 7 + 21
+  expect log.printed_count(desk, lodge.places[0], friday) == 0
+    and log.printed_count(desk, lodge.places[1], friday + 1) == 0
 }
 
 test "tags count just if the scheme has no warning of them, whatever changes were kept" {
@@ -42,9 +43,9 @@ test "tags count just if the scheme has no warning of them, whatever changes wer
   }
 
   expect log.has_stranded_tags(design, friday) == (count == 0)
-  expect log.printed_count(desk_for(design), 1, friday) == count
+  expect log.printed_count(desk_for(design), design.places[1], friday) == count
   log.give_up_stranded_tags(design, friday)
-  expect log.printed_count(desk_for(design), 1, friday) == count
+  expect log.printed_count(desk_for(design), design.places[1], friday) == count
 }
 
 test "tags are stranded by a change to their codes, for as long as they're kept" {

@@ -137,7 +137,7 @@ test "an order agrees with a list of every tag printed, after any changes" (roun
     expect tags == expected.flat_map(it => it else panic("a place ran out"))
     if tags.is_empty() { continue }
 
-    record_order(edit log, design, batches, today)
+    log = with_order(log, design, batches, today)
     for batch in batches.filter(it => it.count > 0) { add_papers(edit kept, design, batch) }
     shelf = kept
     expect codes(log, desk, needs).is_empty() and order_tags(log, desk, batches) == tags

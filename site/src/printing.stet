@@ -6,7 +6,7 @@ import widgets/toasts
 import ./batch { Batch }
 import ./design { Design }
 import ./print_log { PrintLog }
-import ./print_order
+import ./print_order { with_order }
 import ./way_back { go_back }
 import ./workshop
 
@@ -61,7 +61,7 @@ pub fn record(batch: Batch) {
 // The whole order goes in one save, so a crash can't leave part of it on record.
 pub fn record_order(batches: List<Batch>) {
   (design, today) = (copy workshop.design, workshop.today)
-  change(it => print_order.record_order(edit it, design, batches, today))
+  change(it => it = with_order(it, design, batches, today))
 }
 
 pub fn give_up_stranded_tags() {

@@ -31,7 +31,9 @@ pub fn fill_sheets(tags: [Tag], per_sheet: Int, used: Int, is_by_place: Bool) ->
   }
 
   var sheets = List<Sheet>()
-  for tag in tags {
+  for done, tag in tags {
+    invariant sheets.flat_map(sheet => sheet.tags) == tags[..done]
+
     if sheets.last() is some(sheet)
         and sheet.filled() < per_sheet
         and (not is_by_place or sheet.tags[0].place == tag.place) {

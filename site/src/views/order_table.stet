@@ -49,7 +49,9 @@ view Cell(desk: Desk, at: Int, day: DayNumber, batch: Batch?) {
       number={ordering.form.count(place, day)}
       on.enter={ordering.change(it => it.typed[(place.name, day)] = value)}
     />
-    <small class="muted">"{printing.log.printed_count(desk, at, day).with_commas()} printed"</small>
+    <small class="muted">
+      "{printing.log.printed_count(desk, place, day).with_commas()} printed"
+    </small>
     <small>
       if batch is some(fresh) { {serials_text(fresh)} }
     </small>

@@ -1,10 +1,8 @@
 import test_tabs { BrowserTab, css, role }
-import ../design { Design, Place }
 import ../example { example }
 import ../helpers {
   choose_dates, open_design, open_order, open_tool, show_order, show_tool, tick_only,
 }
-import ../marks { choose_marks }
 
 with test_tabs
 
