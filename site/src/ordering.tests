@@ -159,3 +159,10 @@ test "every label of an order decodes to the place, date and serial that it show
     expect details[at * 4..at * 4 + 4] == [place, "No. {serial}", date, "Keep to {last}"]
   }
 }
+
+test "no session with a printed order breaks the page" {
+  set_time_limit(120s)
+  tab = marina_order()
+  print(tab)
+  tab.run_random_steps(40)
+}
