@@ -60,5 +60,5 @@ view Cell(desk: Desk, at: Int, day: DayNumber, batch: Batch?) {
 
 fn serials_text(batch: Batch) -> Text {
   last = batch.first + batch.count - 1
-  if batch.count == 1 { "No. {last}" } else { "No. {batch.first}–{last}" }
+  if batch.count == 1 { "Print {last}" } else { "Print {batch.first}–{last}" }
 }

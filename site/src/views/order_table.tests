@@ -41,9 +41,9 @@ test "the table shows what's been printed, and the serials to come" {
   tick_only(tab, "Pool")
   choose_dates(tab, "2027-03-01", "2027-03-01")
   expect tab.value("Pool on 1 Mar 2027") == "14"
-  expect tab.texts(css(".need small")) == ["5 printed", "No. 106–114"]
+  expect tab.texts(css(".need small")) == ["5 printed", "Print 106–114"]
   tab.type("Pool on 1 Mar 2027", "6")
-  expect tab.texts(css(".need small")) == ["5 printed", "No. 106"]
+  expect tab.texts(css(".need small")) == ["5 printed", "Print 106"]
   tab.type("Pool on 1 Mar 2027", "1000")
   expect problem(tab) == [
     "This order is refused, since Pool runs out on 1 Mar 2027: it needs 995 serials after 105, and they end at 1,023.",
@@ -118,5 +118,6 @@ test "on a phone, every number of eight dates is in reach, and the page doesn't 
     (tab.bounding_box(css(".name", text: "Pool")), tab.bounding_box("Pool on 8 Mar 2027"))
   expect 0.0 <= name.x and name.x + name.width <= field.x
   expect field.width >= 56.0 and field.x + field.width <= 390.0
-  expect not tab.overflows_horizontally(css("html"))
+  tab.type("{design.places[1].name} on 8 Mar 2027", "1024")
+  expect tab.has_text(role(:alert), "WW runs out") and not tab.overflows_horizontally(css("html"))
 }

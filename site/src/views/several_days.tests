@@ -106,7 +106,7 @@ test "an order passes over codes that may be on other tags, and says so" {
   order_pool(tab, "2027-03-05")
   all = codes(tab)
   expect all.size == 24 and all[0] == "P-05-0P-W" and all[23] == "P-05-1D-E"
-  expect tab.texts(css(".need small")) == ["0 printed", "No. 22–45"]
+  expect tab.texts(css(".need small")) == ["0 printed", "Print 22–45"]
   expect tab.texts(css(".tool .alert")) == [
     "This order passed over codes that may be on other tags, so Pool starts at 22 on 5 Mar 2027.",
   ]
