@@ -112,7 +112,9 @@ view OneDay(desk: Desk, edit used: Int?) {
       "How many"
       <input inputmode="numeric" value={edit @count} on.input={@is_count_typed = true}/>
     </label>
-    <label class="labels-used">"Labels already used" <input inputmode="numeric" value={edit @used}/></label>
+    <label class="labels-used">
+      "Labels already used" <input inputmode="numeric" value={edit @used}/>
+    </label>
     <button
       class="primary"
       disabled={@plan is not :ready(_)}
