@@ -6,10 +6,9 @@ import ./digits { number_from }
 import ./grouping { Grouping, Separator, bare }
 import ./labels { Label }
 import ./layout { Layout, Numbers }
+import ./period { Weekday }
 
-pub const weekdays: List<Text> = [
-  "Monday", "Tuesday", "Wednesday", "Thursday", "Friday", "Saturday", "Sunday",
-]
+pub const weekdays: List<Text> = Weekday.all.map(weekday => Text(weekday.title))
 
 pub type ItemCount = Int where 0 <= it <= 99_999, "Enter a whole number from 0 to 99,999."
 pub type KeepDays = Int where 1 <= it <= 3650, "Enter a whole number of days from 1 to 3,650."

@@ -1,0 +1,54 @@
+// How long items are kept: for a number of days, and then until the shelf is next cleared.
+import json { Json }
+import time { Date, DayNumber }
+
+pub table Weekday | title: Str {
+  monday          | "Monday"
+  tuesday         | "Tuesday"
+  wednesday       | "Wednesday"
+  thursday        | "Thursday"
+  friday          | "Friday"
+  saturday        | "Saturday"
+  sunday          | "Sunday"
+}
+
+pub Weekday is Json
+
+// `clear_out` is none if the shelf is cleared every day.
+pub data Period { days: Int, clear_out: Weekday? } where 0 <= days <= 3650
+
+// From 0 to 6. Day 0 was a Thursday.
+fn Weekday.days_from(self, day: Int) -> Int {
+  (Int(self) - Int(Weekday.thursday) - day).floor_mod(7)
+}
+
+// The last day on the shelf for an item that's found on `day`.
+pub fn Period.keep_to(self, day: DayNumber) -> Int {
+  claim if @clear_out is none { result == day + @days }
+  claim if @clear_out is some(weekday) {
+    0 <= result - (day + @days) <= 6
+      and if DayNumber.of(result) is some(last) {
+        Date.from_day_number(last).weekday() == Int(weekday) + 1
+      }
+  }
+
+  up = day + @days
+  weekday = @clear_out else return up
+  up + weekday.days_from(up)
+}
+
+// The most days that any item stays after the one on which it's found.
+pub fn Period.longest(self) -> Int {
+  claim every day: DayNumber { @keep_to(day) - day <= result }
+  claim any day in 0..7 { @keep_to(day) - day == result }
+
+  if @clear_out is none { @days } else { @days + 6 }
+}
+
+// The day on which the oldest item that's still kept was found.
+pub fn Period.oldest_kept(self, today: Int) -> Int {
+  claim every day: DayNumber { (result <= day) == (today <= @keep_to(day)) }
+
+  weekday = @clear_out else return today - @days
+  today + weekday.days_from(today) - 6 - @days
+}
