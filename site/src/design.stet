@@ -6,7 +6,7 @@ import ./digits { number_from }
 import ./grouping { Grouping, Separator, bare }
 import ./labels { Label }
 import ./layout { Layout, Numbers }
-import ./period { Weekday }
+import ./period { Period, Weekday }
 
 pub const weekdays: List<Text> = Weekday.all.map(weekday => Text(weekday.title))
 
@@ -19,10 +19,12 @@ pub type Week = List<ItemCount> where it.size == 7
 pub data Place { name: Text, mark: Text, busiest_week: Week, is_mark_typed: Bool = false }
 pub Place is Json
 
-// An item is kept on the day that it's found, and for `keep_days` more.
+// An item is kept on the day that it's found, for `keep_days` more, and then through `clear_out`,
+// which is none for "Every day".
 pub data Design {
   resort: Text,
   keep_days: KeepDays,
+  clear_out: Weekday? = none,
   places: List<Place>,
   layout: Layout,
   grouping: Grouping,
@@ -58,6 +60,11 @@ pub fn mark_number(layout: Layout, mark: Str) -> Int? {
 pub fn Design.place_number(self, place: Int) -> Int? {
   mark_number(@layout, (try @places.get(place)).mark)
 }
+
+pub fn Design.period(self) -> Period { Period { days: @keep_days, clear_out: @clear_out } }
+
+// The "Keep to" date of an item that's found on `day`.
+pub fn Design.keep_to(self, day: DayNumber) -> Int { @period().keep_to(day) }
 
 pub fn Design.serials_a_day(self) -> Int { @layout.room_in(:serial) - 1 }
 

@@ -281,7 +281,7 @@ fn Run.is_kept(self, design: Design, today: Int) -> Bool { today <= @kept_until(
 fn Run.reads_as_printed(self, design: Design, today: Int) -> Bool {
   design.layout == @layout
     and design.keep_days >= @keep_days
-    and @day <= today + days_ahead(design)
+    and @day <= today + days_ahead(design, today)
     and design.places.any(place => place.mark == @mark and place.name == @name)
 }
 

@@ -74,7 +74,7 @@ fn remedy_for(design: Design, problem: Problem) -> Remedy? {
     :repeats_too_soon => {
       widths: List<CountWidth> = [1, 2, 3, 4]
       :count_days(try widths.first_where(width => {
-        Layout { ..layout, dating: :count(width) }.room_in(:date) > design.keep_days
+        Layout { ..layout, dating: :count(width) }.room_in(:date) > design.period().longest()
       }))
     }
     :runs_out(_) => {

@@ -1,5 +1,6 @@
 import ./design { KeepDays }
 import ./helpers { Choices, lodge }
+import ./period { Weekday }
 
 test "the reasons name the place that's at fault" {
   var design = lodge
@@ -21,12 +22,19 @@ test "a load that no serial could carry has no remedy" {
   expect refusals(design).map(refusal => refusal.remedy is none) == [true]
 }
 
+test "the date part that's offered lasts until the clear-out" {
+  var design = Design { ..lodge, keep_days: 94, clear_out: :monday }
+  design.layout.dating = :day_of_month
+  expect refusals(design).map(refusal => refusal.remedy) == [some(Remedy.count_days(3))]
+}
+
 test "taking the remedies gets a design accepted" (
   choices: Choices,
   keep_days: KeepDays,
+  clear_out: Weekday?,
   extra: u8,
 ) {
-  var design = Design { ..lodge, layout: choices.layout(), keep_days }
+  var design = Design { ..lodge, layout: choices.layout(), keep_days, clear_out }
   for number in 0..extra % 40 { marks.add_place(edit design, "Villa {number}") }
   for refusal in refusals(design) {
     (refusal.remedy else panic("no remedy")).apply(edit design, [])

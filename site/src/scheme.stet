@@ -15,7 +15,7 @@ pub type Problem =
   | shared_name(Int, Int)
 
 pub spec fn is_sound(design: Design) -> Bool {
-  design.keep_days < design.cycle()
+  design.period().longest() < design.cycle()
     and design.places.size > 0
     and every at in 0..design.places.size { is_sound_place(design, at) }
 }
@@ -34,11 +34,11 @@ pub fn problems(design: Design) -> List<Problem> {
 
   var found = List<Problem>()
   if design.places.is_empty() { found.push(:no_places) }
-  if design.cycle() <= design.keep_days { found.push(:repeats_too_soon) }
+  if design.cycle() <= design.period().longest() { found.push(:repeats_too_soon) }
   names = design.places.map(place => unicode.name_key(place.name))
   for at, place in design.places {
     invariant found.is_empty()
-      == (design.keep_days < design.cycle()
+      == (design.period().longest() < design.cycle()
         and design.places.size > 0
         and every earlier in 0..at { is_sound_place(design, earlier) })
 
@@ -71,7 +71,7 @@ pub fn Scheme.accept(design: Design) -> Scheme? {
 
 // Two items that are on the shelf together never have the same code.
 pub proof fn no_code_repeats(scheme: Scheme, one: Tag, other: Tag) {
-  require one != other and 0 <= other.day - one.day <= scheme.design.keep_days
+  require one != other and one.day <= other.day <= scheme.design.keep_to(one.day)
   claim if scheme.design.code(one) is some(first) and scheme.design.code(other) is some(second) {
     bare(first) != bare(second)
   }

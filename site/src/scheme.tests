@@ -1,6 +1,7 @@
 import ./dating { Dating }
 import ./design { KeepDays, Place }
 import ./helpers { day, lodge }
+import ./period { Weekday }
 
 test "a tag's code has its mark, its date and its serial" {
   expect lodge.code(Tag { place: 1, day: day("2027-01-08"), serial: 42 }) == "7-0108-42"
@@ -8,8 +9,8 @@ test "a tag's code has its mark, its date and its serial" {
   expect lodge.code(Tag { place: 2, day: day("2027-01-08"), serial: 1 }) is none
 }
 
-fn keeping(keep_days: KeepDays, dating: Dating) -> List<Problem> {
-  var design = Design { ..lodge, keep_days }
+fn keeping(keep_days: KeepDays, dating: Dating, clear_out: Weekday? = none) -> List<Problem> {
+  var design = Design { ..lodge, keep_days, clear_out }
   design.layout.dating = dating
   problems(design)
 }
@@ -18,6 +19,14 @@ test "a code may come round the day after its item has gone, and no sooner" {
   for (dating, cycle) in [(Dating.count(2), 100), (:day_of_month, 28), (:month_and_day, 365)] {
     expect keeping(cycle - 1, dating).is_empty()
     expect keeping(cycle, dating) == [:repeats_too_soon]
+  }
+}
+
+test "with a clear-out day, the date part has to last for six more days" {
+  weekday = each(Weekday.all)
+  for (dating, cycle) in [(Dating.count(2), 100), (:day_of_month, 28), (:month_and_day, 365)] {
+    expect keeping(cycle - 7, dating, clear_out: weekday).is_empty()
+    expect keeping(cycle - 6, dating, clear_out: weekday) == [:repeats_too_soon]
   }
 }
 
