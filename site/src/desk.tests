@@ -45,7 +45,7 @@ test "the dates in use are those still kept, and those ahead that share a code w
     desk = Desk(Scheme.accept(design) else panic("refused"), today)
     var stamps = Set<Int>()
     for found in today - 20..today + 20 {
-      is_kept = today <= model_keep_to(found, design.keep_days, design.clear_out)
+      is_kept = today <= model_keep_to(design, found)
       is_new = is_kept and stamps.add(design.stamp(found))
       expect desk.covers(found) == (is_kept and (found <= today or (found <= today + 7 and is_new)))
     }

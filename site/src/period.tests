@@ -1,11 +1,12 @@
 import zone
-import ./helpers { day }
+import ./design { Design }
+import ./helpers { day, lodge }
 
 // The rule in the ticket's words, a day at a time by the calendar. The other slow models use it
 // too.
-pub fn model_keep_to(found: Int, days: Int, clear_out: Weekday?) -> Int {
-  var last = found + days
-  weekday = clear_out else return last
+pub fn model_keep_to(design: Design, found: Int) -> Int {
+  var last = found + design.keep_days
+  weekday = design.clear_out else return last
   while zone.format("%A", Date.from_day_number(last).start_of_day()) != weekday.title { last += 1 }
 
   last
@@ -21,14 +22,15 @@ test "an item is kept through the first clear-out day on or after its days are u
 }
 
 test "a period agrees with the calendar, before 1970 too" (clear_out: Weekday?, days: u8) {
-  period = Period { days: Int(days) + 1, clear_out }
+  design = Design { ..lodge, keep_days: Int(days) + 1, clear_out }
+  period = design.period()
   start = day(each("1969-12-25", "2028-02-24", "9899-12-27"))
   var stays = List<Int>()
   for today in start..start + 14 {
-    expect period.keep_to(today) == model_keep_to(today, period.days, clear_out)
+    expect period.keep_to(today) == model_keep_to(design, today)
     oldest = period.oldest_kept(today)
-    expect model_keep_to(oldest - 1, period.days, clear_out) < today
-    expect today <= model_keep_to(oldest, period.days, clear_out)
+    expect model_keep_to(design, oldest - 1) < today
+    expect today <= model_keep_to(design, oldest)
     stays.push(period.keep_to(today) - today)
   }
 

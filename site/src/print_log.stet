@@ -8,13 +8,14 @@ import ./design { Design, Place, Tag, is_same_name, mark_number, place_title }
 import ./desk { Desk, days_ahead, numbers_read_back }
 import ./grouping { bare }
 import ./layout { Layout }
+import ./period { Period, Weekday }
 
 // A design's period, or 0 in a run that was saved before runs had their own.
 type PrintedDays = Int where 0 <= it <= 3650
 
 // The serials from `first` to `last` were printed, at one place on one day, and those below count
-// as used too. `keep_days` is the period that their tags were printed with, and promise, whatever
-// becomes of the design's.
+// as used too. `keep_days` and `clear_out` are the period that their tags were printed with, and
+// promise, whatever becomes of the design's.
 pub data Run {
   layout: Layout,
   name: Text,
@@ -24,6 +25,7 @@ pub data Run {
   is_given_up: Bool,
   keep_days: PrintedDays = 0,
   first: Int = 1,
+  clear_out: Weekday? = none,
 }
 
 Run is Json
@@ -95,6 +97,7 @@ pub spec fn Run.has(self, printer: Design, tag: Tag) -> Bool {
   printer.places.get(tag.place) is some(place)
     and @layout == printer.layout
     and @keep_days == printer.keep_days
+    and @clear_out == printer.clear_out
     and @name == place.name
     and @mark == place.mark
     and @day == tag.day
@@ -191,18 +194,16 @@ pub fn PrintLog.record(edit self, design: Design, batch: Batch, today: Int) {
 
   claim every printer: Design {
     every tag: Tag {
-      if (old self).has(printer, tag) and today <= tag.day + printer.keep_days {
-        @has(printer, tag)
-      }
+      if (old self).has(printer, tag) and today <= printer.keep_to(tag.day) { @has(printer, tag) }
     }
   }
 
   // A tag that counted toward an order goes on doing so.
   claim every shown: Place {
-    every day: Int {
+    every day: DayNumber {
       every serial: Int {
         if (old self).is_printed(design, today, shown, day, serial)
-            and today <= day + design.keep_days {
+            and today <= design.keep_to(day) {
           @is_printed(design, today, shown, day, serial)
         }
       }
@@ -224,6 +225,7 @@ pub fn PrintLog.record(edit self, design: Design, batch: Batch, today: Int) {
     last: batch.first + batch.count - 1,
     is_given_up: false,
     keep_days: design.keep_days,
+    clear_out: design.clear_out,
   }
 
   @forget_old_runs(design, today)
@@ -272,15 +274,20 @@ fn PrintLog.forget(edit self, gone: Forgotten) {
   @forgotten = Forgotten { day: max(earlier.day, gone.day), last: max(earlier.last, gone.last) }
 }
 
+// The "Keep to" date that its tags show.
+fn Run.keep_to(self) -> Int {
+  Period { days: @keep_days, clear_out: @clear_out }.keep_to(@day)
+}
+
 // An item may be on the shelf for as long as either its tag or the design says.
-fn Run.kept_until(self, design: Design) -> Int { @day + max(@keep_days, design.keep_days) }
+fn Run.kept_until(self, design: Design) -> Int { max(@keep_to(), design.keep_to(@day)) }
 
 fn Run.is_kept(self, design: Design, today: Int) -> Bool { today <= @kept_until(design) }
 
 // A longer period can leave no room for a date that was printed ahead, which then means an old one.
 fn Run.reads_as_printed(self, design: Design, today: Int) -> Bool {
   design.layout == @layout
-    and design.keep_days >= @keep_days
+    and design.keep_to(@day) >= @keep_to()
     and @day <= today + days_ahead(design, today)
     and design.places.any(place => place.mark == @mark and place.name == @name)
 }
@@ -297,7 +304,7 @@ fn PrintLog.excuses(self, run: Run, design: Design) -> Bool {
   run.is_given_up
     and @kept_design is some(kept)
     and kept.layout == design.layout
-    and kept.keep_days == design.keep_days
+    and kept.period() == design.period()
     and name_with_mark(kept, run.mark) == name_with_mark(design, run.mark)
 }
 
@@ -512,7 +519,7 @@ pub proof fn no_code_on_two_items(
   spec design = desk.scheme.design
 
   require log.runs.has(run) and run.has(printer, tag) and printer.code(tag) == code
-  require desk.today <= tag.day + max(printer.keep_days, design.keep_days)
+  require desk.today <= max(printer.keep_to(tag.day), design.keep_to(tag.day))
   require log.tags_to_print(desk, batch, most: most) returns tags and tags.has(fresh)
   require design.code(fresh) is some(fresh_code) and bare(fresh_code) == bare(code)
 
@@ -538,7 +545,7 @@ pub proof fn unwarned_tag_reads_back(
 
   require log.runs.has(run) and run.has(printer, tag) and printer.code(tag) == code
   require not log.has_stranded_tags(design, today) and not log.excuses(run, design)
-  require today <= desk.today <= tag.day + printer.keep_days
+  require today <= desk.today <= printer.keep_to(tag.day)
 
   claim desk.read(code) is :item(found)
     and design.places[found.place].name == printer.places[tag.place].name
@@ -565,7 +572,7 @@ pub proof fn unwarned_reading_is_right(
   spec design = desk.scheme.design
 
   require log.runs.has(run) and run.has(printer, tag) and printer.code(tag) == code
-  require desk.today <= tag.day + printer.keep_days
+  require desk.today <= printer.keep_to(tag.day)
   require codes.has(bare(code)) and log.misread_tag(desk, codes) is none
 
   claim desk.read(code) is :item(found)
@@ -596,7 +603,7 @@ pub proof fn unwarned_batch_is_new(
   spec design = desk.scheme.design
 
   require log.runs.has(run) and run.has(printer, tag) and printer.code(tag) == code
-  require desk.today <= tag.day + max(printer.keep_days, design.keep_days)
+  require desk.today <= max(printer.keep_to(tag.day), design.keep_to(tag.day))
   require log.tags_to_print(desk, batch, most: most) returns tags
     and 0 <= at < tags.size
     and not log.is_reprint(design, batch)

@@ -1,5 +1,6 @@
 import ./helpers { day, desk_for, lodge }
 import ./layout { Order }
+import ./period { model_keep_to }
 import ./scheme { Scheme }
 
 const friday = day("2027-01-08")
@@ -127,7 +128,62 @@ test "a longer period strands tags that were printed ahead, if their date is now
   expect not log.has_stranded_tags(Design { ..lodge, keep_days: 358 }, friday + 1)
 }
 
-type Step = print(place: Bool, age: u8) | wait(u8) | keep(u8) | swap_marks | toggle_check
+// Its tags for Friday 8 January say 10 February, and the lodge's own say Sunday 7 February.
+const weekly = Design { ..lodge, clear_out: :wednesday }
+
+fn weekly_log() -> PrintLog {
+  var log = PrintLog()
+  log.record(weekly, spa_batch, friday)
+  log
+}
+
+test "tags are stranded, and stop counting, just if their items would go sooner than they say" {
+  log = weekly_log()
+  periods: List<(Int, Weekday?, Bool)> = [
+    (30, :thursday, false), (30, :saturday, false), (30, :sunday, true), (30, :tuesday, true),
+    (27, :wednesday, false), (26, :wednesday, true), (33, none, false), (32, none, true),
+  ]
+  for (keep_days, clear_out, is_sooner) in periods {
+    design = Design { ..lodge, keep_days, clear_out }
+    expect log.has_stranded_tags(design, friday) == is_sooner
+    expect log.printed_count(desk_for(design), design.places[1], friday)
+      == (if is_sooner { 0 } else { 21 })
+  }
+}
+
+test "a tag stays on record through its clear-out day, whatever the design's becomes" {
+  var log = PrintLog.from_text(json.encode(weekly_log())) else panic("unreadable")
+  log.record(lodge, Batch { ..spa_batch, day: friday + 33 }, friday + 33)
+  expect log.stranded_tags(lodge, friday + 33)
+    == Stranded { places: ["Spa"], last_day: day("2027-02-10") }
+  expect not log.has_stranded_tags(lodge, friday + 34)
+  log.record(lodge, Batch { ..spa_batch, day: friday + 34 }, friday + 34)
+  expect log.runs.map(run => run.day - friday) == [33, 34]
+}
+
+test "giving up on tags doesn't excuse a later change of clear-out day" {
+  var log = weekly_log()
+  log.give_up_stranded_tags(lodge, friday)
+  expect not log.has_stranded_tags(lodge, friday)
+  expect log.has_stranded_tags(Design { ..lodge, clear_out: :monday }, friday)
+}
+
+test "a clear-out day strands tags that were printed ahead, if their date is now an old item's" {
+  var log = PrintLog(), design = Design { ..lodge, keep_days: 357 }
+  log.record(design, Batch { ..spa_batch, day: friday + 7 }, friday)
+  design.clear_out = :saturday
+  expect log.has_stranded_tags(design, friday + 1)
+  expect not log.has_stranded_tags(design, friday + 2)
+}
+
+type Step =
+  | print(place: Bool, age: u8)
+  | wait(u8)
+  | keep(u8)
+  | clear_weekly(u8, Weekday)
+  | swap_marks
+  | toggle_check
+
 data Printed { printer: Design, tag: Tag }
 
 // The proofs leave out a log that panics, or that warns of everything.
@@ -152,7 +208,9 @@ test "the log agrees with a list of every tag that was ever printed" (steps: Lis
         expect log.is_reprint(design, batch)
       }
       :wait(days) => today += Int(days) % 6
-      :keep(days) => design.keep_days = Int(days) % 9 + 1
+      :keep(days) => (design.keep_days, design.clear_out) = (Int(days) % 9 + 1, none)
+      :clear_weekly(days, weekday) =>
+        (design.keep_days, design.clear_out) = (Int(days) % 3 + 1, weekday)
       :swap_marks => {
         mark = copy design.places[0].mark
         design.places[0].mark = replace(edit design.places[1].mark, mark)
@@ -169,7 +227,7 @@ test "the log agrees with a list of every tag that was ever printed" (steps: Lis
     } else {
       scheme = Scheme.accept(design) else panic("refused")
       for it in history {
-        for later in today..=it.tag.day + it.printer.keep_days {
+        for later in today..=model_keep_to(it.printer, it.tag.day) {
           expect Desk(scheme, later).read(it.printer.code(it.tag) else "") == :item(it.tag)
         }
       }
@@ -221,18 +279,27 @@ test "a lost log comes back whole from its copy, and an older copy undoes nothin
   expect lost == log
 }
 
-type Change = none_at_all | swap_marks | rename(u8) | keep(u8) | wait(u8) | swap_parts | check(Bool)
+type Change =
+  | none_at_all
+  | swap_marks
+  | rename(u8)
+  | keep(u8)
+  | clear_weekly(u8, Weekday)
+  | wait(u8)
+  | swap_parts
+  | check(Bool)
+
 data Request { change: Change, is_spa: Bool, age: u8, first: u8, count: u8 }
 
 // A tag as it was on paper, or as it would have been if its serial hadn't been skipped.
-data Paper { code: Text, item: Text, day: Int, keep_days: Int, is_skipped: Bool }
+data Paper { code: Text, item: Text, day: Int, keep_to: Int, is_skipped: Bool }
 
 fn paper(design: Design, tag: Tag, is_skipped: Bool = false) -> Paper {
   Paper {
     code: bare(design.shown_code(tag)).utf8_lossy(),
     item: "{design.places[tag.place].name.trim().lower_ascii()} {tag.day} {tag.serial}",
     day: tag.day,
-    keep_days: design.keep_days,
+    keep_to: model_keep_to(design, tag.day),
     is_skipped,
   }
 }
@@ -260,7 +327,9 @@ test "a sheet is refused just when one of its codes is another item's" (requests
         design.places[0].mark = replace(edit design.places[1].mark, mark)
       }
       :rename(name) => design.places[0].name = ["Pool", " POOL", "Lido"][name % 3]
-      :keep(days) => design.keep_days = Int(days) % 9 + 1
+      :keep(days) => (design.keep_days, design.clear_out) = (Int(days) % 9 + 1, none)
+      :clear_weekly(days, weekday) =>
+        (design.keep_days, design.clear_out) = (Int(days) % 3 + 1, weekday)
       :wait(days) => today += Int(days) % 6
       :swap_parts =>
         design.layout.order = Order.of(design.layout.order.reversed()) else panic("lost")
@@ -278,7 +347,7 @@ test "a sheet is refused just when one of its codes is another item's" (requests
       count: Int(request.count) % 3 + 1,
     }
 
-    kept = shelf.filter(it => today <= it.day + max(it.keep_days, design.keep_days))
+    kept = shelf.filter(it => today <= max(it.keep_to, model_keep_to(design, it.day)))
     tags = log.tags_to_print(desk, batch) catch _ { [] }
     expect tags.is_empty() != is_allowed(kept, design, batch)
     higher = List.filled_by(10 - batch.count - batch.first, at => batch.first + 1 + at)

@@ -152,15 +152,15 @@ pub fn order_tags(log: PrintLog, desk: Desk, batches: [Batch]) -> List<Tag> {
 pub fn with_order(log: PrintLog, design: Design, batches: [Batch], today: Int) -> PrintLog {
   // Each tag goes in the log, as a single sheet's would, and no good tag is lost from it.
   claim every tag: Tag {
-    if today <= tag.day + design.keep_days and (any batch in batches { batch.has(tag) }) {
+    if today <= design.keep_to(tag.day) and (any batch in batches { batch.has(tag) }) {
       result.has(design, tag)
     }
   }
 
   claim every place: Place {
-    every day: Int {
+    every day: DayNumber {
       every serial: Int {
-        if log.is_printed(design, today, place, day, serial) and today <= day + design.keep_days {
+        if log.is_printed(design, today, place, day, serial) and today <= design.keep_to(day) {
           result.is_printed(design, today, place, day, serial)
         }
       }
@@ -210,7 +210,7 @@ pub proof fn order_is_new(
   spec design = desk.scheme.design
 
   require log.runs.has(run) and run.has(printer, tag) and printer.code(tag) == code
-  require desk.today <= tag.day + max(printer.keep_days, design.keep_days)
+  require desk.today <= max(printer.keep_to(tag.day), design.keep_to(tag.day))
   require is_order(desk, needs) and plan_order(log, desk, needs) == batches
   require order_tags(log, desk, batches) returns tags and tags.has(fresh)
 

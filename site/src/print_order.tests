@@ -1,6 +1,7 @@
 import ./example { example }
 import ./helpers { day, desk_for, lodge }
 import ./layout { Layout, Order }
+import ./period { Weekday, model_keep_to }
 import ./scheme { Scheme }
 
 const monday = day("2027-03-01")
@@ -33,7 +34,15 @@ test "an order can have 2,000 tags, and use a day's last serial, but no more" {
   }
 }
 
-type Change = none_at_all | swap_marks | rename(u8) | keep(u8) | wait(u8) | swap_parts | check(Bool)
+type Change =
+  | none_at_all
+  | swap_marks
+  | rename(u8)
+  | keep(u8)
+  | clear_weekly(u8, Weekday)
+  | wait(u8)
+  | swap_parts
+  | check(Bool)
 
 fn Change.apply(self, edit design: Design, edit today: Int) {
   match self {
@@ -43,7 +52,9 @@ fn Change.apply(self, edit design: Design, edit today: Int) {
       design.places[0].mark = replace(edit design.places[1].mark, mark)
     }
     :rename(name) => design.places[0].name = ["Pool", " POOL", "Lido"][name % 3]
-    :keep(days) => design.keep_days = Int(days) % 9 + 1
+    :keep(days) => (design.keep_days, design.clear_out) = (Int(days) % 9 + 1, none)
+    :clear_weekly(days, weekday) =>
+      (design.keep_days, design.clear_out) = (Int(days) % 3 + 1, weekday)
     :wait(days) => today += Int(days) % 4
     :swap_parts => design.layout.order = Order.of(design.layout.order.reversed()) else panic("lost")
     :check(is_sum) => design.layout.check = if is_sum { :sum } else { :luhn }
@@ -74,7 +85,7 @@ fn slow_tags(shelf: [Paper], design: Design, need: Need, last_used: Int) -> List
     not it.is_skipped
       and (it.tag.day, shown.name, shown.mark) == (need.day, place.name, place.mark)
       and it.printer.layout == design.layout
-      and it.printer.keep_days <= design.keep_days
+      and model_keep_to(it.printer, need.day) <= model_keep_to(design, need.day)
   })
 
   missing = need.count - Set.of(good.map(it => it.tag.serial)).size
@@ -107,7 +118,10 @@ test "an order agrees with a list of every tag printed, after any changes" (roun
       Need { place: 1, day: late, count: round.counts.3 % 4 },
     ]
 
-    var kept = shelf.filter(it => today <= it.tag.day + max(it.printer.keep_days, design.keep_days))
+    var kept = shelf.filter(it => {
+      today <= max(model_keep_to(it.printer, it.tag.day), model_keep_to(design, it.tag.day))
+    })
+
     if round.single is some((at, serial)) {
       batch = Batch {
         place: needs[at % 4].place,
