@@ -102,6 +102,8 @@ pub fn keep_for(tab: BrowserTab, days: Str) {
   tab.press("enter")
 }
 
+pub fn clear_out_on(tab: BrowserTab, choice: Str) { tab.type("Clear-out day", choice) }
+
 pub fn open_tool(name: Str) -> BrowserTab {
   tab = open_tab("/")
   show_tool(tab, name)

@@ -13,6 +13,7 @@ small:not(.danger) { color: var(--muted-foreground) }
 
 .keep { display: flex; align-items: center; justify-content: space-between; font-weight: 600 }
 .keep input { width: 5rem; text-align: right }
+.keep select { width: auto }
 
 section > :global(.segmented) { display: flex; width: 100% }
 section > :global(.segmented) > :global(button) { flex: 1 1 auto; padding-inline: 0.4rem; font-size: 0.85rem }

@@ -1,6 +1,7 @@
 import icons { Icon }
 import ../grouping { Grouping, Separator }
 import ../labels { Label }
+import ../period { Weekday }
 import ../workshop
 import ./checks { Checks }
 import ./code { Code }
@@ -21,6 +22,13 @@ pub view Controls() {
           value={@design.keep_days}
           on.change={workshop.change(it => it.keep_days = value)}
         />
+      </label>
+      <label class="keep">
+        "Clear-out day"
+        <select value={@design.clear_out} on.change={workshop.change(it => it.clear_out = value)}>
+          <option value="">"Every day"</option>
+          for weekday in Weekday.all { <option value={weekday.name}>{weekday.title}</option> }
+        </select>
       </label>
     </section>
     <section>

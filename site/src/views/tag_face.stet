@@ -34,7 +34,7 @@ pub view TagFace(design: Design, tag: Tag) {
         </div>
         <div>
           <span>{date_text(tag.day)}</span>
-          if DayNumber.of(tag.day + design.keep_days) is some(last) {
+          if DayNumber.of(design.keep_to(tag.day)) is some(last) {
             <span>"Keep to {date_text(last)}"</span>
           }
         </div>

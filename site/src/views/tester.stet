@@ -67,7 +67,7 @@ view Found(desk: Desk, code: [u8], tag: Tag) {
     </div>
     <div><dt>"Date"</dt><dd class="date">{date_text(tag.day)}</dd></div>
     <div><dt>"Serial"</dt><dd class="serial">{tag.serial.with_commas()}</dd></div>
-    <div><dt>"Kept until"</dt><dd>{date_text(tag.day + @design.keep_days)}</dd></div>
+    <div><dt>"Kept until"</dt><dd>{date_text(@design.keep_to(tag.day))}</dd></div>
   </dl>
   <p>"Read it back: " <q>{say_aloud(@design, code)}</q></p>
   if tag.day > desk.today {

@@ -1,0 +1,165 @@
+// The ticket's cases for the weekly clear-out. A page test begins on Monday 1 March 2027.
+import test_tabs { BrowserTab, css, open_tab, role, wait }
+import ./helpers {
+  choose_dates, clear_out_on, keep_for, open_order, open_tool, sample_code, show_order, show_tool,
+  tick_only,
+}
+
+with test_tabs
+
+fn print(tab: BrowserTab) { tab.fire_event(css("body"), "beforeprint") }
+
+fn chosen_day(tab: BrowserTab) -> List<Text> { tab.texts(css(".keep option:checked")) }
+
+fn keep_to(tab: BrowserTab, tags: Str) -> List<Text> {
+  tab.texts(css("{tags} .details div:last-child span:last-child"))
+}
+
+fn reading_of(tab: BrowserTab, code: Str) -> List<Text> {
+  show_tool(tab, "Test a code")
+  tab.type("Code to test", code)
+  tab.texts(css(".answer dd"))
+}
+
+fn is_refused(tab: BrowserTab, code: Str) -> Bool {
+  reading_of(tab, code).is_empty() and tab.is_visible("This isn't the code of any item")
+}
+
+fn reopen_after(tab: BrowserTab, days: Int) -> BrowserTab {
+  tab.close()
+  wait(24h * days)
+  open_tool("Print tags")
+}
+
+fn print_for_wednesday() -> BrowserTab {
+  tab = open_tool("Print tags")
+  clear_out_on(tab, "Wednesday")
+  print(tab)
+  tab
+}
+
+test "the clear-out day moves the sample's date, and neither its code nor the days" {
+  tab = open_tab("/")
+  expect tab.texts(css(".keep option"))
+    == ["Every day", "Monday", "Tuesday", "Wednesday", "Thursday", "Friday", "Saturday", "Sunday"]
+  expect chosen_day(tab) == ["Every day"] and keep_to(tab, ".sample") == ["Keep to 30 May 2027"]
+  for (choice, date) in [
+    ("Sunday", "30 May"), ("Monday", "31 May"), ("Wednesday", "2 Jun"), ("Every day", "30 May"),
+  ] {
+    clear_out_on(tab, choice)
+    expect chosen_day(tab) == [choice] and keep_to(tab, ".sample") == ["Keep to {date} 2027"]
+    expect sample_code(tab) == "P-P1-0K-M" and tab.value("Days that items are kept") == "90"
+  }
+}
+
+test "labels have their own date's clear-out, in both ways of printing" {
+  set_time_limit(120s)
+  tab = open_order()
+  codes = tab.texts(css(".label .code"))
+  clear_out_on(tab, "Wednesday")
+  expect tab.texts(css(".totals")) == ["443 tags on 24 sheets"]
+  expect tab.texts(css(".label .code")) == codes
+  found = tab.texts(css(".label .details div:last-child span:first-child"))
+  expect found.size == 443 and Set.of(found).size == 7
+  expect keep_to(tab, ".label")
+    == found.map(date => "Keep to {if date < "5 Mar" { 2 } else { 9 }} Jun 2027")
+
+  tab.click("One day")
+  expect keep_to(tab, ".label:first-child") == ["Keep to 2 Jun 2027"]
+}
+
+test "an item that's waiting for the clear-out is read, and its tags can be printed" {
+  tab = open_tab("/")
+  expect is_refused(tab, "P-K3-01-R")
+  clear_out_on(tab, "Wednesday")
+  expect reading_of(tab, "P-K3-01-R") == ["Pool", "27 Nov 2026", "1", "3 Mar 2027"]
+  expect is_refused(tab, "P-K2-01-T")
+
+  show_tool(tab, "Print tags")
+  tab.type("Date", "2026-11-27")
+  expect tab.is_enabled("Print") and tab.texts(css(".label:first-child .code")) == ["P-K3-01-R"]
+  tab.type("Date", "2026-11-26")
+  expect tab.is_disabled("Print") and tab.count(css(".label")) == 0
+  expect tab.texts(role(:alert)) == ["Choose a date from 27 Nov 2026 to 8 Mar 2027."]
+}
+
+test "printed tags are read and counted through the clear-out day, and are gone the next" {
+  second = reopen_after(print_for_wednesday(), 93)
+  expect second.value("Date") == "2027-06-02"
+
+  // This sheet has the log forget whatever has gone.
+  print(second)
+  second.type("Date", "2027-03-01")
+  expect second.value("First serial") == "22"
+  expect reading_of(second, "P-P1-01-S") == ["Pool", "1 Mar 2027", "1", "2 Jun 2027"]
+  show_order(second)
+  tick_only(second, "Pool")
+  choose_dates(second, "2027-03-01", "2027-03-01")
+  expect second.is_visible("No tags are missing, so there's nothing to print.")
+
+  expect is_refused(reopen_after(second, 1), "P-P1-01-S")
+}
+
+test "the clear-out day is undone and saved like the rest of the design" {
+  tab = open_tool("Description")
+  keep_for(tab, "30")
+  clear_out_on(tab, "Wednesday")
+  expect keep_to(tab, ".sample") == ["Keep to 31 Mar 2027"]
+  clear_out_on(tab, "Tuesday")
+  expect keep_to(tab, ".sample") == ["Keep to 6 Apr 2027"]
+  tab.click("Undo")
+  expect chosen_day(tab) == ["Wednesday"]
+  tab.reload()
+  expect chosen_day(tab) == ["Wednesday"] and keep_to(tab, ".sample") == ["Keep to 31 Mar 2027"]
+}
+
+test "the warning names the clear-out's date, and going back puts back its day" {
+  tab = print_for_wednesday()
+  show_tool(tab, "Your resort")
+  tab.type("Mark for Pool", "W")
+  expect tab.has_text(css(".stranded"), "for Pool are")
+  expect tab.has_text(css(".stranded"), "through 2 Jun 2027.")
+  clear_out_on(tab, "Friday")
+  expect tab.has_text(css(".stranded"), "through 4 Jun 2027.")
+  tab.click("Go back to the printed scheme")
+  expect tab.value("Mark for Pool") == "P" and chosen_day(tab) == ["Wednesday"]
+  expect tab.count(css(".stranded")) == 0
+}
+
+test "a sooner clear-out warns of printed tags, and a later one doesn't" {
+  tab = print_for_wednesday()
+  tab.reload()
+  clear_out_on(tab, "Thursday")
+  expect tab.count(css(".stranded")) == 0
+  clear_out_on(tab, each("Tuesday", "Every day"))
+  expect tab.has_text(css(".stranded"), "through 2 Jun 2027.")
+}
+
+// What the version before the clear-out day saved, once it had printed Pool's first sheet.
+const earlier_layout = `{"alphabet":{"characters":"0123456789ABCDEFGHJKMNPQRSTVWXYZ"},"order":["place","date","serial"],"place_width":1,"dating":{"count":2},"serial_width":2,"check":"luhn"}`
+const earlier_design = `{"resort":"Heron Bay Resort","keep_days":90,"places":[{"name":"Pool","mark":"P","busiest_week":[14,11,16,18,24,38,33],"is_mark_typed":false},{"name":"Front desk","mark":"F","busiest_week":[9,7,8,10,15,19,26],"is_mark_typed":false},{"name":"Restaurant","mark":"R","busiest_week":[5,6,6,8,13,17,12],"is_mark_typed":false},{"name":"Kids' club","mark":"K","busiest_week":[8,9,12,10,11,14,9],"is_mark_typed":false},{"name":"Marina","mark":"M","busiest_week":[2,3,2,4,6,11,8],"is_mark_typed":false},{"name":"Tennis courts","mark":"T","busiest_week":[1,0,2,2,3,6,4],"is_mark_typed":false}],"layout":LAYOUT,"grouping":"by_part","separator":"dash","label":"standard"}`
+const earlier_log = `{"runs":[{"layout":LAYOUT,"name":"Pool","mark":"P","day":20878,"last":21,"is_given_up":false,"keep_days":90,"first":1}],"design":DESIGN}`
+
+fn filled_in(saved: Str) -> Text {
+  saved.replace("DESIGN", earlier_design).replace("LAYOUT", earlier_layout)
+}
+
+test "what the earlier version saved opens with Every day, and nothing is lost" {
+  tab = open_tab("/")
+  tab.store(:local, "design", filled_in(earlier_design))
+  tab.store(:local, "printed", filled_in(earlier_log))
+  tab.store_file("printed", filled_in(earlier_log).bytes)
+  tab.reload()
+  show_tool(tab, "Print tags")
+  expect chosen_day(tab) == ["Every day"] and tab.count(role(:alert)) == 0
+  expect tab.value("First serial") == "22"
+}
+
+test "with Every day, the page saves just what it did, so a full log still fits" {
+  tab = open_tool("Print tags")
+  clear_out_on(tab, "Monday")
+  clear_out_on(tab, "Every day")
+  print(tab)
+  expect tab.stored(:local, "design") == filled_in(earlier_design)
+  expect tab.stored(:local, "printed") == filled_in(earlier_log)
+}
