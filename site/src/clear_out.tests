@@ -107,6 +107,7 @@ test "the clear-out day is undone and saved like the rest of the design" {
   expect keep_to(tab, ".sample") == ["Keep to 31 Mar 2027"]
   clear_out_on(tab, "Tuesday")
   expect keep_to(tab, ".sample") == ["Keep to 6 Apr 2027"]
+  expect tab.has_text(role(:tabpanel), "The clear-out day is Tuesday.")
   tab.click("Undo")
   expect chosen_day(tab) == ["Wednesday"]
   tab.reload()

@@ -118,14 +118,25 @@ fn promises(design: Design) -> Section {
   worst = peak(design) else panic("a scheme has a place")
   Section {
     heading: "What to count on",
-    lines: [
-      "Items are kept for {design.keep_days.with_noun("day", "days")} after they're found, and no code comes round in under {design.cycle().with_commas()}.",
+    lines: keeping_rules(design) + [
       "The busiest day, {weekdays[worst.weekday]} at {design.places[worst.place].title()}, uses {worst.count.with_commas()} of its {design.serials_a_day().with_commas()} codes.",
       promise("One wrong character", Mistake.slip.is_always_caught(design.layout)),
       promise("A swap of two neighbors", Mistake.swap.is_always_caught(design.layout)),
       promise("A dropped or extra character", Mistake.length.is_always_caught(design.layout)),
     ],
   }
+}
+
+fn keeping_rules(design: Design) -> List<Text> {
+  (days, cycle) = (design.keep_days.with_noun("day", "days"), design.cycle().with_commas())
+  weekday = design.clear_out else return [
+    "Items are kept for {days} after they're found, and no code comes round in under {cycle}.",
+  ]
+
+  [
+    "The clear-out day is {weekday.title}. Count {days} from the date that an item is found. It's kept through the first {weekday.title} on or after that day, and is gone the next.",
+    "So items are kept for up to {design.period().longest().with_commas()} days, and no code comes round in under {cycle}.",
+  ]
 }
 
 fn promise(mistake: Str, is_always_caught: Bool) -> Text {

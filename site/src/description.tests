@@ -57,3 +57,12 @@ test "a calendar date in an alphabet with no zero is explained" {
   design.layout.alphabet = Alphabet { characters: "123456789AB" }
   expect described(design).contains("in decimal, with 123456789A for 0 to 9.")
 }
+
+test "a clear-out day is named, with its rule" {
+  expect described(Design { ..lodge, clear_out: :tuesday }).contains("""
+    What to count on
+      The clear-out day is Tuesday. Count 30 days from the date that an item is found. It's kept through the first Tuesday on or after that day, and is gone the next.
+      So items are kept for up to 36 days, and no code comes round in under 365.
+      The busiest day,
+    """)
+}

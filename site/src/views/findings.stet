@@ -69,16 +69,21 @@ view BusiestWeek() {
 view ComingRound() {
   live design = workshop.design
   live repeat = @design.layout.dating.next_repeat(@design.layout.alphabet.size(), workshop.today)
+  live longest = @design.period().longest()
 
   <Finding
     id="coming-round"
     question="Codes come round"
     answer="After {@design.cycle().with_commas()} days{if @design.layout.dating is :count(_) { "" } else { " or more" }}"
-    tone={if @design.keep_days < @design.cycle() { :good } else { :bad }}
+    tone={if @longest < @design.cycle() { :good } else { :bad }}
   >
-    <Meter used={@design.keep_days} available={@design.cycle()}/>
+    <Meter used={@longest} available={@design.cycle()}/>
     <p>
-      "Items are kept for {@design.keep_days.with_noun("day", "days")}."
+      "Items are kept for {@design.keep_days.with_noun("day", "days")}"
+      if @design.clear_out is some(weekday) {
+        ", or up to {@longest.with_commas()} until {weekday.title}'s clear-out"
+      }
+      "."
       if @repeat is some(day) {
         " Today's codes return on " <span class="day">"{date_text(day)}."</span>
       }

@@ -1,5 +1,5 @@
 import test_tabs { css, open_tab }
-import ../helpers { choose_serial_width, keep_for }
+import ../helpers { choose_serial_width, clear_out_on, keep_for }
 
 with test_tabs
 
@@ -36,4 +36,21 @@ test "a date that comes round on an item's last day is refused" {
   expect tab.count(css("#coming-round.bad")) == 1
   tab.click("Count days in 1 character")
   expect tab.is_visible("Scheme accepted") and tab.is_visible("After 32 days")
+}
+
+test "a date that comes round while an item waits for the clear-out is refused" {
+  tab = open_tab("/")
+  tab.type("Date style", "Day of the month, DD")
+  keep_for(tab, "21")
+  clear_out_on(tab, "Wednesday")
+  expect tab.is_visible("Scheme accepted")
+  expect tab.texts(css("#coming-round.good p")) == [
+    "Items are kept for 21 days, or up to 27 until Wednesday's clear-out. Today's codes return on 1 Apr 2027.",
+  ]
+  expect tab.count(css("#coming-round [style*='96.4%']")) == 1
+  keep_for(tab, "22")
+  expect tab.is_visible("A code can come round after 28 days, while its first item is still kept.")
+  expect tab.count(css("#coming-round.bad")) == 1
+  clear_out_on(tab, "Every day")
+  expect tab.is_visible("Scheme accepted")
 }
