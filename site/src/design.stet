@@ -1,6 +1,6 @@
 // All that the supervisor chooses. A design may be unsound, and scheme.stet decides that.
 import json { Json }
-import time { DayNumber }
+import time { Date, DayNumber }
 import unicode
 import ./digits { number_from }
 import ./grouping { Grouping, Separator, bare }
@@ -98,3 +98,14 @@ pub fn Design.shown_code(self, tag: Tag) -> Text {
 }
 
 pub fn Design.grouped(self, code: [u8]) -> Text { @grouping.apply(@layout, @separator, code) }
+
+// A "Keep to" date is the day that the days are up, or the calendar's first clear-out day from
+// then.
+pub proof fn kept_until_the_clear_out(design: Design, day: DayNumber) {
+  spec days_over = design.keep_to(day) - (day + design.keep_days)
+
+  claim if design.clear_out is none { days_over == 0 } else { 0 <= days_over <= 6 }
+  claim if design.clear_out is some(weekday) and DayNumber.of(design.keep_to(day)) is some(last) {
+    Date.from_day_number(last).weekday() == Int(weekday) + 1
+  }
+}

@@ -17,32 +17,30 @@ pub type Reading = item(Tag) | malformed(Fault) | unknown_place | not_held | no_
 // `stamps` has the stamp of each day whose tags are in use, from the oldest item that's still kept
 // to the last day that tags can be printed for. They all fall within one cycle of the date part.
 pub type Desk { pub readonly scheme: Scheme, pub readonly today: Today, stamps: List<Int> }
-  claim oldest_age(@scheme.design, @today) < @stamps.size <= @scheme.design.cycle()
-  claim @stamps.size == oldest_age(@scheme.design, @today) + 1 + days_ahead(@scheme.design, @today)
+  claim @scheme.design.period().oldest_age(@today) < @stamps.size <= @scheme.design.cycle()
+  claim @stamps.size
+    == @scheme.design.period().oldest_age(@today) + 1 + days_ahead(@scheme.design, @today)
   claim every at, stamp in @stamps {
-    stamp == @scheme.design.stamp(@today - oldest_age(@scheme.design, @today) + at)
+    stamp == @scheme.design.stamp(@today - @scheme.design.period().oldest_age(@today) + at)
   }
 
 pub fn Desk.new(scheme: Scheme, today: Today) -> Desk {
   claim result.scheme == scheme and result.today == today
 
   design = scheme.design
-  age = oldest_age(design, today)
+  age = design.period().oldest_age(today)
   day_count = age + 1 + days_ahead(design, today)
   stamps = List.filled_by(day_count, at => design.stamp(today - age + at))
   Desk { scheme, today, stamps }
 }
 
-// How many days ago the oldest item that's still kept was found.
-fn oldest_age(design: Design, today: Int) -> Int { today - design.period().oldest_kept(today) }
-
-pub fn Desk.first_day(self) -> DayNumber { @today - oldest_age(@scheme.design, @today) }
+pub fn Desk.first_day(self) -> DayNumber { @today - @scheme.design.period().oldest_age(@today) }
 
 // Tags can be printed up to a week ahead, as long as that doesn't reuse the date of a kept item.
 pub fn days_ahead(design: Design, today: Int) -> Int {
   claim 0 <= result <= most_days_ahead
 
-  (design.cycle() - oldest_age(design, today) - 1).clamp(0, most_days_ahead)
+  (design.cycle() - design.period().oldest_age(today) - 1).clamp(0, most_days_ahead)
 }
 
 pub fn Desk.last_day(self) -> DayNumber {

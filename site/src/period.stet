@@ -1,6 +1,6 @@
 // How long items are kept: for a number of days, and then until the shelf is next cleared.
 import json { Json }
-import time { Date, DayNumber }
+import time { DayNumber }
 
 pub table Weekday | title: Str {
   monday          | "Monday"
@@ -19,19 +19,11 @@ pub data Period { days: Int, clear_out: Weekday? } where 0 <= days <= 3650
 
 // From 0 to 6. Day 0 was a Thursday.
 fn Weekday.days_from(self, day: Int) -> Int {
-  (Int(self) - Int(Weekday.thursday) - day).floor_mod(7)
+  (Int(self) - Int(Weekday.thursday) - day.floor_mod(7)).floor_mod(7)
 }
 
 // The last day on the shelf for an item that's found on `day`.
 pub fn Period.keep_to(self, day: DayNumber) -> Int {
-  claim if @clear_out is none { result == day + @days }
-  claim if @clear_out is some(weekday) {
-    0 <= result - (day + @days) <= 6
-      and if DayNumber.of(result) is some(last) {
-        Date.from_day_number(last).weekday() == Int(weekday) + 1
-      }
-  }
-
   up = day + @days
   weekday = @clear_out else return up
   up + weekday.days_from(up)
@@ -45,10 +37,10 @@ pub fn Period.longest(self) -> Int {
   if @clear_out is none { @days } else { @days + 6 }
 }
 
-// The day on which the oldest item that's still kept was found.
-pub fn Period.oldest_kept(self, today: Int) -> Int {
-  claim every day: DayNumber { (result <= day) == (today <= @keep_to(day)) }
+// How many days ago the oldest item that's still kept was found.
+pub fn Period.oldest_age(self, today: Int) -> Int {
+  claim every day: DayNumber { (today - day <= result) == (today <= @keep_to(day)) }
 
-  weekday = @clear_out else return today - @days
-  today + weekday.days_from(today) - 6 - @days
+  weekday = @clear_out else return @days
+  @longest() - weekday.days_from(today)
 }

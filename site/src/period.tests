@@ -1,3 +1,4 @@
+import time { Date }
 import zone
 import ./design { Design }
 import ./helpers { day, lodge }
@@ -28,7 +29,7 @@ test "a period agrees with the calendar, before 1970 too" (clear_out: Weekday?, 
   var stays = List<Int>()
   for today in start..start + 14 {
     expect period.keep_to(today) == model_keep_to(design, today)
-    oldest = period.oldest_kept(today)
+    oldest = today - period.oldest_age(today)
     expect model_keep_to(design, oldest - 1) < today
     expect today <= model_keep_to(design, oldest)
     stays.push(period.keep_to(today) - today)

@@ -464,6 +464,10 @@ pub fn PrintLog.tags_to_print(
 ) -> List<Tag> {
   claim if succeeds { batch.tags(desk, most: most) returns tags and result == tags }
   claim if succeeds {
+    every tag in result { batch.has(tag) }
+  }
+
+  claim if succeeds {
     every tag in result {
       every run in @runs_near(desk, batch) { run.leaves_room_for(desk.scheme.design, tag) }
     }
