@@ -57,3 +57,48 @@ README.md names or allows each of these, but they could hurt a user.
   and go back: there are two Pools, and the scheme is refused.
 - **Should names that look the same on a label be refused?** "Front desk" is accepted beside the same words with
   two spaces between them. A Standard label cuts a name at about 28 characters, so two long ones can match too.
+
+## 9 Jan 2027, a second review, of commit 14663fa
+
+I found two more small bugs. Neither gives a wrong code or date. The code is as it was for the review above.
+
+I looked where that one didn't, in Chromium. On 130 random designs, I made codes from the Description's words
+alone. They agreed with its example and promises, 23,576 squares of the map of slips, both kinds of swap's
+figures and 1,200 listed misreadings. About 14,700 random actions across all five tabs brought no panic. I also
+tried real keystrokes and dragging, Japanese input, the tables' later pages, the longest text on each label,
+a frozen tab, blocked storage, and printing to PDF after using the other tabs. I had no printer or print dialog.
+
+Each case starts from the example, on 1 Mar 2027.
+
+### Bugs
+
+1. **A space after a place's name makes its printed tags stop counting.**
+   - Input: print the first order. Under Your resort, type a space after "Pool", and open Several days.
+   - Right: no warning, and nothing to print. README.md says that names are the same if they differ only in
+     spaces at their ends, and the labels still say "Pool".
+   - Seen: the page warns that Pool's tags "may no longer read as they were printed", and the order has 154 more
+     Pool tags, on 8 sheets. It still has after "Keep my changes". Test a code then reads P-P1-01-S as Pool,
+     1 Mar 2027, serial 1, and warns that it "may have been printed for" that very item.
+2. **After a mistyped number, each printout ends with a blank page.**
+   - Input: under Your resort, type `14x` for Pool on Monday. Open Print tags, and print to PDF.
+   - Right: one A4 page, for the one sheet of labels.
+   - Seen: that page, and then a blank one in the browser's default size, which was Letter. An order gets one too.
+     It goes on while the notice "Pool on Monday: This isn't valid." is on screen, and stops once that's
+     dismissed. So it does with 4000 in "Days that items are kept", and with "Your changes couldn't be saved".
+
+That notice also never gives the limits, which are 3,650 days and 99,999 items. Nor does README.md.
+
+### For the owner to decide
+
+README.md allows each of these, but they could hurt a user.
+
+- **Should "Every slip is caught" be said while an older scheme's tags are on the shelf?** Print Pool's first
+  sheet, choose Plain sum, and press "Keep my changes". The page says "One wrong character: always caught". But
+  P-P1-01-S, misread as F-P1-01-S, is a valid code for Front desk, with no warning. The promise is proved only of
+  the present design's codes, and SPEC.md could be read as asking it of every printed one.
+- **Should Test a code warn when a code has only just come round?** Keep items 21 days, with "Day of the month",
+  and print Pool's first sheet on 1 Feb. On 1 Mar, a guest who rings a week late with P-01-01-F is matched to
+  that day's first item. Nothing says that it was also an older item's code.
+- **Should there be a way to save the design and log to a file?** Rename Pool to Parking, print a sheet, and
+  clear the browser's site data. The example returns without a word, reads Parking's P-P1-01-S as Pool's, and
+  offers those codes again. Nor can the design be taken to a second desk, except by entering it again.
