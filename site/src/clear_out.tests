@@ -1,13 +1,11 @@
 // The ticket's cases for the weekly clear-out. A page test begins on Monday 1 March 2027.
-import test_tabs { BrowserTab, css, open_tab, role, wait }
+import test_tabs { BrowserTab, css, open_tab, role }
 import ./helpers {
-  choose_dates, clear_out_on, keep_for, open_order, open_tool, sample_code, show_order, show_tool,
-  tick_only,
+  choose_dates, clear_out_on, keep_for, open_order, open_tool, print, reading_of, reopen_after,
+  sample_code, show_order, show_tool, tick_only,
 }
 
 with test_tabs
-
-fn print(tab: BrowserTab) { tab.fire_event(css("body"), "beforeprint") }
 
 fn chosen_day(tab: BrowserTab) -> List<Text> { tab.texts(css(".keep option:checked")) }
 
@@ -15,20 +13,8 @@ fn keep_to(tab: BrowserTab, tags: Str) -> List<Text> {
   tab.texts(css("{tags} .details div:last-child span:last-child"))
 }
 
-fn reading_of(tab: BrowserTab, code: Str) -> List<Text> {
-  show_tool(tab, "Test a code")
-  tab.type("Code to test", code)
-  tab.texts(css(".answer dd"))
-}
-
 fn is_refused(tab: BrowserTab, code: Str) -> Bool {
   reading_of(tab, code).is_empty() and tab.is_visible("This isn't the code of any item")
-}
-
-fn reopen_after(tab: BrowserTab, days: Int) -> BrowserTab {
-  tab.close()
-  wait(24h * days)
-  open_tool("Print tags")
 }
 
 fn print_for_wednesday() -> BrowserTab {

@@ -1,6 +1,6 @@
 // What several files of tests share.
 import json
-import test_tabs { BrowserTab, css, open_blank_tab, open_tab, role }
+import test_tabs { BrowserTab, css, open_blank_tab, open_tab, role, wait }
 import time { Date, DayNumber }
 import ./alphabet { Preset, all_characters }
 import ./checksum { Method }
@@ -111,6 +111,21 @@ pub fn open_tool(name: Str) -> BrowserTab {
 }
 
 pub fn show_tool(tab: BrowserTab, name: Str) { tab.click(role(:tab, name)) }
+
+// The Print button would need Chromium, and the page hears the same event from either.
+pub fn print(tab: BrowserTab) { tab.fire_event(css("body"), "beforeprint") }
+
+pub fn reopen_after(tab: BrowserTab, days: Int) -> BrowserTab {
+  tab.close()
+  wait(24h * days)
+  open_tool("Print tags")
+}
+
+pub fn reading_of(tab: BrowserTab, code: Str) -> List<Text> {
+  show_tool(tab, "Test a code")
+  tab.type("Code to test", code)
+  tab.texts(css(".answer dd"))
+}
 
 pub fn show_order(tab: BrowserTab) {
   show_tool(tab, "Print tags")

@@ -2,12 +2,12 @@
 import json
 import test_tabs { BrowserTab, css, wait }
 import ./example { example }
-import ./helpers { choose_dates, day, open_order, open_tool, show_order, show_tool, tick_only }
+import ./helpers {
+  choose_dates, day, open_order, open_tool, print, show_order, show_tool, tick_only,
+}
 import ./print_log { PrintLog }
 
 with test_tabs
-
-fn print(tab: BrowserTab) { tab.fire_event(css("body"), "beforeprint") }
 
 fn serials(tab: BrowserTab) -> Text {
   tab.texts(css(".label .where + span")).map(it => it.replace("No. ", "")).join(" ")

@@ -1,27 +1,15 @@
 // The warnings about printed tags, over the weeks that their items are kept.
 import json
-import test_tabs { BrowserTab, css, open_blank_tab, role, wait }
+import test_tabs { BrowserTab, css, open_blank_tab, role }
 import ./example { example }
-import ./helpers { choose_check, day, keep_for, lodge, open_design, open_tool, show_tool }
+import ./helpers {
+  choose_check, day, keep_for, lodge, open_design, open_tool, print, reading_of, reopen_after,
+  show_tool,
+}
 
 with test_tabs
 
-// The Print button would need Chromium, and the page hears the same event from either.
-fn print(tab: BrowserTab) { tab.fire_event(css("body"), "beforeprint") }
-
-fn reopen_after(tab: BrowserTab, days: Int) -> BrowserTab {
-  tab.close()
-  wait(24h * days)
-  open_tool("Print tags")
-}
-
 fn is_warning(tab: BrowserTab) -> Bool { tab.count(css(".stranded")) == 1 }
-
-fn reading_of(tab: BrowserTab, code: Str) -> List<Text> {
-  show_tool(tab, "Test a code")
-  tab.type("Code to test", code)
-  tab.texts(css(".answer dd"))
-}
 
 test "a shorter period warns of tags that were to be kept longer, and keeps their serials" {
   march = open_tool("Print tags")

@@ -1,12 +1,10 @@
 // The ticket's cases for printing several days.
 import test_tabs { BrowserTab, css, wait }
 import ../helpers {
-  choose_dates, keep_for, open_order, open_tool, show_order, show_tool, tick_only,
+  choose_dates, keep_for, open_order, open_tool, print, show_order, show_tool, tick_only,
 }
 
 with test_tabs
-
-fn print(tab: BrowserTab) { tab.fire_event(css("body"), "beforeprint") }
 
 fn codes(tab: BrowserTab) -> List<Text> { tab.texts(css(".label .code")) }
 
