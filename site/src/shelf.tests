@@ -1,6 +1,15 @@
 // What the page says of the tags on the shelf. A page test begins on Monday 1 March 2027.
-import test_tabs { BrowserTab, css, role }
-import ./helpers { choose_check, open_tool, print, reopen_after, show_tool }
+import json
+import test_tabs { BrowserTab, css, open_blank_tab, role }
+import ./alphabet { Preset }
+import ./batch { Batch }
+import ./checksum { Method }
+import ./design { Design, Tag }
+import ./helpers { choose_check, day, lodge, open_tool, print, reopen_after, show_tool }
+import ./layout { Order }
+import ./period { Weekday, model_keep_to }
+import ./print_log { PrintLog }
+import ./wording { date_text }
 
 with test_tabs
 
@@ -58,4 +67,84 @@ test "the promises leave out nothing once the check is back, or for a new mark" 
   }
 
   expect parts_saying(tab, "leave out").is_empty()
+}
+
+const monday = day("2027-03-01")
+
+type Change =
+  | keep(u8)
+  | clear_out(Weekday?)
+  | check(Method?)
+  | swap_parts
+  | use_letters
+  | swap_marks
+  | rename(u8)
+
+fn Change.apply(self, edit design: Design) {
+  match self {
+    :keep(days) => design.keep_days = Int(days) % 9 + 1
+    :clear_out(weekday) => design.clear_out = weekday
+    :check(method) => design.layout.check = method
+    :swap_parts => design.layout.order = Order.of(design.layout.order.reversed()) else panic("lost")
+    :use_letters => design.layout.alphabet = Preset.crockford.alphabet()
+    :swap_marks => {
+      mark = copy design.places[0].mark
+      design.places[0].mark = replace(edit design.places[1].mark, mark)
+    }
+    :rename(name) => design.places[0].name = ["Pool", " POOL", "Lido"][name % 3]
+  }
+}
+
+// One tag is printed, then the design is changed, and then some days pass.
+data Round { is_spa: Bool, is_second: Bool, change: Change, is_kept: Bool, days: u8 }
+type Rounds = List<Round> where it.size <= 5
+
+// A tag as it is on paper, and whether a later print found that it had left the shelf.
+data Paper { printer: Design, tag: Tag, is_dropped: Bool = false }
+
+fn Paper.last_day(self, design: Design) -> Int {
+  max(model_keep_to(@printer, @tag.day), model_keep_to(design, @tag.day))
+}
+
+// Opens the page on what these rounds left, as of today.
+fn open_after(rounds: Rounds) -> (BrowserTab, Design, List<Paper>) {
+  var design = Design { ..lodge, keep_days: 4 }, log = PrintLog(), papers = List<Paper>()
+  var today = monday - rounds.sum(round => Int(round.days) % 4)
+  for round in rounds {
+    for edit paper in papers {
+      if paper.last_day(design) < today { paper.is_dropped = true }
+    }
+
+    (place, serial) = (if round.is_spa { 1 } else { 0 }, if round.is_second { 2 } else { 1 })
+    log.record(design, Batch { place, day: today, first: serial, count: 1 }, today)
+    papers.push(Paper { printer: design, tag: Tag { place, day: today, serial } })
+    round.change.apply(edit design)
+    if round.is_kept { log.give_up_stranded_tags(design, today) }
+    today += Int(round.days) % 4
+  }
+
+  tab = open_blank_tab()
+  tab.store(:local, "design", json.encode(design))
+  tab.store(:local, "printed", json.encode(log))
+  tab.visit("/")
+  (tab, design, papers)
+}
+
+test "any part of the page that promises a catch says which tags it leaves out" (rounds: Rounds) {
+  set_time_limit(120s)
+  (tab, design, papers) = open_after(rounds)
+  older = papers.filter(it => not it.is_dropped and it.printer.layout != design.layout)
+  last_day = older.map(it => it.last_day(design)).filter(last => last >= monday).max()
+  for tool in ["Misreadings", "Your resort", "Test a code", "Print tags", "Description"] {
+    show_tool(tab, tool)
+    for part in tab.texts(css(".stage, .controls, [role=tabpanel]")) {
+      if last_day is some(last) {
+        if ["always", "is caught", "catches all"].any(words => part.contains(words)) {
+          expect part.contains(leaving_out(date_text(last)))
+        }
+      } else {
+        expect not part.contains("leave out")
+      }
+    }
+  }
 }
