@@ -7,13 +7,13 @@ import ./load { peak }
 import ./mistakes { Mistake }
 import ./phone { say_aloud }
 import ./scheme { Scheme }
-import ./wording { date_text, tag_text }
+import ./wording { date_text, older_tags_text, tag_text }
 
 pub data Section { heading: Text, lines: List<Text> }
 pub data Description { title: Text, sections: List<Section> }
 
 // `example` has to be a tag that the scheme has a code for.
-pub fn describe(scheme: Scheme, example: Tag) -> Description {
+pub fn describe(scheme: Scheme, example: Tag, older_tags_last_day: Int?) -> Description {
   design = scheme.design
   code = design.code(example) else panic("the example has no code")
   resort = if design.resort.is_blank() { "" } else { " at {design.resort.trim()}" }
@@ -24,7 +24,7 @@ pub fn describe(scheme: Scheme, example: Tag) -> Description {
     sections.push(check_section(design.layout, checksum, bare(code)))
   }
 
-  sections.push(promises(design))
+  sections.push(promises(design, older_tags_last_day))
   Description { title: "Lost property codes{resort}", sections }
 }
 
@@ -114,16 +114,24 @@ fn scoring_rule(checksum: Checksum) -> Text {
   }
 }
 
-fn promises(design: Design) -> Section {
+fn promises(design: Design, older_tags_last_day: Int?) -> Section {
   worst = peak(design) else panic("a scheme has a place")
+  left_out: List<Text> = if older_tags_last_day is some(last) {
+    [older_tags_text(last)]
+  } else {
+    []
+  }
+
   Section {
     heading: "What to count on",
-    lines: keeping_rules(design) + [
-      "The busiest day, {weekdays[worst.weekday]} at {design.places[worst.place].title()}, uses {worst.count.with_commas()} of its {design.serials_a_day().with_commas()} codes.",
-      promise("One wrong character", Mistake.slip.is_always_caught(design.layout)),
-      promise("A swap of two neighbors", Mistake.swap.is_always_caught(design.layout)),
-      promise("A dropped or extra character", Mistake.length.is_always_caught(design.layout)),
-    ],
+    lines: keeping_rules(design)
+      + [
+        "The busiest day, {weekdays[worst.weekday]} at {design.places[worst.place].title()}, uses {worst.count.with_commas()} of its {design.serials_a_day().with_commas()} codes.",
+        promise("One wrong character", Mistake.slip.is_always_caught(design.layout)),
+        promise("A swap of two neighbors", Mistake.swap.is_always_caught(design.layout)),
+        promise("A dropped or extra character", Mistake.length.is_always_caught(design.layout)),
+      ]
+      + left_out,
   }
 }
 

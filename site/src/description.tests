@@ -2,7 +2,8 @@ import ./alphabet { Alphabet }
 import ./helpers { day, desk_for, lodge }
 
 fn described(design: Design) -> Text {
-  describe(desk_for(design).scheme, Tag { place: 1, day: day("2027-01-08"), serial: 42 }).text()
+  describe(desk_for(design).scheme, Tag { place: 1, day: day("2027-01-08"), serial: 42 }, none)
+    .text()
 }
 
 test "the description follows the parts' order, and works the example" {

@@ -145,8 +145,9 @@ pub proof fn only_its_code_names_an_item(desk: Desk, typed: Text, tag: Tag) {
 
 // When the page says that every slip is caught, then whatever is typed in place of whichever
 // character of any tag's code, the desk refuses it. `wrong` is any character in Unicode.
-pub proof fn slip_is_refused(desk: Desk, tag: Tag, code: Text, typed: Text, at: Int, wrong: Int) {
-  require desk.scheme.design.layout.catches_every_slip() and desk.scheme.design.code(tag) == code
+pub proof fn slip_is_refused(desk: Desk, code: Text, typed: Text, at: Int, wrong: Int) {
+  require desk.scheme.design.layout.catches_every_slip()
+  require desk.scheme.design.layout.parse(bare(code)) returns _
   require 0 <= at < spelling(code).size and wrong != spelling(code)[at]
   require spelling(typed) == spelling(code).with_item_at(at, wrong)
   claim desk.read(typed) is :malformed(_)
@@ -159,8 +160,9 @@ pub proof fn slip_is_refused(desk: Desk, tag: Tag, code: Text, typed: Text, at: 
   }
 }
 
-pub proof fn swap_is_refused(desk: Desk, tag: Tag, code: Text, typed: Text, at: Int) {
-  require desk.scheme.design.layout.catches_every_swap() and desk.scheme.design.code(tag) == code
+pub proof fn swap_is_refused(desk: Desk, code: Text, typed: Text, at: Int) {
+  require desk.scheme.design.layout.catches_every_swap()
+  require desk.scheme.design.layout.parse(bare(code)) returns _
   require 0 <= at < spelling(code).size - 1 and spelling(code)[at] != spelling(code)[at + 1]
   require spelling(typed) == swapped(spelling(code), at)
   claim desk.read(typed) is :malformed(_)

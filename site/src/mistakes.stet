@@ -183,11 +183,12 @@ pub fn outcome(desk: Desk, misreading: [u8]) -> Outcome {
   }
 }
 
-// If a kind of mistake is said to be always caught, the box refuses it in any tag's code, however
-// that's typed.
-pub proof fn promise_is_kept(desk: Desk, tag: Tag, code: Text, mistake: Mistake, typed: Text) {
+// If a kind of mistake is said to be always caught, the box refuses it in any code that has the
+// scheme's layout, however that's typed.
+pub proof fn promise_is_kept(desk: Desk, code: Text, mistake: Mistake, typed: Text) {
   require mistake.is_always_caught(desk.scheme.design.layout)
-  require desk.scheme.design.code(tag) == code and mistake.can_turn(spelling(code), spelling(typed))
+  require desk.scheme.design.layout.parse(bare(code)) returns _
+  require mistake.can_turn(spelling(code), spelling(typed))
   claim desk.read(typed) is :malformed(_)
 
   (right, wrong) = (spelling(code), spelling(typed))
@@ -199,13 +200,13 @@ pub proof fn promise_is_kept(desk: Desk, tag: Tag, code: Text, mistake: Mistake,
     prove every at in 0..right.size {
       if is_swap(right, wrong, at, at + 1) { desk.read(typed) is :malformed(_) }
     } by {
-      swap_is_refused(desk, tag, code, typed, at)
+      swap_is_refused(desk, code, typed, at)
     }
   } else {
     prove every at in 0..right.size {
       if is_slip(right, wrong, at) { desk.read(typed) is :malformed(_) }
     } by {
-      slip_is_refused(desk, tag, code, typed, at, wrong[at])
+      slip_is_refused(desk, code, typed, at, wrong[at])
     }
   }
 }

@@ -6,8 +6,9 @@ import time { DayNumber }
 import ./batch { Batch, largest_batch }
 import ./design { Design, Place, Tag, is_same_name, mark_number, place_title }
 import ./desk { Desk, days_ahead, numbers_read_back }
-import ./grouping { bare }
+import ./grouping { bare, spelling }
 import ./layout { Layout }
+import ./mistakes { Mistake, promise_is_kept }
 import ./period { Period, Weekday }
 
 // A design's period, or 0 in a run that was saved before runs had their own.
@@ -328,6 +329,18 @@ pub fn PrintLog.stranded_tags(self, design: Design, today: Int) -> Stranded? {
   Stranded { places: Set.of(runs.map(run => place_title(run.name))).keys(), last_day }
 }
 
+// The last day on the shelf for the tags that were printed with other parts, alphabet or check, and
+// none if there are none. No promise about mistakes covers them, whatever changes were kept.
+pub fn PrintLog.older_tags_last_day(self, design: Design, today: Int) -> Int? {
+  claim if result is some(last) {
+    today <= last
+      and any run in @runs { run.layout != design.layout and run.kept_until(design) == last }
+  }
+
+  older = @runs.filter(run => run.layout != design.layout and run.is_kept(design, today))
+  older.map(run => run.kept_until(design)).max()
+}
+
 // The marks on the tags that are on the shelf.
 pub fn PrintLog.marks_in_use(self, design: Design, today: Int) -> List<Text> {
   var marks = List<Text>()
@@ -590,6 +603,35 @@ pub proof fn unwarned_reading_is_right(
       is some(at) {
     numbers_read_back(desk, Tag { ..tag, place: at }, bare(code))
   }
+}
+
+// A promise holds for every tag on the shelf, unless it's one of the older tags that the page says
+// are left out, through a date that's no sooner than this one's.
+pub proof fn promise_covers_the_shelf(
+  log: PrintLog,
+  run: Run,
+  printer: Design,
+  tag: Tag,
+  code: Text,
+  desk: Desk,
+  mistake: Mistake,
+  typed: Text,
+) {
+  spec design = desk.scheme.design
+  spec last_day = max(printer.keep_to(tag.day), design.keep_to(tag.day))
+
+  require log.runs.has(run) and run.has(printer, tag) and printer.code(tag) == code
+  require desk.today <= last_day
+  require mistake.is_always_caught(design.layout)
+    and mistake.can_turn(spelling(code), spelling(typed))
+
+  claim if printer.layout == design.layout {
+    desk.read(typed) is :malformed(_)
+  } else {
+    log.older_tags_last_day(design, desk.today) is some(last) and last >= last_day
+  }
+
+  if printer.layout == design.layout { promise_is_kept(desk, code, mistake, typed) }
 }
 
 // Nor, with no warning, does a new tag ever have the code of one that's on the shelf.

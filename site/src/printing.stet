@@ -21,6 +21,7 @@ pub var is_loading = true
 pub live log = @saved.value
 pub live is_unreadable = @saved.is_unreadable
 pub live stranded_tags = @log.stranded_tags(workshop.design, workshop.today)
+pub live older_tags_last_day = @log.older_tags_last_day(workshop.design, workshop.today)
 
 task recover {
   match await Storage.get_file(backup_key) {

@@ -109,6 +109,9 @@ fn Paper.last_day(self, design: Design) -> Int {
 // Opens the page on what these rounds left, as of today.
 fn open_after(rounds: Rounds) -> (BrowserTab, Design, List<Paper>) {
   var design = Design { ..lodge, keep_days: 4 }, log = PrintLog(), papers = List<Paper>()
+
+  // A quiet resort has few misreadings to try, so its page opens quickly.
+  for edit place in design.places { place.busiest_week = [2, 0, 0, 0, 0, 0, 0] }
   var today = monday - rounds.sum(round => Int(round.days) % 4)
   for round in rounds {
     for edit paper in papers {
@@ -137,13 +140,13 @@ test "any part of the page that promises a catch says which tags it leaves out" 
   last_day = older.map(it => it.last_day(design)).filter(last => last >= monday).max()
   for tool in ["Misreadings", "Your resort", "Test a code", "Print tags", "Description"] {
     show_tool(tab, tool)
-    for part in tab.texts(css(".stage, .controls, [role=tabpanel]")) {
+    for part in [css(".stage"), css(".controls"), role(:tabpanel)] {
       if last_day is some(last) {
-        if ["always", "is caught", "catches all"].any(words => part.contains(words)) {
-          expect part.contains(leaving_out(date_text(last)))
+        if ["always", "is caught", "catches all"].any(words => tab.has_text(part, words)) {
+          expect tab.has_text(part, leaving_out(date_text(last)))
         }
       } else {
-        expect not part.contains("leave out")
+        expect not tab.has_text(part, "leave out")
       }
     }
   }

@@ -45,6 +45,17 @@ pub fn trial_text(trial: Trial) -> Text {
   "{passed.with_commas()} of {tried.with_commas()} passed"
 }
 
+pub fn older_tags_text(last_day: Int) -> Text {
+  "These promises leave out older tags, which were printed with other parts, alphabet or check."
+    + last_on_shelf_text(last_day)
+}
+
+// A sentence to follow one about some tags, unless the date is beyond the calendar.
+pub fn last_on_shelf_text(last_day: Int) -> Text {
+  last = DayNumber.of(last_day) else return ""
+  " The last of them is on the shelf through {date_text(last)}."
+}
+
 // What the desk makes of a code, which has no separators.
 pub fn reading_text(desk: Desk, code: [u8]) -> Text {
   design = desk.scheme.design

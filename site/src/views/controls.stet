@@ -6,6 +6,7 @@ import ../workshop
 import ./checks { Checks }
 import ./code { Code }
 import ./keypad { Keypad }
+import ./older_tags { OlderTags }
 import ./parts { Parts }
 import ./segmented { Segmented }
 
@@ -49,6 +50,7 @@ pub view Controls() {
         "A tick means that every one is caught, in every code. For both ticks, try an alphabet "
         "of 23, 29 or 31 characters."
       </small>
+      <OlderTags/>
     </section>
     <button class="more" on.click={Window.scroll_into_view("label-settings")}>
       <Icon name={icons.chevrons_down}/>

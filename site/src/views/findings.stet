@@ -6,6 +6,7 @@ import ../refusal { Refusal, Remedy, refusals }
 import ../survey { Survey }
 import ../wording { date_text, trial_text }
 import ../workshop
+import ./older_tags { OlderTags }
 
 // Whether the design is accepted, and the answers to the supervisor's questions about it.
 pub view Findings() {
@@ -99,6 +100,7 @@ view MixUps(survey: Survey) {
   <Finding id="mix-ups" question="Misreadings" answer={answer} tone={tone}>
     <p>"One wrong character: " <b>{trial_text(slips)}</b></p>
     <p>"Neighbors swapped: " <b>{trial_text(swaps)}</b></p>
+    <OlderTags/>
   </Finding>
 }
 

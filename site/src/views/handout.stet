@@ -3,6 +3,7 @@ import icons { Icon }
 import widgets/toasts
 import ../description { describe }
 import ../desk { Desk }
+import ../printing
 import ../workshop
 
 action copy_text(text: Text) {
@@ -17,7 +18,7 @@ action copy_text(text: Text) {
 
 // The scheme's description, to pin up at the desk or pass to whoever keeps the register.
 pub view Handout(desk: Desk) {
-  live description = describe(desk.scheme, workshop.sample)
+  live description = describe(desk.scheme, workshop.sample, printing.older_tags_last_day)
 
   <article class="tool">
     <header>

@@ -8,6 +8,7 @@ import ../survey { MixUp, Survey, Trial, most_examples }
 import ../wording { tag_text, trial_text }
 import ../workshop
 import ./code { Code }
+import ./older_tags { OlderTags }
 import ./slip_map { SlipMap }
 
 pub view Misreadings(desk: Desk) {
@@ -37,6 +38,7 @@ view Tallies(survey: Survey) {
     <ul class="trials">
       for trial in survey.trials key trial.mistake { <TrialBar trial={trial}/> }
     </ul>
+    <OlderTags/>
   </section>
 }
 

@@ -1,7 +1,6 @@
 import icons { Icon }
-import time { DayNumber }
 import ../printing
-import ../wording { date_text, list_text }
+import ../wording { last_on_shelf_text, list_text }
 import ../workshop
 
 // Warns that the design has moved away from tags that are already on the shelf.
@@ -13,9 +12,7 @@ pub view StrandedTags() {
     <span>
       "Tags that you've printed for {list_text(stranded.places)} are still in use, and may no "
       "longer read as they were printed."
-      if DayNumber.of(stranded.last_day) is some(last) {
-        " The last of them is on the shelf through {date_text(last)}."
-      }
+      {last_on_shelf_text(stranded.last_day)}
     </span>
     if printing.log.design is some(printed)
         and not printing.log.has_stranded_tags(printed, workshop.today) {
