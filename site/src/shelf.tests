@@ -5,7 +5,10 @@ import ./alphabet { Preset }
 import ./batch { Batch }
 import ./checksum { Method }
 import ./design { Design, Tag }
-import ./helpers { choose_check, day, lodge, open_tool, print, reopen_after, show_tool }
+import ./helpers {
+  choose_check, clear_out_on, day, keep_for, lodge, open_tool, print, reading_of, reopen_after,
+  show_tool,
+}
 import ./layout { Order }
 import ./period { Weekday, model_keep_to }
 import ./print_log { PrintLog }
@@ -67,6 +70,71 @@ test "the promises leave out nothing once the check is back, or for a new mark" 
   }
 
   expect parts_saying(tab, "leave out").is_empty()
+}
+
+fn warnings(tab: BrowserTab) -> List<Text> { tab.texts(css(".answer .warning")) }
+
+fn tag_says(date: Str) -> Text { "This item has a tag that says “Keep to {date}”." }
+
+const off_the_record = "This code may be on a tag that's no longer on record, which may show an earlier date or another place."
+
+fn print_for(days: Str) -> BrowserTab {
+  tab = open_tool("Print tags")
+  keep_for(tab, days)
+  print(tab)
+  tab
+}
+
+test "the box gives a tag's date when that's sooner than Kept until" {
+  tab = print_for("30")
+  keep_for(tab, "90")
+  expect reading_of(tab, "P-P1-01-S") == ["Pool", "1 Mar 2027", "1", "30 May 2027"]
+  expect warnings(tab) == [tag_says("31 Mar 2027")]
+  expect reading_of(tab, "P-P1-0P-E")[2] == "22" and warnings(tab).is_empty()
+  keep_for(tab, "30")
+  for code in ["P-P1-01-S", "P-P1-0P-E"] {
+    expect reading_of(tab, code)[3] == "31 Mar 2027" and warnings(tab).is_empty()
+  }
+}
+
+test "the box gives a tag's date when that's later, even once the change is kept" {
+  tab = print_for("90")
+  keep_for(tab, "30")
+  tab.click("Keep my changes")
+  expect reading_of(tab, "P-P1-01-S")[3] == "31 Mar 2027"
+  expect warnings(tab) == [tag_says("30 May 2027")]
+}
+
+test "the box gives each other date once, in order, for an item that was printed again" {
+  tab = print_for("60")
+  for days in ["31", "30"] {
+    keep_for(tab, days)
+    print(tab)
+  }
+
+  // This tag's date is 31 March too.
+  clear_out_on(tab, "Wednesday")
+  print(tab)
+  clear_out_on(tab, "Every day")
+  keep_for(tab, "31")
+  expect reading_of(tab, "P-P1-01-S")[3] == "1 Apr 2027"
+  expect warnings(tab) == [
+    "This item has a tag that says “Keep to 31 Mar 2027”, and one that says “Keep to 30 Apr 2027”.",
+  ]
+}
+
+test "the box warns of a code that may be on a tag that the log has dropped" {
+  tab = reopen_after(print_first_sheet(), 91)
+  show_tool(tab, "Your resort")
+  tab.type("Name of place 1", "Pier")
+  show_tool(tab, "Print tags")
+  print(tab)
+  clear_out_on(tab, "Wednesday")
+  expect reading_of(tab, "P-P1-01-S") == ["Pier", "1 Mar 2027", "1", "2 Jun 2027"]
+  expect warnings(tab) == [off_the_record]
+  expect reading_of(tab, "P-P1-0P-E")[2] == "22" and warnings(tab).is_empty()
+  expect reading_of(tab, "P-RW-01-0") == ["Pier", "31 May 2027", "1", "1 Sep 2027"]
+  expect warnings(tab) == [tag_says("29 Aug 2027")]
 }
 
 const monday = day("2027-03-01")
