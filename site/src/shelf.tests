@@ -4,7 +4,7 @@ import test_tabs { BrowserTab, css, open_blank_tab, role }
 import ./alphabet { Preset }
 import ./batch { Batch }
 import ./checksum { Method }
-import ./design { Design, Tag }
+import ./design { Design, Tag, is_same_name }
 import ./helpers {
   choose_check, clear_out_on, day, keep_for, lodge, open_tool, print, reading_of, reopen_after,
   show_tool,
@@ -216,6 +216,24 @@ test "any part of the page that promises a catch says which tags it leaves out" 
       } else {
         expect not tab.has_text(part, "leave out")
       }
+    }
+  }
+}
+
+test "the box gives what each tag on the shelf shows, or warns" (rounds: Rounds) {
+  set_time_limit(120s)
+  (tab, design, papers) = open_after(rounds)
+  for paper in papers.filter(it => it.last_day(design) >= monday) {
+    [place, date, serial, kept_until] =
+      reading_of(tab, paper.printer.shown_code(paper.tag)) else continue
+    keep_to = date_text(model_keep_to(paper.printer, paper.tag.day))
+    if not is_same_name(place, paper.printer.places[paper.tag.place].name)
+        or (date, serial) != (date_text(paper.tag.day), "{paper.tag.serial}") {
+      expect not warnings(tab).is_empty()
+    } else if paper.is_dropped {
+      expect warnings(tab).has(off_the_record)
+    } else {
+      expect warnings(tab).any(it => it.contains("Keep to {keep_to}")) == (keep_to != kept_until)
     }
   }
 }
