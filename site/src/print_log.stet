@@ -52,6 +52,16 @@ pub type PrintLog {
       }
     }
   }
+  // Nor does a tag leave the log without a trace.
+  claim every method {
+    every printer: Design {
+      every tag: Tag {
+        if (old self).has(printer, tag) or (old self).may_have_dropped(tag) {
+          @has(printer, tag) or @may_have_dropped(tag)
+        }
+      }
+    }
+  }
 
 pub PrintLog is Json
 
@@ -130,6 +140,11 @@ pub fn PrintLog.last_serial(self, place: Place, day: Int) -> Int {
 // The highest serial that may have been printed for this day, at any place, in a forgotten run.
 pub fn PrintLog.forgotten_serial(self, day: Int) -> Int {
   if @forgotten is some(gone) and day <= gone.day { max(gone.last, 0) } else { 0 }
+}
+
+// Whether a forgotten run could have had a tag with this date and serial.
+pub fn PrintLog.may_have_dropped(self, tag: Tag) -> Bool {
+  tag.serial <= @forgotten_serial(tag.day)
 }
 
 // Whether the run's tags are for this place and day, and would bring no warning even if no change
@@ -333,8 +348,9 @@ pub fn PrintLog.stranded_tags(self, design: Design, today: Int) -> Stranded? {
 // none if there are none. No promise about mistakes covers them, whatever changes were kept.
 pub fn PrintLog.older_tags_last_day(self, design: Design, today: Int) -> Int? {
   claim if result is some(last) {
-    today <= last
-      and any run in @runs { run.layout != design.layout and run.kept_until(design) == last }
+    today <= last and any run in @runs {
+      run.layout != design.layout and run.kept_until(design) == last
+    }
   }
 
   older = @runs.filter(run => run.layout != design.layout and run.is_kept(design, today))
@@ -413,6 +429,31 @@ pub fn PrintLog.misread_tag(self, desk: Desk, codes: [List<u8>]) -> MisreadTag? 
   }
 
   none
+}
+
+// Whether the run printed a tag for this item. If its place has been renamed, the code tells.
+fn Run.has_item(self, design: Design, item: Tag) -> Bool {
+  place = design.places[item.place]
+  @day == item.day
+    and @first <= item.serial <= @last
+    and ((@mark == place.mark and @layout == design.layout) or is_same_name(@name, place.name))
+}
+
+// The "Keep to" dates on this item's tags, apart from the design's own, with the soonest first.
+pub fn PrintLog.other_keep_to_dates(self, design: Design, item: Tag) -> List<Int> {
+  claim every run in @runs {
+    if run.has_item(design, item) and run.keep_to() != design.keep_to(item.day) {
+      result.has(run.keep_to())
+    }
+  }
+
+  claim every date in result {
+    date != design.keep_to(item.day)
+      and any run in @runs { run.has_item(design, item) and run.keep_to() == date }
+  }
+
+  shown = @runs.filter(run => run.has_item(design, item)).map(run => run.keep_to())
+  Set.of(shown.filter(date => date != design.keep_to(item.day))).keys().sorted()
 }
 
 // The runs on the shelf that could share a code with this batch's place and date.
@@ -576,7 +617,8 @@ pub proof fn unwarned_tag_reads_back(
   }
 }
 
-// Whatever changes have been kept, a printed tag is never read as something else with no warning.
+// Whatever changes have been kept, a tag on the shelf is never read as something else with no
+// warning.
 pub proof fn unwarned_reading_is_right(
   log: PrintLog,
   run: Run,
@@ -589,7 +631,7 @@ pub proof fn unwarned_reading_is_right(
   spec design = desk.scheme.design
 
   require log.runs.has(run) and run.has(printer, tag) and printer.code(tag) == code
-  require desk.today <= printer.keep_to(tag.day)
+  require desk.today <= max(printer.keep_to(tag.day), design.keep_to(tag.day))
   require codes.has(bare(code)) and log.misread_tag(desk, codes) is none
 
   claim desk.read(code) is :item(found)
@@ -602,6 +644,25 @@ pub proof fn unwarned_reading_is_right(
   } else if design.places.find_where(place => place.mark == run.mark and place.name == run.name)
       is some(at) {
     numbers_read_back(desk, Tag { ..tag, place: at }, bare(code))
+  }
+}
+
+// If a tag is read as the item that it shows, its "Keep to" date is the design's or one of the
+// others.
+pub proof fn keep_to_date_is_given(
+  log: PrintLog,
+  run: Run,
+  printer: Design,
+  tag: Tag,
+  design: Design,
+  found: Tag,
+) {
+  require log.runs.has(run) and run.has(printer, tag) and 0 <= found.place < design.places.size
+  require is_same_name(printer.places[tag.place].name, design.places[found.place].name)
+  require found.day == tag.day and found.serial == tag.serial
+
+  claim if log.other_keep_to_dates(design, found) returns others {
+    printer.keep_to(tag.day) == design.keep_to(found.day) or others.has(printer.keep_to(tag.day))
   }
 }
 

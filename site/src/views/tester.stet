@@ -59,6 +59,7 @@ pub view Tester(desk: Desk) {
 
 view Found(desk: Desk, code: [u8], tag: Tag) {
   live design = desk.scheme.design
+  live other_dates = printing.log.other_keep_to_dates(@design, tag)
 
   <h3 class="success"><Icon name={icons.circle_check}/>"This is a valid code"</h3>
   <dl>
@@ -70,6 +71,18 @@ view Found(desk: Desk, code: [u8], tag: Tag) {
     <div><dt>"Kept until"</dt><dd>{date_text(@design.keep_to(tag.day))}</dd></div>
   </dl>
   <p>"Read it back: " <q>{say_aloud(@design, code)}</q></p>
+  if not @other_dates.is_empty() {
+    <p class="warning">
+      "This item has a tag that says "
+      "{@other_dates.map(date => "“Keep to {date_text(date)}”").join(", and one that says ")}."
+    </p>
+  }
+  if printing.log.may_have_dropped(tag) {
+    <p class="warning">
+      "This code may be on a tag that's no longer on record, which may show an earlier date or "
+      "another place."
+    </p>
+  }
   if tag.day > desk.today {
     <p class="warning">"That date hasn't come yet, so ask again."</p>
   }
