@@ -1,13 +1,13 @@
 // What the page says of the tags on the shelf. A page test begins on Monday 1 March 2027.
 import json
-import test_tabs { BrowserTab, css, open_blank_tab, role }
+import test_tabs { BrowserTab, css, open_blank_tab, open_tab, role }
 import ./alphabet { Preset }
 import ./batch { Batch }
 import ./checksum { Method }
 import ./design { Design, Tag, is_same_name }
 import ./helpers {
-  choose_check, clear_out_on, day, keep_for, lodge, open_tool, print, reading_of, reopen_after,
-  show_tool,
+  open_order, show_order, tick_only, choose_check, clear_out_on, day, keep_for, lodge, open_tool,
+  print, reading_of, reopen_after, show_tool,
 }
 import ./layout { Order }
 import ./period { Weekday, model_keep_to }
@@ -125,8 +125,7 @@ test "the box gives each other date once, in order, for an item that was printed
 
 test "the box warns of a code that may be on a tag that the log has dropped" {
   tab = reopen_after(print_first_sheet(), 91)
-  show_tool(tab, "Your resort")
-  tab.type("Name of place 1", "Pier")
+  name_pool(tab, "Pier")
   show_tool(tab, "Print tags")
   print(tab)
   clear_out_on(tab, "Wednesday")
@@ -135,6 +134,54 @@ test "the box warns of a code that may be on a tag that the log has dropped" {
   expect reading_of(tab, "P-P1-0P-E")[2] == "22" and warnings(tab).is_empty()
   expect reading_of(tab, "P-RW-01-0") == ["Pier", "31 May 2027", "1", "1 Sep 2027"]
   expect warnings(tab) == [tag_says("29 Aug 2027")]
+}
+
+fn name_pool(tab: BrowserTab, name: Str) {
+  show_tool(tab, "Your resort")
+  tab.type("Name of place 1", name)
+}
+
+test "a name's tags still count after a change of case, or a space at its end" {
+  set_time_limit(120s)
+  tab = open_order()
+  print(tab)
+  for name in ["Pool ", "POOL"] {
+    name_pool(tab, name)
+    expect tab.count(css(".stranded")) == 0
+    show_order(tab)
+    expect tab.is_visible("No tags are missing, so there's nothing to print.")
+    expect reading_of(tab, "P-P1-01-S")[0] == name.trim() and warnings(tab).is_empty()
+  }
+
+  name_pool(tab, "Pier")
+  expect tab.has_text(css(".stranded"), "for Pool are")
+  show_order(tab)
+  expect tab.texts(css(".totals")) == ["154 tags on 8 sheets"]
+}
+
+test "a respelled place keeps its tick and typed numbers, and new labels show the spelling" {
+  tab = open_order()
+  tick_only(tab, "Pool")
+  tab.type("To", "2027-03-01")
+  tab.type("Pool on 1 Mar 2027", "2")
+  name_pool(tab, "POOL")
+  show_order(tab)
+  expect tab.is_checked("POOL") and tab.texts(css(".label .where")) == ["POOL", "POOL"]
+}
+
+test "One day keeps its place when another tab respells it" {
+  (printer, other) = (open_tool("Print tags"), open_tab("/"))
+  name_pool(other, "pool")
+  expect printer.texts(css(".label:first-child .where")) == ["pool"]
+}
+
+test "the warning names a place once, however its tags spell it" {
+  tab = print_first_sheet()
+  name_pool(tab, "POOL")
+  show_tool(tab, "Print tags")
+  print(tab)
+  name_pool(tab, "Pier")
+  expect tab.has_text(css(".stranded"), "for Pool are")
 }
 
 const monday = day("2027-03-01")
