@@ -6,8 +6,8 @@ import ./batch { Batch }
 import ./checksum { Method }
 import ./design { Design, Tag, is_same_name }
 import ./helpers {
-  open_order, show_order, tick_only, choose_check, clear_out_on, day, keep_for, lodge, open_tool,
-  print, reading_of, reopen_after, show_tool,
+  choose_check, choose_dates, clear_out_on, day, keep_for, lodge, open_order, open_tool, print,
+  reading_of, reopen_after, show_order, show_tool, tick_only,
 }
 import ./layout { Order }
 import ./period { Weekday, model_keep_to }
@@ -283,4 +283,29 @@ test "the box gives what each tag on the shelf shows, or warns" (rounds: Rounds)
       expect warnings(tab).any(it => it.contains("Keep to {keep_to}")) == (keep_to != kept_until)
     }
   }
+}
+
+// All that the page says of an order and of each of these tags, in small letters.
+fn page_text(tab: BrowserTab, papers: [Paper]) -> List<Text> {
+  show_order(tab)
+  var said = tab.texts(css(".stage, .need small, .label, .totals, .tool .alert"))
+  for paper in papers {
+    _ = reading_of(tab, paper.printer.shown_code(paper.tag))
+    said += tab.texts(css(".answer"))
+  }
+
+  said.map(text => text.lower_ascii())
+}
+
+test "a new spelling changes nothing that the page says but the spelling" (rounds: Rounds) {
+  set_time_limit(120s)
+  (tab, design, papers) = open_after(rounds)
+  name = design.places[0].title()
+  show_order(tab)
+  tab.click("Spa")
+  choose_dates(tab, "2027-02-28", "2027-03-01")
+  tab.type("{name} on 1 Mar 2027", "3")
+  before = page_text(tab, papers)
+  name_pool(tab, "{name.lower_ascii()} ")
+  expect page_text(tab, papers) == before
 }

@@ -42,6 +42,12 @@ test "the marks that a new alphabet chose go back too" {
   expect places_after_going_back(design) == ["1 Pool", "7 Spa", "2 Gym"]
 }
 
+fn in_capitals(take design: Design) -> Design {
+  for edit place in design.places { place.name = place.name.upper_ascii() }
+
+  design
+}
+
 type Edit =
   | print(u8)
   | keep_changes
@@ -78,6 +84,9 @@ test "after any edits, going back ends the warning and loses no figures" (edits:
     back = go_back(design, printed, in_use)
     expect log.has_stranded_tags(back, friday) == log.has_stranded_tags(printed, friday)
     expect go_back(printed, printed, in_use) == printed
+    expect go_back(in_capitals(design), printed, in_use).places.map(it => it.mark)
+      == back.places.map(it => it.mark)
+    expect go_back(in_capitals(printed), printed, in_use) == in_capitals(printed)
     expect back.places.size >= design.places.size
     for at, place in design.places {
       expect back.places[at].busiest_week == place.busiest_week
