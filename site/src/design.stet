@@ -42,10 +42,13 @@ pub fn place_title(name: Str) -> Text {
   if name.is_blank() { "Unnamed place" } else { name.trim() }
 }
 
-// Case makes no difference, and nor do spaces at either end.
-pub fn is_same_name(one: Str, other: Str) -> Bool {
-  unicode.name_key(one) == unicode.name_key(other)
-}
+// What all spellings of a name have in common. Case makes no difference, and nor do spaces at
+// either end. Whatever is kept by a place's name is kept by this.
+pub type NameKey { text: Text }
+
+pub fn NameKey.new(name: Str) -> NameKey { NameKey { text: unicode.name_key(name) } }
+
+pub fn is_same_name(one: Str, other: Str) -> Bool { one == other or NameKey(one) == NameKey(other) }
 
 pub fn Place.title(self) -> Text { place_title(@name) }
 

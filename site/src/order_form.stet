@@ -1,6 +1,6 @@
 // What the supervisor enters for an order, and how many tags that asks for.
 import time { Date, DayNumber }
-import ./design { Design, Place }
+import ./design { Design, NameKey, Place, is_same_name }
 import ./desk { Desk }
 import ./print_order { Need, is_order }
 
@@ -12,20 +12,30 @@ pub data Dates { from: Date?, to: Date? }
 // Places go by name, since Undo or another tab can move them about. `ticked` and `dates` are none
 // until they're changed, and any other none is a field that has no number or date in it.
 pub data OrderForm {
-  ticked: Set<Text>? = none,
+  ticked: Set<NameKey>? = none,
   dates: Dates? = none,
   percent: Int? = 100,
-  typed: Map<(Text, DayNumber), Int?> = Map(),
+  typed: Map<(NameKey, DayNumber), Int?> = Map(),
 }
 
 pub type FormFault = none_ticked | bad_dates | bad_percent | bad_number(place: Int, day: DayNumber)
 
-pub fn OrderForm.is_ticked(self, place: Place) -> Bool { @ticked?.has(place.name) else true }
+pub fn OrderForm.is_ticked(self, place: Place) -> Bool {
+  @ticked?.has(NameKey(place.name)) else true
+}
 
 pub fn OrderForm.tick(edit self, design: Design, place: Place, is_ticked: Bool) {
-  ticked =
-    design.places.filter(it => if it.name == place.name { is_ticked } else { @is_ticked(it) })
-  @ticked = Set.of(ticked.map(it => copy it.name))
+  ticked = design.places.filter(it => if is_same_name(it.name, place.name) {
+    is_ticked
+  } else {
+    @is_ticked(it)
+  })
+
+  @ticked = Set.of(ticked.map(it => NameKey(it.name)))
+}
+
+pub fn OrderForm.type_over(edit self, place: Place, day: DayNumber, count: Int?) {
+  @typed[(NameKey(place.name), day)] = count
 }
 
 pub fn OrderForm.set_percent(edit self, percent: Int?) {
@@ -75,7 +85,7 @@ fn OrderForm.good_percent(self) -> Int? {
 
 // The number in the table.
 pub fn OrderForm.count(self, place: Place, day: DayNumber) -> Int? {
-  if @typed.get((place.name, day)) is some(typed) { return typed }
+  if @typed.get((NameKey(place.name), day)) is some(typed) { return typed }
   share(place.busiest_week[Date.from_day_number(day).weekday() - 1], try @good_percent())
 }
 

@@ -7,7 +7,9 @@ fn counts(form: OrderForm, design: Design = example) -> List<Int> {
   form.needs(desk_for(design, today: "2027-03-01")).map(need => need.count)
 }
 
-fn only(place: Int) -> OrderForm { OrderForm { ticked: Set.of([example.places[place].name]) } }
+fn only(place: Int) -> OrderForm {
+  OrderForm { ticked: Set.of([NameKey(example.places[place].name)]) }
+}
 
 fn between(from: Str, to: Str) -> Dates { Dates { from: Date.parse(from), to: Date.parse(to) } }
 
@@ -21,7 +23,7 @@ test "the table has each weekday's share of the busiest week, rounded up, and at
 
 test "a typed number stays with its place and date, until there's a new percentage" {
   var form = only(4), design = example
-  form.typed[("Marina", monday + 1)] = 0
+  form.type_over(example.places[4], monday + 1, 0)
   form.set_percent(100)
   design.places.reverse()
   form.dates = between("2027-03-02", "2027-03-03")
@@ -52,7 +54,7 @@ test "the dates start as a week, or stop at the last that can be printed" {
 test "a form with a bad entry asks for nothing" {
   expect counts(OrderForm { percent: each(none, some(0), some(301)) }) fails FormFault.bad_percent
   var form = only(4)
-  form.typed[("Marina", monday)] = each(none, some(-1))
+  form.type_over(example.places[4], monday, each(none, some(-1)))
   expect counts(form) fails FormFault.bad_number(4, 20878)
   form.tick(example, example.places[4], false)
   expect counts(form) fails FormFault.none_ticked

@@ -4,7 +4,7 @@
 import json { Json }
 import time { DayNumber }
 import ./batch { Batch, largest_batch }
-import ./design { Design, Place, Tag, is_same_name, mark_number, place_title }
+import ./design { Design, NameKey, Place, Tag, is_same_name, mark_number, place_title }
 import ./desk { Desk, days_ahead, numbers_read_back }
 import ./grouping { bare, spelling }
 import ./layout { Layout }
@@ -103,6 +103,9 @@ fn Run.is_for(self, place: Place, day: Int) -> Bool {
   @day == day and (@mark == place.mark or is_same_name(@name, place.name))
 }
 
+// Whether its tags have this place's mark and name, however that's spelled.
+fn Run.shows(self, place: Place) -> Bool { @mark == place.mark and is_same_name(@name, place.name) }
+
 // Whether the run stands for a tag that the design `printer` made.
 pub spec fn Run.has(self, printer: Design, tag: Tag) -> Bool {
   printer.places.get(tag.place) is some(place)
@@ -150,7 +153,7 @@ pub fn PrintLog.may_have_dropped(self, tag: Tag) -> Bool {
 // Whether the run's tags are for this place and day, and would bring no warning even if no change
 // had been kept.
 fn Run.counts_for(self, design: Design, today: Int, place: Place, day: Int) -> Bool {
-  @day == day and @mark == place.mark and @name == place.name and @reads_as_printed(design, today)
+  @day == day and @shows(place) and @numbers_read_as_printed(design, today)
 }
 
 pub spec fn PrintLog.is_printed(
@@ -161,6 +164,8 @@ pub spec fn PrintLog.is_printed(
   day: Int,
   serial: Int,
 ) -> Bool {
+  opaque
+
   any run in @runs {
     run.counts_for(design, today, place, day) and run.first <= serial <= run.last
   }
@@ -301,11 +306,16 @@ fn Run.kept_until(self, design: Design) -> Int { max(@keep_to(), design.keep_to(
 fn Run.is_kept(self, design: Design, today: Int) -> Bool { today <= @kept_until(design) }
 
 // A longer period can leave no room for a date that was printed ahead, which then means an old one.
-fn Run.reads_as_printed(self, design: Design, today: Int) -> Bool {
+fn Run.numbers_read_as_printed(self, design: Design, today: Int) -> Bool {
   design.layout == @layout
     and design.keep_to(@day) >= @keep_to()
     and @day <= today + days_ahead(design, today)
-    and design.places.any(place => place.mark == @mark and place.name == @name)
+}
+
+fn Run.place_in(self, design: Design) -> Int? { design.places.find_where(place => @shows(place)) }
+
+fn Run.reads_as_printed(self, design: Design, today: Int) -> Bool {
+  @numbers_read_as_printed(design, today) and @place_in(design) is not none
 }
 
 fn Run.is_stranded(self, design: Design, today: Int) -> Bool {
@@ -324,8 +334,8 @@ fn PrintLog.excuses(self, run: Run, design: Design) -> Bool {
     and name_with_mark(kept, run.mark) == name_with_mark(design, run.mark)
 }
 
-fn name_with_mark(design: Design, mark: Str) -> Text? {
-  design.places.first_where(place => place.mark == mark)?.name
+fn name_with_mark(design: Design, mark: Str) -> NameKey? {
+  NameKey((try design.places.first_where(place => place.mark == mark)).name)
 }
 
 // Whether there are tags on the shelf that this design may not read as they were printed.
@@ -341,7 +351,12 @@ pub fn PrintLog.stranded_tags(self, design: Design, today: Int) -> Stranded? {
 
   runs = @runs.filter(run => run.is_stranded(design, today) and not @excuses(run, design))
   last_day = try runs.map(run => run.kept_until(design)).max()
-  Stranded { places: Set.of(runs.map(run => place_title(run.name))).keys(), last_day }
+  var titles = Map<NameKey, Text>()
+  for name in Set.of(runs.map(run => run.name)) {
+    _ = titles.get_or_insert(NameKey(name), place_title(name))
+  }
+
+  Stranded { places: titles.values(), last_day }
 }
 
 // The last day on the shelf for the tags that were printed with other parts, alphabet or check, and
@@ -369,11 +384,7 @@ pub fn PrintLog.marks_in_use(self, design: Design, today: Int) -> List<Text> {
 
 // The places that have tags on the shelf with their present name and mark.
 pub fn PrintLog.tagged_places(self, design: Design, today: Int) -> List<Place> {
-  design.places.filter(place => {
-    @runs.any(run => {
-      run.mark == place.mark and run.is_kept(design, today) and is_same_name(run.name, place.name)
-    })
-  })
+  design.places.filter(place => @runs.any(run => run.shows(place) and run.is_kept(design, today)))
 }
 
 // Stops warning of stranded tags, until the design changes for them again. Their serials still
@@ -406,7 +417,7 @@ fn Run.serial_in(self, code: [u8]) -> Int? {
 fn Run.misread_tag(self, desk: Desk, code: [u8]) -> MisreadTag? {
   serial = try @serial_in(code)
   is_read_right = desk.read_bare(code) is :item(found)
-    and desk.scheme.design.places[found.place].name == @name
+    and is_same_name(@name, desk.scheme.design.places[found.place].name)
     and found.day == @day
     and found.serial == serial
   if is_read_right { none } else { MisreadTag { code, name: @name, day: @day, serial } }
@@ -415,6 +426,10 @@ fn Run.misread_tag(self, desk: Desk, code: [u8]) -> MisreadTag? {
 // Finds a misread tag that has one of these bare codes. "Keep my changes" doesn't hide it, since
 // the tag is still on its item.
 pub fn PrintLog.misread_tag(self, desk: Desk, codes: [List<u8>]) -> MisreadTag? {
+  claim if result is none {
+    every run in @runs { run.is_stranded(desk.scheme.design, desk.today) returns _ }
+  }
+
   claim (result is none) == every run in @runs {
     if run.is_stranded(desk.scheme.design, desk.today) {
       every code in codes { run.misread_tag(desk, code) is none }
@@ -606,13 +621,12 @@ pub proof fn unwarned_tag_reads_back(
   require today <= desk.today <= printer.keep_to(tag.day)
 
   claim desk.read(code) is :item(found)
-    and design.places[found.place].name == printer.places[tag.place].name
+    and is_same_name(printer.places[tag.place].name, design.places[found.place].name)
     and design.places[found.place].mark == printer.places[tag.place].mark
     and found.day == tag.day
     and found.serial == tag.serial
 
-  if design.places.find_where(place => place.mark == run.mark and place.name == run.name)
-      is some(at) {
+  if run.place_in(design) is some(at) {
     numbers_read_back(desk, Tag { ..tag, place: at }, bare(code))
   }
 }
@@ -635,14 +649,13 @@ pub proof fn unwarned_reading_is_right(
   require codes.has(bare(code)) and log.misread_tag(desk, codes) is none
 
   claim desk.read(code) is :item(found)
-    and design.places[found.place].name == printer.places[tag.place].name
+    and is_same_name(printer.places[tag.place].name, design.places[found.place].name)
     and found.day == tag.day
     and found.serial == tag.serial
 
   if run.is_stranded(design, desk.today) {
     prove run.serial_in(bare(code)) == tag.serial
-  } else if design.places.find_where(place => place.mark == run.mark and place.name == run.name)
-      is some(at) {
+  } else if run.place_in(design) is some(at) {
     numbers_read_back(desk, Tag { ..tag, place: at }, bare(code))
   }
 }

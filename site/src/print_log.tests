@@ -32,14 +32,22 @@ test "a serial that was printed counts once, and one that was skipped doesn't co
 
 test "tags count just if the scheme has no warning of them, whatever changes were kept" {
   var log = log_of([spa_batch]), design = lodge
-  (change, count) =
-    each(("longer", 21), ("label", 21), ("shorter", 0), ("check", 0), ("name", 0), ("mark", 0))
+  (change, count) = each(
+    ("longer", 21),
+    ("label", 21),
+    ("spelling", 21),
+    ("shorter", 0),
+    ("check", 0),
+    ("name", 0),
+    ("mark", 0),
+  )
   match change {
     "longer" => design.keep_days = 31
     "label" => design.label = :small
     "shorter" => design.keep_days = 29
     "check" => design.layout.check = :sum
-    "name" => design.places[1].name = "SPA"
+    "spelling" => design.places[1].name = "SPA"
+    "name" => design.places[1].name = "Sauna"
     else => design.places[1].mark = "8"
   }
 

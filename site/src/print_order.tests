@@ -83,7 +83,8 @@ fn slow_tags(shelf: [Paper], design: Design, need: Need, last_used: Int) -> List
   good = shelf.filter(it => {
     shown = it.printer.places[it.tag.place]
     not it.is_skipped
-      and (it.tag.day, shown.name, shown.mark) == (need.day, place.name, place.mark)
+      and (it.tag.day, shown.mark) == (need.day, place.mark)
+      and shown.name.trim().lower_ascii() == place.name.trim().lower_ascii()
       and it.printer.layout == design.layout
       and model_keep_to(it.printer, need.day) <= model_keep_to(design, need.day)
   })

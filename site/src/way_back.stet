@@ -17,7 +17,8 @@ pub fn go_back(design: Design, printed: Design, in_use: [Text]) -> Design {
     if find_former_self(place, unclaimed, in_use) is some(found) {
       was = unclaimed.remove(found)
       taken.push(was.mark)
-      places[at] = Place { ..was, busiest_week: place.busiest_week }
+      name = if is_same_name(was.name, place.name) { place.name } else { was.name }
+      places[at] = Place { ..was, name, busiest_week: place.busiest_week }
     } else {
       newcomers.push(at)
     }
@@ -35,15 +36,9 @@ pub fn go_back(design: Design, printed: Design, in_use: [Text]) -> Design {
 }
 
 fn find_former_self(place: Place, printed: [Place], in_use: [Text]) -> Int? {
-  if printed.find_where(was => was.name == place.name) is some(namesake) {
-    return printed.find_where(was => was.name == place.name and was.mark == place.mark)
+  if printed.find_where(was => is_same_name(was.name, place.name)) is some(namesake) {
+    return printed.find_where(was => was.mark == place.mark and is_same_name(was.name, place.name))
       else namesake
-  }
-
-  // This place would otherwise come back beside itself, and the two would share a name.
-  if printed.find_where(was => in_use.has(was.mark) and is_same_name(was.name, place.name))
-      is some(respelled) {
-    return respelled
   }
 
   // A new name is undone only where tags show the old one. The figures have to match too, since a

@@ -24,7 +24,7 @@ test "a place gets its old name back only if its tags are on the shelf" {
 test "a place whose name has only changed case doesn't come back as a second one" {
   var design = lodge
   design.places[1] = Place { name: "SPA ", mark: "8", busiest_week: [1; 7] }
-  expect places_after_going_back(design) == ["1 Pool", "7 Spa"]
+  expect places_after_going_back(design) == ["1 Pool", "7 SPA "]
 }
 
 test "a removed place comes back if it has tags, and a new one gives up its mark" {

@@ -47,7 +47,7 @@ view Cell(desk: Desk, at: Int, day: DayNumber, batch: Batch?) {
     <NumberField
       aria-label="{place.title()} on {date_text(day)}"
       number={ordering.form.count(place, day)}
-      on.enter={ordering.change(it => it.typed[(place.name, day)] = value)}
+      on.enter={ordering.change(it => it.type_over(place, day, value))}
     />
     <small class="muted">
       "{printing.log.printed_count(desk, place, day).with_commas()} printed"

@@ -1,7 +1,7 @@
 import icons { Icon }
 import time { Date }
 import ../batch { Batch, Obstacle, largest_batch }
-import ../design { Design }
+import ../design { Design, is_same_name }
 import ../desk { Desk }
 import ../print_log { MisreadTag }
 import ../printing
@@ -58,7 +58,7 @@ view OneDay(desk: Desk, edit used: Int?) {
   var is_count_typed = false
 
   live design = desk.scheme.design
-  live place = @design.places.find_where(it => it.name == @chosen)
+  live place = @design.places.find_where(it => is_same_name(it.name, @chosen))
   live batch = batch_of(@place, @date, @first, @count)
   live plan = plan_for(desk, @place, @batch, @used)
   live next = next_serial(desk, @place, @date)
