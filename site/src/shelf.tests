@@ -184,6 +184,51 @@ test "the warning names a place once, however its tags spell it" {
   expect tab.has_text(css(".stranded"), "for Pool are")
 }
 
+fn add_place(tab: BrowserTab, name: Str) {
+  show_tool(tab, "Your resort")
+  tab.type("New place", name)
+  tab.press("enter")
+}
+
+fn print_for_spa() -> BrowserTab {
+  tab = open_tab("/")
+  add_place(tab, "Spa")
+  show_tool(tab, "Print tags")
+  tab.type("Place", "Spa")
+  expect tab.texts(css(".label:first-child .code")) == ["S-P1-01-K"]
+  print(tab)
+  show_tool(tab, "Your resort")
+  tab
+}
+
+// The mark and name of each place, from the `first` on.
+fn places_after_going_back(tab: BrowserTab, first: Int = 7) -> List<Text> {
+  tab.click("Go back to the printed scheme")
+  expect tab.is_visible("Scheme accepted") and tab.count(css(".stranded")) == 0
+  show_tool(tab, "Your resort")
+  List.filled_by(tab.count(css("input.name")) - first + 1, at => {
+    name = tab.value("Name of place {first + at}")
+    "{tab.value("Mark for {name}")} {name}"
+  })
+}
+
+test "going back keeps a new place that has a removed one's mark and figures" {
+  tab = print_for_spa()
+  if each(true, false) { tab.click("Remove Spa") } else { tab.click("Undo") }
+  if each(true, false) { tab.reload() }
+  add_place(tab, "Sauna")
+  expect tab.value("Mark for Sauna") == "S"
+  tab.reload()
+  expect places_after_going_back(tab) == ["A Sauna", "S Spa"]
+}
+
+test "going back gives a renamed place its old name" {
+  tab = print_for_spa()
+  tab.type("Name of place 7", "Sauna")
+  tab.reload()
+  expect places_after_going_back(tab) == ["S Spa"]
+}
+
 const monday = day("2027-03-01")
 
 type Change =
