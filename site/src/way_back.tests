@@ -98,3 +98,51 @@ test "after any edits, going back ends the warning and loses no figures" (edits:
     }
   }
 }
+
+// Each place's number, which it keeps through any edit.
+data Resort { design: Design, numbers: List<Int> }
+
+type Step = edit_it(Edit) | undo
+
+test "going back keeps each new place, and undoes each renaming" (steps: List<Step>) {
+  var now = Resort { design: lodge, numbers: [0, 1] }, history = List<Resort>()
+  for edit place in now.design.places { place.busiest_week = [0; 7] }
+
+  var printed = copy now
+  for number, step in steps {
+    size = now.numbers.size
+    if step is :edit_it(_) { history.push(now) }
+    match step {
+      :undo => now = history.pop() else continue
+      :edit_it(:print(_)) if Scheme.accept(now.design) is not none => printed = now
+      :edit_it(:add(name)) => {
+        add_place(edit now.design, names[name % 4])
+        now.numbers.push(number + 2)
+      }
+      :edit_it(:remove(at)) if size > 1 => {
+        _ = now.design.places.remove(Int(at) % size)
+        _ = now.numbers.remove(Int(at) % size)
+      }
+      :edit_it(:rename(at, name)) => now.design.places[Int(at) % size].name = names[name % 4]
+      :edit_it(:mark(at, mark)) => now.design.places[Int(at) % size].mark = "{mark % 8}"
+      :edit_it(:count(at, count)) => now.design.places[Int(at) % size].busiest_week[0] = count % 2
+      else => continue
+    }
+
+    before = printed.design.places
+    back = go_back(now.design, printed.design, before.map(was => was.mark))
+    for at, place in now.design.places {
+      was = printed.numbers.find(now.numbers[at]).map(found => before[found].name)
+      if was is none { expect back.places[at].name == place.name }
+
+      // README.md gives the limits where a printed name has passed to another place.
+      if was is some(name)
+          and not before.any(it => it.name == place.name)
+          and not now.design.places.any(it => it.name == name) {
+        expect back.places[at].name == name
+      }
+    }
+
+    for was in before { expect back.places.any(place => place.name == was.name) }
+  }
+}
