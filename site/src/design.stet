@@ -16,7 +16,17 @@ pub type Week = List<ItemCount> where it.size == 7
 
 // `mark` stands for the place in a code. It's kept with the place, and isn't worked out from the
 // place's position, so that removing one place doesn't change the others' codes.
-pub data Place { name: Text, mark: Text, busiest_week: Week, is_mark_typed: Bool = false }
+//
+// `id` tells a renamed place from a new one. A place is given a random id when it's added. One from
+// the example or an earlier version goes by its first name, which is kept here once it's renamed.
+pub data Place {
+  name: Text,
+  mark: Text,
+  busiest_week: Week,
+  is_mark_typed: Bool = false,
+  id: Text? = none,
+}
+
 pub Place is Json
 
 // An item is kept on the day that it's found, for `keep_days` more, and then through `clear_out`,
@@ -51,6 +61,16 @@ pub fn NameKey.new(name: Str) -> NameKey { NameKey { text: unicode.name_key(name
 pub fn is_same_name(one: Str, other: Str) -> Bool { one == other or NameKey(one) == NameKey(other) }
 
 pub fn Place.title(self) -> Text { place_title(@name) }
+
+pub fn Place.rename(edit self, name: Str) {
+  if @id is none { @id = @name }
+  @name = name
+}
+
+// Whether these are known to be one place, whatever has been changed in between.
+pub fn Place.has_id_of(self, other: Place) -> Bool {
+  is_same_name(@id else @name, other.id else other.name)
+}
 
 // Returns none unless the mark has the right length, and is written in the alphabet.
 pub fn mark_number(layout: Layout, mark: Str) -> Int? {

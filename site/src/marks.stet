@@ -107,7 +107,7 @@ pub fn change_layout(edit design: Design, layout: Layout) {
   if not is_same { choose_marks(edit design) }
 }
 
-pub fn add_place(edit design: Design, name: Str) {
+pub fn add_place(edit design: Design, name: Str, id: Str) {
   mark = free_mark(design.layout, name, design.places.map(place => place.mark))
-  design.places.push(Place { name, mark, busiest_week: [0; 7] })
+  design.places.push(Place { name, mark, busiest_week: [0; 7], id })
 }

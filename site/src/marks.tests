@@ -27,13 +27,13 @@ test "a typed mark outlasts a change of alphabet, while it fits" {
 test "other changes leave the marks alone" {
   var design = lodge
   change_layout(edit design, Layout { ..plain, serial_width: 3 })
-  add_place(edit design, "Gym")
+  add_place(edit design, "Gym", "gym")
   expect marks(design) == ["1", "7", "2"]
 }
 
 test "every place gets a mark of its own while there are enough" (choices: Choices, names: [Text]) {
   var design = Design { ..lodge, layout: choices.layout() }
-  for name in names { add_place(edit design, name) }
+  for at, name in names { add_place(edit design, name, "{at}") }
   choose_marks(edit design)
   for at in 0..design.places.size {
     expect (mark_problem(design, at) is none) == (at < design.layout.room_in(:place))

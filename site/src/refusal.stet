@@ -103,8 +103,9 @@ pub fn Remedy.title(self) -> Text {
   }
 }
 
-// `tagged` has the places whose own tags on the shelf show their mark.
-pub fn Remedy.apply(self, edit design: Design, tagged: [Place]) {
+// `tagged` has the places whose own tags on the shelf show their mark, and `new_id` is for a place
+// that's added.
+pub fn Remedy.apply(self, edit design: Design, tagged: [Place], new_id: Str) {
   match self {
     :count_days(width) => design.layout.dating = :count(width)
     :lengthen_serial(width) => design.layout.serial_width = width
@@ -113,6 +114,6 @@ pub fn Remedy.apply(self, edit design: Design, tagged: [Place]) {
       marks.choose_marks(edit design)
     }
     :choose_marks => marks.mend_marks(edit design, tagged)
-    :add_place => marks.add_place(edit design, "Front desk")
+    :add_place => marks.add_place(edit design, "Front desk", new_id)
   }
 }

@@ -35,9 +35,9 @@ test "taking the remedies gets a design accepted" (
   extra: u8,
 ) {
   var design = Design { ..lodge, layout: choices.layout(), keep_days, clear_out }
-  for number in 0..extra % 40 { marks.add_place(edit design, "Villa {number}") }
+  for number in 0..extra % 40 { marks.add_place(edit design, "Villa {number}", "{number}") }
   for refusal in refusals(design) {
-    (refusal.remedy else panic("no remedy")).apply(edit design, [])
+    (refusal.remedy else panic("no remedy")).apply(edit design, [], "new")
   }
 
   expect problems(design).is_empty()
@@ -45,7 +45,10 @@ test "taking the remedies gets a design accepted" (
 
 test "each shared name is told once, and hides no other problem" {
   var design = lodge
-  for name in ["POOL", "", "pool ", " ", "spa", "Gym"] { marks.add_place(edit design, name) }
+  for at, name in ["POOL", "", "pool ", " ", "spa", "Gym"] {
+    marks.add_place(edit design, name, "{at}")
+  }
+
   design.places[7].busiest_week[0] = 10_000
   expect refusals(design).map(refusal => refusal.reason) == [
     "Gym would have no code for 9,901 items on Monday.",

@@ -5,6 +5,7 @@ import ./alphabet { Preset }
 import ./batch { Batch }
 import ./checksum { Method }
 import ./design { Design, Tag, is_same_name }
+import ./example { example }
 import ./helpers {
   choose_check, choose_dates, clear_out_on, day, keep_for, lodge, open_order, open_tool, print,
   reading_of, reopen_after, show_order, show_tool, tick_only,
@@ -225,6 +226,55 @@ test "going back keeps a new place that has a removed one's mark and figures" {
 test "going back gives a renamed place its old name" {
   tab = print_for_spa()
   tab.type("Name of place 7", "Sauna")
+  tab.reload()
+  expect places_after_going_back(tab) == ["S Spa"]
+}
+
+test "going back puts back a name that was printed and then undone" {
+  tab = open_tab("/")
+  name_pool(tab, "Pier")
+  show_tool(tab, "Print tags")
+  print(tab)
+  tab.click("Undo")
+  places = places_after_going_back(tab, first: 1)
+  expect places.size == 6 and places[0] == "P Pier"
+}
+
+test "going back keeps a front desk that a remedy added, whatever it's then called" {
+  tab = print_first_sheet()
+  tab.type("Place", "Front desk")
+  print(tab)
+  show_tool(tab, "Your resort")
+  for place in example.places { tab.click("Remove {place.name}") }
+  tab.click("Start with the front desk")
+  tab.type("Name of place 1", "Lobby")
+  expect places_after_going_back(tab, first: 1) == ["B Lobby", "P Pool", "F Front desk"]
+}
+
+// An earlier version saved just this, whether Spa was renamed or replaced.
+const earlier_place =
+  `{"name":"NAME","mark":"S","busiest_week":[0,0,0,0,0,0,0],"is_mark_typed":false}`
+
+fn open_earlier_save(name: Str) -> BrowserTab {
+  saved = json.encode(example).replace(`}],"layout"`, "},{earlier_place}],\"layout\"")
+  printed = json.decode<Design>(saved.replace("NAME", "Spa"))
+  var log = PrintLog()
+  log.record(printed, Batch { place: 6, day: monday, first: 1, count: 21 }, monday)
+  tab = open_blank_tab()
+  tab.store(:local, "design", saved.replace("NAME", name))
+  tab.store(:local, "printed", json.encode(log))
+  tab.visit("/")
+  tab
+}
+
+test "going back keeps both places where an earlier version's save can't tell them apart" {
+  expect places_after_going_back(open_earlier_save("Sauna")) == ["A Sauna", "S Spa"]
+}
+
+test "a place that an earlier version saved, and that's renamed now, gets its old name back" {
+  tab = open_earlier_save("Spa")
+  show_tool(tab, "Your resort")
+  for name in ["Sp", "Sauna"] { tab.type("Name of place 7", name) }
   tab.reload()
   expect places_after_going_back(tab) == ["S Spa"]
 }

@@ -11,9 +11,14 @@ pub fn go_back(design: Design, printed: Design, in_use: [Text]) -> Design {
   claim result.places.size >= design.places.size
     and every at, place in design.places { result.places[at].busiest_week == place.busiest_week }
 
+  claim every at, place in design.places { may_be_named(place, result.places[at].name, printed) }
+
   var places = copy design.places, unclaimed = copy printed.places
   var taken: List<Text> = in_use, newcomers = List<Int>()
   for at, place in design.places {
+    invariant every was in unclaimed { printed.places.has(was) }
+    invariant every row, shown in design.places { may_be_named(shown, places[row].name, printed) }
+
     if find_former_self(place, unclaimed, in_use) is some(found) {
       was = unclaimed.remove(found)
       taken.push(was.mark)
@@ -35,14 +40,18 @@ pub fn go_back(design: Design, printed: Design, in_use: [Text]) -> Design {
   Design { ..printed, resort: design.resort, places }
 }
 
+// A place keeps its name, unless it's known to be one that was printed under another.
+spec fn may_be_named(place: Place, name: Text, printed: Design) -> Bool {
+  name == place.name or any was in printed.places { was.name == name and place.has_id_of(was) }
+}
+
 fn find_former_self(place: Place, printed: [Place], in_use: [Text]) -> Int? {
   if printed.find_where(was => is_same_name(was.name, place.name)) is some(namesake) {
     return printed.find_where(was => was.mark == place.mark and is_same_name(was.name, place.name))
       else namesake
   }
 
-  // A new name is undone only where tags show the old one. The figures have to match too, since a
-  // new place can be given the mark of one that was removed.
-  if not in_use.has(place.mark) { return none }
-  printed.find_where(was => was.mark == place.mark and was.busiest_week == place.busiest_week)
+  // A new name is undone only where tags show the old one. A mark and figures prove nothing, since
+  // a new place can have those of one that was removed.
+  printed.find_where(was => in_use.has(was.mark) and place.has_id_of(was))
 }

@@ -16,9 +16,17 @@ fn places_after_going_back(design: Design) -> List<Text> {
 
 test "a place gets its old name back only if its tags are on the shelf" {
   var design = lodge
-  design.places[0].name = "Lido"
-  design.places[1].name = "Sauna"
+  design.places[0].rename("Lido")
+  design.places[1].rename("Sauna")
   expect places_after_going_back(design) == ["1 Lido", "7 Spa"]
+}
+
+test "a renamed place is known by neither its mark nor its figures" {
+  var design = lodge
+  design.places[1].rename("Sauna")
+  design.places[1].mark = "8"
+  design.places[1].busiest_week[0] = 3
+  expect places_after_going_back(design) == ["1 Pool", "7 Spa"]
 }
 
 test "a place whose name has only changed case doesn't come back as a second one" {
@@ -29,8 +37,8 @@ test "a place whose name has only changed case doesn't come back as a second one
 
 test "a removed place comes back if it has tags, and a new one gives up its mark" {
   var design = Design { ..lodge, places: [] }
-  add_place(edit design, "Gym")
-  add_place(edit design, "Bar")
+  add_place(edit design, "Gym", "first")
+  add_place(edit design, "Bar", "second")
   design.places[0].mark = "7"
   expect places_after_going_back(design) == ["1 Gym", "2 Bar", "7 Spa"]
 }
@@ -38,7 +46,7 @@ test "a removed place comes back if it has tags, and a new one gives up its mark
 test "the marks that a new alphabet chose go back too" {
   var design = lodge
   change_layout(edit design, Layout { ..lodge.layout, alphabet: Preset.crockford.alphabet() })
-  add_place(edit design, "Gym")
+  add_place(edit design, "Gym", "first")
   expect places_after_going_back(design) == ["1 Pool", "7 Spa", "2 Gym"]
 }
 
@@ -61,15 +69,15 @@ type Edit =
 test "after any edits, going back ends the warning and loses no figures" (edits: List<Edit>) {
   var design = lodge, log = PrintLog()
   log.record(design, Batch { place: 1, day: friday, first: 1, count: 1 }, friday)
-  for step in edits {
+  for number, step in edits {
     size = design.places.size
     match step {
       :print(at) if Scheme.accept(design) is not none =>
         log.record(design, Batch { place: Int(at) % size, day: friday, first: 1, count: 1 }, friday)
       :keep_changes => log.give_up_stranded_tags(design, friday)
-      :add(name) => add_place(edit design, names[name % 4])
+      :add(name) => add_place(edit design, names[name % 4], "{number}")
       :remove(at) if size > 1 => { _ = design.places.remove(Int(at) % size) }
-      :rename(at, name) => design.places[Int(at) % size].name = names[name % 4]
+      :rename(at, name) => design.places[Int(at) % size].rename(names[name % 4])
       :mark(at, mark) => design.places[Int(at) % size].mark = "{mark % 8}"
       :count(at, count) => design.places[Int(at) % size].busiest_week[0] = count % 100
       :layout(preset, place_width) => {
@@ -90,7 +98,7 @@ test "after any edits, going back ends the warning and loses no figures" (edits:
     expect back.places.size >= design.places.size
     for at, place in design.places {
       expect back.places[at].busiest_week == place.busiest_week
-      expect back.places[at].name == place.name or in_use.has(place.mark)
+      expect back.places[at].name == place.name or in_use.has(back.places[at].mark)
     }
 
     if back.places.size + in_use.size <= back.layout.room_in(:place) {
@@ -116,14 +124,14 @@ test "going back keeps each new place, and undoes each renaming" (steps: List<St
       :undo => now = history.pop() else continue
       :edit_it(:print(_)) if Scheme.accept(now.design) is not none => printed = now
       :edit_it(:add(name)) => {
-        add_place(edit now.design, names[name % 4])
+        add_place(edit now.design, names[name % 4], "{number}")
         now.numbers.push(number + 2)
       }
       :edit_it(:remove(at)) if size > 1 => {
         _ = now.design.places.remove(Int(at) % size)
         _ = now.numbers.remove(Int(at) % size)
       }
-      :edit_it(:rename(at, name)) => now.design.places[Int(at) % size].name = names[name % 4]
+      :edit_it(:rename(at, name)) => now.design.places[Int(at) % size].rename(names[name % 4])
       :edit_it(:mark(at, mark)) => now.design.places[Int(at) % size].mark = "{mark % 8}"
       :edit_it(:count(at, count)) => now.design.places[Int(at) % size].busiest_week[0] = count % 2
       else => continue

@@ -1,6 +1,7 @@
 // The design that's being worked on, which is saved in the browser, and all that follows from it.
 import locale
 import storage
+import uuid
 import extra/undo { History }
 import ./design { Design, Tag }
 import ./desk { Desk, Today }
@@ -87,6 +88,9 @@ pub fn change_layout(make_change: pure fn(edit Layout)) {
     marks.change_layout(edit it, layout)
   })
 }
+
+// A counter wouldn't do, since Undo would wind it back past a place that has since been printed.
+pub fn new_place_id() -> Text { "{uuid.v4(Random.bytes(16))}" }
 
 // Picks a tag that a busy day at some other place might bring.
 pub fn shuffle_sample() {

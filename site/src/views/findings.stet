@@ -43,7 +43,8 @@ view Reason(refusal: Refusal) {
 
 fn take_remedy(remedy: Remedy) {
   tagged = printing.log.tagged_places(workshop.design, workshop.today)
-  workshop.change(it => remedy.apply(edit it, tagged))
+  new_id = workshop.new_place_id()
+  workshop.change(it => remedy.apply(edit it, tagged, new_id))
 }
 
 view BusiestWeek() {

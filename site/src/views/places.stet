@@ -65,7 +65,7 @@ view Cell(at: Int, field: Str) {
       class="name"
       aria-label="Name of place {at + 1}"
       value={place.name}
-      on.input={workshop.change(it => it.places[at].name = copy value, field: "name {at}")}
+      on.input={workshop.change(it => it.places[at].rename(value), field: "name {at}")}
     />
   } else if field == "mark" {
     <input
@@ -111,8 +111,8 @@ view NewPlace() {
   var name = ""
 
   fn add() {
-    trimmed = @name.trim()
-    workshop.change(it => marks.add_place(edit it, trimmed))
+    (trimmed, id) = (@name.trim(), workshop.new_place_id())
+    workshop.change(it => marks.add_place(edit it, trimmed, id))
     @name = ""
   }
 
