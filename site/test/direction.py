@@ -1,0 +1,127 @@
+#!/usr/bin/env python3
+"""Gives places names that read from right to left, and measures where each character is drawn.
+
+A page test can read a sentence's text, but only this sees the order that it's shown in.
+"""
+import contextlib
+import json
+import sys
+import tempfile
+
+sys.dont_write_bytecode = True
+from chromium import Chromium, serve_site
+
+# This runs before the page does, and sets the clock to 1 March 2027.
+HELPERS = r"""{
+  const now = Date.now, shift = new Date(2027, 2, 1, 9).getTime() - now();
+  Date.now = () => now() + shift;
+  const settle = () => new Promise(done => setTimeout(done, 50));
+  const find = async look => {
+    for (let tries = 0; tries < 200; tries++) {
+      if (look()) return look();
+      await settle();
+    }
+    throw Error("The page has no " + look);
+  };
+  const named = (selector, text) =>
+    [...document.querySelectorAll(selector)].find(it => it.textContent.trim() == text);
+
+  window.press = async text => { (await find(() => named("button", text))).click(); await settle(); };
+
+  // A field is given by its label or by a selector.
+  window.enter = async (name, text) => {
+    const field = await find(() => document.querySelector(`[aria-label="${name}"]`) ??
+      named("label", name)?.querySelector("input") ?? document.querySelector(name));
+    field.value = text;
+    for (const event of ["input", "change"]) field.dispatchEvent(new Event(event, {bubbles: true}));
+    await settle();
+  };
+
+  // The characters that are drawn in each block of text, in the order that they were written.
+  const blocks = () => {
+    const found = new Map(), walker = document.createTreeWalker(document.body, NodeFilter.SHOW_TEXT);
+    const range = document.createRange();
+    for (let node; node = walker.nextNode();) {
+      let block = node.parentElement;
+      while (["inline", "contents"].includes(getComputedStyle(block).display)) block = block.parentElement;
+      for (const {0: text, index} of node.data.matchAll(/[^\s\p{Cf}]/gu)) {
+        range.setStart(node, index);
+        range.setEnd(node, index + text.length);
+        const box = [...range.getClientRects()].at(-1);
+        if (!box) continue;
+        if (!found.has(block)) found.set(block, []);
+        found.get(block).push({text, left: box.left, top: box.top, bottom: box.bottom});
+      }
+    }
+    return [...found.values()];
+  };
+
+  // Each block as it was written and as it's seen from left to right, with no spaces. A name's
+  // characters are all shown as its number in brackets, so their own order doesn't matter.
+  window.readings = names => blocks().map(characters => {
+    names.forEach((name, number) => {
+      const letters = name.match(/[^\s\p{Cf}]/gu);
+      characters.forEach((_, start) => {
+        if (!letters.every((letter, at) => characters[start + at]?.text == letter)) return;
+        letters.forEach((_, at) => characters[start + at].text = `[${number}]`);
+      });
+    });
+    let line = 0;
+    characters.forEach((it, at) => {
+      if (at > 0 && (it.top + it.bottom) / 2 > characters[at - 1].bottom) line++;
+      it.line = line;
+    });
+    const text = list => list.map(it => it.text).join("").replace(/(\[\d\])\1+/g, "$1");
+    return [text(characters), text(characters.toSorted((a, b) => a.line - b.line || a.left - b.left))];
+  });
+}"""
+
+
+@contextlib.contextmanager
+def open_page(address):
+    with tempfile.TemporaryDirectory(ignore_cleanup_errors=True) as profile:
+        browser = Chromium(profile)
+        try:
+            browser.open(address, HELPERS)
+            yield browser
+        finally:
+            browser.close()
+
+
+def press(browser, *buttons):
+    for button in buttons:
+        browser.evaluate(f"press({json.dumps(button)})")
+
+
+def enter(browser, field, text):
+    browser.evaluate(f"enter({json.dumps(field)}, {json.dumps(text)})")
+
+
+def readings(browser, names, media):
+    browser.call("Emulation.setEmulatedMedia", media=media)
+    found = json.loads(browser.evaluate(f"JSON.stringify(readings({json.dumps(names)}))"))
+    browser.call("Emulation.setEmulatedMedia", media="screen")
+    return found
+
+
+def check_description(browser):
+    names = ["المسبح", "المطعم", "בריכה"]
+    press(browser, "Your resort")
+    for name in names[:2]:
+        enter(browser, "New place", name)
+        press(browser, "Add place")
+    enter(browser, "Name of place 1", names[2])
+    press(browser, "Description")
+    for media in ["screen", "print"]:
+        seen = "\n".join(shown for _, shown in readings(browser, names, media))
+        for wanted in ["1 is [0], 2 is [1].", "P-P1-0K-M is [2], 1 Mar 2027, item 19."]:
+            assert wanted.replace(" ", "") in seen, f"No {wanted} on {media}, in:\n{seen}"
+
+
+def main():
+    address = serve_site()
+    with open_page(address) as browser:
+        check_description(browser)
+
+
+main()
