@@ -118,10 +118,79 @@ def check_description(browser):
             assert wanted.replace(" ", "") in seen, f"No {wanted} on {media}, in:\n{seen}"
 
 
+# Two places and the resort. Pasted text can have unseen characters that set a direction or end one.
+NAMES = [
+    ["المسبح", "בריכה", "מלון הים"],
+    ["2 גן Spa", "قاعة ٣", "فندق (4)"],
+    ["\u202eAnnex", "\u2069גן", "\u2067ים"],
+    ["\u2067מים", "גן\u2029עדן", "\u202bים"],
+]
+
+
+def check_every_sentence(browser, names):
+    def look(*phrases):
+        """Nothing on the page may be out of order, and it has to have these phrases."""
+        for media in ["print", "screen"]:
+            found = readings(browser, names, media)
+            for written, shown in found:
+                assert shown == written, f"With {names!a}, {media} shows {written} as {shown}"
+        for phrase in phrases:
+            assert any(phrase.replace(" ", "") in shown for _, shown in found), f"The page has no {phrase}"
+
+    def give_marks(*marks):
+        press(browser, "Your resort")
+        for row, mark in enumerate(marks):
+            enter(browser, f"tbody tr:nth-child({row + 1}) .mark", mark)
+
+    # With digits, each mark is a number, and some misreadings pass.
+    press(browser, "Digits", "Your resort")
+    for field, name in zip(["Name of place 1", "Name of place 2", "Resort"], names):
+        enter(browser, field, name)
+    press(browser, "Misreadings")
+    look("[0] takes in 38 items", "[0], 1")
+    press(browser, "Description")
+    look("codes at [2]", "1 is [0], 2 is [1], 3 is", "at [0], uses 38")
+
+    press(browser, "Print tags", "Several days")
+    enter(browser, "To", "2027-03-01")
+    for number, phrase in [("", "for [0] on 1 Mar"), ("100", "[0] runs out on 1 Mar"), ("2", "[0]")]:
+        enter(browser, ".need input", number)
+        look(phrase)
+    browser.evaluate("dispatchEvent(new Event('beforeprint'))")
+
+    give_marks("2", "1")
+    look("printed for [0] and [1] are")
+    press(browser, "Print tags")
+    enter(browser, "First serial", "1")
+    look("the tag for [1], 1 Mar 2027, item 1.")
+    press(browser, "Test a code")
+    enter(browser, "Code to test", "1-21-01-2")
+    look("printed for [0], 1 Mar 2027, item 1.")
+    enter(browser, "Code to test", "I-21-01-2")
+    look("Ask whether", "[1], 1 Mar 2027, item 1")
+
+    give_marks("1", "1")
+    look("[0] and [1] have the same mark")
+    give_marks("", "1")
+    look("[0] needs a mark of 1")
+    enter(browser, ".count", "100")
+    look("[0] would have no code for 1 item")
+    browser.evaluate("document.querySelector('.count').focus()")
+    browser.call("Input.insertText", text="x")
+    browser.evaluate("document.activeElement.blur()")
+    press(browser, "Your resort")
+    look("[0] on Monday")
+    enter(browser, "Name of place 2", names[0])
+    look("is named “[0]”.")
+
+
 def main():
     address = serve_site()
     with open_page(address) as browser:
         check_description(browser)
+    for names in NAMES:
+        with open_page(address) as browser:
+            check_every_sentence(browser, names)
 
 
 main()
