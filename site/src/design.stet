@@ -3,6 +3,7 @@ import json { Json }
 import time { Date, DayNumber }
 import unicode
 import ./digits { number_from }
+import ./direction { isolated }
 import ./grouping { Grouping, Separator, bare }
 import ./labels { Label }
 import ./layout { Layout, Numbers }
@@ -60,7 +61,10 @@ pub fn NameKey.new(name: Str) -> NameKey { NameKey { text: unicode.name_key(name
 
 pub fn is_same_name(one: Str, other: Str) -> Bool { one == other or NameKey(one) == NameKey(other) }
 
+// A title has to stand alone, as on a label. A mention can go in a sentence.
 pub fn Place.title(self) -> Text { place_title(@name) }
+
+pub fn Place.mention(self) -> Text { isolated(@title()) }
 
 pub fn Place.rename(edit self, name: Str) {
   if @id is none { @id = @name }

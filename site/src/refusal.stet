@@ -46,20 +46,20 @@ fn reason_for(design: Design, problem: Problem) -> Text {
       "There are {design.places.size} places, and only {design.layout.room_in(:place)} marks."
     :bad_mark(at) => {
       length = design.layout.place_width.with_noun("character", "characters")
-      "{design.places[at].title()} needs a mark of {length} from the alphabet."
+      "{design.places[at].mention()} needs a mark of {length} from the alphabet."
     }
     :shared_mark(first, second) =>
-      "{design.places[first].title()} and {design.places[second].title()} have the same mark."
+      "{design.places[first].mention()} and {design.places[second].mention()} have the same mark."
     :shared_name(first, _) if design.places[first].name.is_blank() =>
       "More than one place has no name."
-    :shared_name(first, _) => "More than one place is named “{design.places[first].title()}”."
+    :shared_name(first, _) => "More than one place is named “{design.places[first].mention()}”."
   }
 }
 
 fn shortage(design: Design) -> Text {
   worst = peak(design) else panic("only a place can run out")
   codeless = (worst.count - design.serials_a_day()).with_noun("item", "items")
-  "{design.places[worst.place].title()} would have no code for {codeless} on {weekdays[worst.weekday]}."
+  "{design.places[worst.place].mention()} would have no code for {codeless} on {weekdays[worst.weekday]}."
 }
 
 fn has_too_many_places(design: Design) -> Bool {

@@ -3,6 +3,7 @@ import time { Date, DayNumber }
 import zone
 import ./design { Design, Tag, place_title }
 import ./desk { Desk }
+import ./direction { isolated }
 import ./labels { Label }
 import ./layout { Fault, Layout }
 import ./survey { Trial }
@@ -23,7 +24,7 @@ pub fn list_text(names: [Text]) -> Text {
 }
 
 pub fn item_text(place_name: Str, day: DayNumber, serial: Int) -> Text {
-  "{place_title(place_name)}, {date_text(day)}, item {serial.with_commas()}"
+  "{isolated(place_title(place_name))}, {date_text(day)}, item {serial.with_commas()}"
 }
 
 pub fn tag_text(design: Design, tag: Tag) -> Text {

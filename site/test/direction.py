@@ -7,6 +7,7 @@ import contextlib
 import json
 import sys
 import tempfile
+import time
 
 sys.dont_write_bytecode = True
 from chromium import Chromium, serve_site
@@ -28,10 +29,10 @@ HELPERS = r"""{
 
   window.press = async text => { (await find(() => named("button", text))).click(); await settle(); };
 
-  // A field is given by its label or by a selector.
+  // A field is given by its label or by a selector that starts with a class.
   window.enter = async (name, text) => {
-    const field = await find(() => document.querySelector(`[aria-label="${name}"]`) ??
-      named("label", name)?.querySelector("input") ?? document.querySelector(name));
+    const field = await find(() => name.startsWith(".") ? document.querySelector(name) :
+      document.querySelector(`[aria-label="${name}"]`) ?? named("label", name)?.querySelector("input"));
     field.value = text;
     for (const event of ["input", "change"]) field.dispatchEvent(new Event(event, {bubbles: true}));
     await settle();
@@ -97,11 +98,24 @@ def enter(browser, field, text):
     browser.evaluate(f"enter({json.dumps(field)}, {json.dumps(text)})")
 
 
+def mistype(browser, selector):
+    """Brings the notice that names a field, which takes a real key."""
+    browser.evaluate(f"document.querySelector('{selector}').focus()")
+    browser.call("Input.insertText", text="x")
+    browser.evaluate("document.activeElement.blur()")
+
+
 def readings(browser, names, media):
     browser.call("Emulation.setEmulatedMedia", media=media)
     found = json.loads(browser.evaluate(f"JSON.stringify(readings({json.dumps(names)}))"))
     browser.call("Emulation.setEmulatedMedia", media="screen")
     return found
+
+
+def wait_for(browser, names, phrase):
+    deadline = time.monotonic() + 10
+    while not any(phrase.replace(" ", "") in text for text, _ in readings(browser, names, "screen")):
+        assert time.monotonic() < deadline, f"The page has no {phrase}"
 
 
 def check_description(browser):
@@ -112,6 +126,7 @@ def check_description(browser):
         press(browser, "Add place")
     enter(browser, "Name of place 1", names[2])
     press(browser, "Description")
+    wait_for(browser, names, "For example")
     for media in ["screen", "print"]:
         seen = "\n".join(shown for _, shown in readings(browser, names, media))
         for wanted in ["1 is [0], 2 is [1].", "P-P1-0K-M is [2], 1 Mar 2027, item 19."]:
@@ -129,18 +144,17 @@ NAMES = [
 
 def check_every_sentence(browser, names):
     def look(*phrases):
-        """Nothing on the page may be out of order, and it has to have these phrases."""
-        for media in ["print", "screen"]:
-            found = readings(browser, names, media)
-            for written, shown in found:
-                assert shown == written, f"With {names!a}, {media} shows {written} as {shown}"
+        """Once the page has these phrases, nothing on it may be out of order."""
         for phrase in phrases:
-            assert any(phrase.replace(" ", "") in shown for _, shown in found), f"The page has no {phrase}"
+            wait_for(browser, names, phrase)
+        for media in ["print", "screen"]:
+            for written, shown in readings(browser, names, media):
+                assert shown == written, f"With {names!a}, {media} shows {written} as {shown}"
 
     def give_marks(*marks):
         press(browser, "Your resort")
         for row, mark in enumerate(marks):
-            enter(browser, f"tbody tr:nth-child({row + 1}) .mark", mark)
+            enter(browser, f".week tbody tr:nth-child({row + 1}) .mark", mark)
 
     # With digits, each mark is a number, and some misreadings pass.
     press(browser, "Digits", "Your resort")
@@ -153,6 +167,8 @@ def check_every_sentence(browser, names):
 
     press(browser, "Print tags", "Several days")
     enter(browser, "To", "2027-03-01")
+    mistype(browser, ".need input")
+    look("[0] on 1 Mar 2027: This")
     for number, phrase in [("", "for [0] on 1 Mar"), ("100", "[0] runs out on 1 Mar"), ("2", "[0]")]:
         enter(browser, ".need input", number)
         look(phrase)
@@ -175,10 +191,7 @@ def check_every_sentence(browser, names):
     look("[0] needs a mark of 1")
     enter(browser, ".count", "100")
     look("[0] would have no code for 1 item")
-    browser.evaluate("document.querySelector('.count').focus()")
-    browser.call("Input.insertText", text="x")
-    browser.evaluate("document.activeElement.blur()")
-    press(browser, "Your resort")
+    mistype(browser, ".count")
     look("[0] on Monday")
     enter(browser, "Name of place 2", names[0])
     look("is named “[0]”.")

@@ -61,7 +61,7 @@ view BusiestWeek() {
     >
       <Meter used={worst.count} available={@serials}/>
       <p>
-        "{@design.places[worst.place].title()} takes in {worst.count.with_noun("item", "items")} on "
+        "{@design.places[worst.place].mention()} takes in {worst.count.with_noun("item", "items")} on "
         "{weekdays[worst.weekday]}, and has {@serials.with_commas()} codes a day."
       </p>
     </Finding>

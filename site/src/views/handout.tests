@@ -1,5 +1,5 @@
 import test_tabs { css }
-import ../helpers { open_tool }
+import ../helpers { open_tool, show_tool }
 
 with test_tabs
 
@@ -18,4 +18,12 @@ test "the description works the sample tag, and can be copied or downloaded" {
   ] {
     expect tab.texts(css("article p")).has(line) and copied.contains(line)
   }
+}
+
+test "the downloaded text keeps a right-to-left name apart from its date" {
+  tab = open_tool("Your resort")
+  tab.type("Name of place 1", "בריכה")
+  show_tool(tab, "Description")
+  tab.click("Download")
+  expect tab.downloads()[0].text().contains("is \u{2068}בריכה\u{2069}, 1 Mar 2027, item 19.")
 }

@@ -2,6 +2,7 @@ import fields
 import icons { Icon }
 import extra/data_table
 import ../design { ItemCount, weekdays }
+import ../direction { without_controls }
 import ../load { peak, week_total }
 import ../marks
 import ../scheme { mark_problem }
@@ -92,14 +93,15 @@ view Cell(at: Int, field: Str) {
   }
 }
 
-// The field fills from the bottom, by how busy the day is beside the worst one.
+// The field fills from the bottom, by how busy the day is beside the worst one. Its label is shown
+// in the notice of a bad entry.
 view DayCount(at: Int, weekday: Int, name: Str, count: ItemCount) {
   live worst = max(peak(workshop.design)?.count else 0, 1)
 
   <input
     class="count"
     inputmode="numeric"
-    aria-label="{name} on {weekdays[weekday]}"
+    aria-label="{without_controls(name)} on {weekdays[weekday]}"
     aria-invalid={count > workshop.design.serials_a_day()}
     style.background-size="100% {100 * count / @worst}%"
     value={count}

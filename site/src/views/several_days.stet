@@ -115,7 +115,7 @@ pub view SeveralDays(desk: Desk, edit used: Int?) {
     if @passed_over.first() is some(batch) {
       <p class="alert" role="status">
         "This order passed over codes that may be on other tags, so "
-        "{@design.places[batch.place].title()} starts at {batch.first.with_commas()} on "
+        "{@design.places[batch.place].mention()} starts at {batch.first.with_commas()} on "
         "{date_text(batch.day)}."
         if @passed_over.size > 1 {
           " It did the same for {(@passed_over.size - 1).with_commas()} more in the table."
@@ -173,7 +173,7 @@ fn fault_text(desk: Desk, fault: FormFault) -> Text {
     :none_ticked => "Tick at least one place."
     :bad_dates => "Choose 1 to {most_dates} dates in a row, from {date_text(desk.first_day())} to {date_text(desk.last_day())}."
     :bad_percent => "Enter a whole percentage from 1 to {highest_percent}."
-    :bad_number(place, day) => "Enter a whole number for {desk.scheme.design.places[place].title()} on {date_text(day)}, or 0 for none."
+    :bad_number(place, day) => "Enter a whole number for {desk.scheme.design.places[place].mention()} on {date_text(day)}, or 0 for none."
   }
 }
 
@@ -191,7 +191,7 @@ fn refusal_text(desk: Desk, refusal: OrderRefusal) -> Text {
         else => " in a row, and too many of their codes may be on other tags"
       }
 
-      "{design.places[need.place].title()} runs out on {date_text(need.day)}: it needs {wanted}{shortage}"
+      "{design.places[need.place].mention()} runs out on {date_text(need.day)}: it needs {wanted}{shortage}"
     }
   }
 }
