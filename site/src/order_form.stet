@@ -98,8 +98,6 @@ pub fn OrderForm.needs(self, desk: Desk) -> List<Need> {
 
   var needs = List<Need>()
   for at, place in places {
-    invariant is_order(desk, needs) and every need in needs { need.place < at }
-
     if not @is_ticked(place) { continue }
     for done, day in days {
       invariant is_order(desk, needs)

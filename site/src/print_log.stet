@@ -426,14 +426,15 @@ fn Run.misread_tag(self, desk: Desk, code: [u8]) -> MisreadTag? {
 // Finds a misread tag that has one of these bare codes. "Keep my changes" doesn't hide it, since
 // the tag is still on its item.
 pub fn PrintLog.misread_tag(self, desk: Desk, codes: [List<u8>]) -> MisreadTag? {
-  claim if result is none {
-    every run in @runs { run.is_stranded(desk.scheme.design, desk.today) returns _ }
-  }
-
   claim (result is none) == every run in @runs {
     if run.is_stranded(desk.scheme.design, desk.today) {
       every code in codes { run.misread_tag(desk, code) is none }
     }
+  }
+
+  // So `unwarned_reading_is_right` needn't assume that comparing the names returns.
+  claim if result is none {
+    every run in @runs { run.is_stranded(desk.scheme.design, desk.today) returns _ }
   }
 
   for run in @runs {
@@ -626,6 +627,9 @@ pub proof fn unwarned_tag_reads_back(
     and found.day == tag.day
     and found.serial == tag.serial
 
+  // The desk still has the tag's date in use, on any day up to its "Keep to" date.
+  prove run.numbers_read_as_printed(design, today)
+  prove desk.covers(tag.day)
   if run.place_in(design) is some(at) {
     numbers_read_back(desk, Tag { ..tag, place: at }, bare(code))
   }
