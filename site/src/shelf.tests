@@ -392,8 +392,18 @@ fn page_text(tab: BrowserTab, papers: [Paper]) -> List<Text> {
   said.map(text => text.lower_ascii())
 }
 
-test "a new spelling changes nothing that the page says but the spelling" (rounds: Rounds) {
+test "a new spelling changes nothing that the page says but the spelling" {
   set_time_limit(120s)
+  changes: List<Change> = [
+    :keep(0), :keep(8), :clear_out(:sunday), :check(:sum), :swap_parts, :use_letters, :swap_marks,
+    :rename(1), :rename(2),
+  ]
+
+  // Both places print before the change, and Pool may print after it too.
+  spa = Round { is_spa: true, is_second: false, change: :keep(3), is_kept: false, days: 0 }
+  pool = Round { ..spa, is_spa: false, is_kept: each(true, false) }
+  var rounds: List<Round> = [spa, Round { ..pool, change: each(changes), days: 1 }]
+  if each(true, false) { rounds.push(pool) }
   (tab, design, papers) = open_after(rounds)
   name = design.places[0].title()
   show_order(tab)
