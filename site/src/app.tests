@@ -1,7 +1,7 @@
 // A page test begins on 1 March 2027. The codes that these tests expect were worked out apart from
 // the page.
 import test_tabs { css, open_tab, role, wait }
-import ./helpers { choose_check, choose_serial_width, open_tool, sample_code, show_tool }
+import ./helpers { choose_check, choose_serial_width, open_tool, print, sample_code, show_tool }
 
 with test_tabs
 
@@ -74,7 +74,7 @@ test "whichever saved text is cut short, and wherever, the page says so" {
   (key, percent) = (each("design", "printed"), each(0, 50, 99))
   tab = open_tool("Print tags")
   tab.click("Dot")
-  tab.fire_event(css("body"), "beforeprint")
+  print(tab)
   tab.reload()
   expect tab.count(role(:alert)) == 0
 

@@ -1,8 +1,8 @@
 // The ticket's cases for the weekly clear-out. A page test begins on Monday 1 March 2027.
 import test_tabs { BrowserTab, css, open_tab, role }
 import ./helpers {
-  choose_dates, clear_out_on, keep_for, open_order, open_tool, print, reading_of, reopen_after,
-  sample_code, show_order, show_tool, tick_only,
+  choose_dates, clear_out_on, first_code, is_stranded, keep_for, open_order, open_tool, print,
+  reading_of, reopen_after, sample_code, show_order, show_tool, tick_only,
 }
 
 with test_tabs
@@ -63,7 +63,7 @@ test "an item that's waiting for the clear-out is read, and its tags can be prin
 
   show_tool(tab, "Print tags")
   tab.type("Date", "2026-11-27")
-  expect tab.is_enabled("Print") and tab.texts(css(".label:first-child .code")) == ["P-K3-01-R"]
+  expect tab.is_enabled("Print") and first_code(tab) == ["P-K3-01-R"]
   tab.type("Date", "2026-11-26")
   expect tab.is_disabled("Print") and tab.count(css(".label")) == 0
   expect tab.texts(role(:alert)) == ["Choose a date from 27 Nov 2026 to 8 Mar 2027."]
@@ -110,14 +110,14 @@ test "the warning names the clear-out's date, and going back puts back its day" 
   expect tab.has_text(css(".stranded"), "through 4 Jun 2027.")
   tab.click("Go back to the printed scheme")
   expect tab.value("Mark for Pool") == "P" and chosen_day(tab) == ["Wednesday"]
-  expect tab.count(css(".stranded")) == 0
+  expect not is_stranded(tab)
 }
 
 test "a sooner clear-out warns of printed tags, and a later one doesn't" {
   tab = print_for_wednesday()
   tab.reload()
   clear_out_on(tab, "Thursday")
-  expect tab.count(css(".stranded")) == 0
+  expect not is_stranded(tab)
   clear_out_on(tab, each("Tuesday", "Every day"))
   expect tab.has_text(css(".stranded"), "through 2 Jun 2027.")
 }

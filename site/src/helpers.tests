@@ -15,6 +15,12 @@ import ./scheme { Scheme }
 
 pub fn day(text: Str) -> DayNumber { (Date.parse(text) else panic("not a date")).day_number() }
 
+// A page test begins on this day.
+pub const monday = day("2027-03-01")
+
+// The day of a desk from `desk_for`, unless it's given another.
+pub const friday = day("2027-01-08")
+
 // Its codes can be worked out at a glance.
 pub const plain = Layout {
   alphabet: Preset.digits.alphabet(),
@@ -115,6 +121,24 @@ pub fn show_tool(tab: BrowserTab, name: Str) { tab.click(role(:tab, name)) }
 // The Print button would need Chromium, and the page hears the same event from either.
 pub fn print(tab: BrowserTab) { tab.fire_event(css("body"), "beforeprint") }
 
+pub fn print_first_sheet() -> BrowserTab {
+  tab = open_tool("Print tags")
+  print(tab)
+  tab
+}
+
+pub fn first_code(tab: BrowserTab) -> List<Text> { tab.texts(css(".label:first-child .code")) }
+
+// What Print tags says is wrong, followed by any button that would mend it.
+pub fn problem(tab: BrowserTab) -> List<Text> { tab.texts(css(".tool [role=alert]")) }
+
+// Whether the page warns that printed tags may no longer read as they were printed.
+pub fn is_stranded(tab: BrowserTab) -> Bool {
+  warnings = tab.count(css(".stranded"))
+  expect warnings <= 1
+  warnings == 1
+}
+
 pub fn reopen_after(tab: BrowserTab, days: Int) -> BrowserTab {
   tab.close()
   wait(24h * days)
@@ -125,6 +149,19 @@ pub fn reading_of(tab: BrowserTab, code: Str) -> List<Text> {
   show_tool(tab, "Test a code")
   tab.type("Code to test", code)
   tab.texts(css(".answer dd"))
+}
+
+pub fn reading_warnings(tab: BrowserTab) -> List<Text> { tab.texts(css(".answer .warning")) }
+
+pub fn name_pool(tab: BrowserTab, name: Str) {
+  show_tool(tab, "Your resort")
+  tab.type("Name of place 1", name)
+}
+
+pub fn add_place(tab: BrowserTab, name: Str) {
+  show_tool(tab, "Your resort")
+  tab.type("New place", name)
+  tab.press("enter")
 }
 
 pub fn show_order(tab: BrowserTab) {

@@ -1,7 +1,5 @@
 import ./example { example }
-import ./helpers { day, desk_for }
-
-const monday = day("2027-03-01")
+import ./helpers { desk_for, monday }
 
 fn counts(form: OrderForm, design: Design = example) -> List<Int> {
   form.needs(desk_for(design, today: "2027-03-01")).map(need => need.count)

@@ -3,7 +3,7 @@ import json
 import test_tabs { BrowserTab, css, wait }
 import ./example { example }
 import ./helpers {
-  choose_dates, day, open_order, open_tool, print, show_order, show_tool, tick_only,
+  choose_dates, monday, open_order, open_tool, print, problem, show_order, show_tool, tick_only,
 }
 import ./print_log { PrintLog }
 
@@ -26,7 +26,7 @@ fn marina_order() -> BrowserTab {
 fn log_with_marina_tags(name: Str, count: Int) -> Text {
   var design = example, log = PrintLog()
   design.places[4].name = name
-  log.record(design, Batch { place: 4, day: day("2027-03-01"), first: 1, count }, day("2027-03-01"))
+  log.record(design, Batch { place: 4, day: monday, first: 1, count }, monday)
   json.encode(log)
 }
 
@@ -111,7 +111,7 @@ test "an order isn't printed again over a code that another item turns out to ha
   print(tab)
   tab.store(:local, "printed", log_with_marina_tags("Jetty", 1), is_heard: false)
   print(tab)
-  expect tab.texts(css(".tool [role=alert]"))
+  expect problem(tab)
     == ["This order is refused, since M-P1-01-X may be on the tag for Jetty, 1 Mar 2027, item 1."]
   expect serials(tab) == "" and tab.stored(:local, "printed") == log_with_marina_tags("Jetty", 1)
 }

@@ -1,9 +1,8 @@
-import ./helpers { day, desk_for, lodge }
+import ./helpers { day, desk_for, friday, lodge, print }
 import ./layout { Order }
 import ./period { model_keep_to }
 import ./scheme { Scheme }
 
-const friday = day("2027-01-08")
 const spa_batch = Batch { place: 1, day: friday, first: 1, count: 21 }
 
 fn log_of(batches: [Batch]) -> PrintLog {

@@ -1,10 +1,8 @@
 import ./example { example }
-import ./helpers { day, desk_for, lodge }
+import ./helpers { desk_for, lodge, monday }
 import ./layout { Layout, Order }
 import ./period { Weekday, model_keep_to }
 import ./scheme { Scheme }
-
-const monday = day("2027-03-01")
 
 fn pool(count: Int, date: DayNumber = monday) -> Need { Need { place: 0, day: date, count } }
 

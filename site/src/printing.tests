@@ -3,13 +3,11 @@ import json
 import test_tabs { BrowserTab, css, open_blank_tab, role }
 import ./example { example }
 import ./helpers {
-  choose_check, day, keep_for, lodge, open_design, open_tool, print, reading_of, reopen_after,
-  show_tool,
+  choose_check, first_code, is_stranded, keep_for, lodge, monday, open_design, open_tool, print,
+  print_first_sheet, problem, reading_of, reading_warnings, reopen_after, show_tool,
 }
 
 with test_tabs
-
-fn is_warning(tab: BrowserTab) -> Bool { tab.count(css(".stranded")) == 1 }
 
 test "a shorter period warns of tags that were to be kept longer, and keeps their serials" {
   march = open_tool("Print tags")
@@ -18,41 +16,39 @@ test "a shorter period warns of tags that were to be kept longer, and keeps thei
   print(march)
 
   april = reopen_after(march, 40)
-  expect april.value("Date") == "2027-04-10" and not is_warning(april)
+  expect april.value("Date") == "2027-04-10" and not is_stranded(april)
   keep_for(april, "30")
-  expect is_warning(april)
+  expect is_stranded(april)
   print(april)
-  expect is_warning(april)
+  expect is_stranded(april)
 
   keep_for(april, "90")
-  expect not is_warning(april)
+  expect not is_stranded(april)
   april.type("Date", "2027-03-01")
   expect april.value("First serial") == "22"
   expect reading_of(april, "P-P1-01-S") == ["Pool", "1 Mar 2027", "1", "30 May 2027"]
 }
 
 test "a period that's a day shorter warns at once, and a longer one doesn't" {
-  tab = open_tool("Print tags")
-  print(tab)
+  tab = print_first_sheet()
   keep_for(tab, "91")
-  expect not is_warning(tab)
+  expect not is_stranded(tab)
   keep_for(tab, "89")
   tab.click("Go back to the printed scheme")
-  expect tab.value("Days that items are kept") == "90" and not is_warning(tab)
+  expect tab.value("Days that items are kept") == "90" and not is_stranded(tab)
 }
 
 test "tags that an earlier version of the page printed are watched too" {
-  tab = open_tool("Print tags")
-  print(tab)
+  tab = print_first_sheet()
   stored = tab.stored(:local, "printed") else ""
   earlier = stored.replace(`"is_given_up":false,"keep_days":90`, `"is_given_up":false`)
   expect earlier != stored
   tab.store(:local, "printed", earlier)
   tab.store_file("printed", none)
   tab.reload()
-  expect not is_warning(tab)
+  expect not is_stranded(tab)
   keep_for(tab, "30")
-  expect is_warning(tab)
+  expect is_stranded(tab)
 }
 
 test "a longer period that brings back a forgotten date doesn't start its serials again" {
@@ -72,23 +68,22 @@ test "a longer period that brings back a forgotten date doesn't start its serial
 }
 
 test "keeping one change doesn't silence the warning for the next" {
-  tab = open_tool("Print tags")
-  print(tab)
+  tab = print_first_sheet()
   keep_for(tab, "60")
   tab.click("Keep my changes")
   tab.click("Threes")
   tab.reload()
-  expect not is_warning(tab)
+  expect not is_stranded(tab)
   keep_for(tab, "59")
-  expect is_warning(tab)
+  expect is_stranded(tab)
   tab.click("Keep my changes")
   choose_check(tab, "none")
-  expect is_warning(tab)
+  expect is_stranded(tab)
   tab.click("Keep my changes")
-  expect not is_warning(tab)
+  expect not is_stranded(tab)
   tab.click("Undo")
   tab.click("Digits")
-  expect is_warning(tab)
+  expect is_stranded(tab)
 }
 
 test "a browser that can't save the log says so, and still warns until it's closed" {
@@ -103,10 +98,6 @@ test "a browser that can't save the log says so, and still warns until it's clos
   tab.type("Place", "Pool")
   expect tab.value("First serial") == "22"
 }
-
-fn first_code(tab: BrowserTab) -> List<Text> { tab.texts(css(".label:first-child .code")) }
-
-fn refusal(tab: BrowserTab) -> List<Text> { tab.texts(css(".tool [role=alert] span")) }
 
 fn print_february_and_shorten_the_period() -> BrowserTab {
   tab = open_tool("Print tags")
@@ -125,8 +116,9 @@ test "after a change is kept, a sheet that repeats a code on the shelf is refuse
   tab = print_february_and_shorten_the_period()
   tab.type("Date", "2027-03-05")
   expect tab.is_disabled("Print") and tab.count(css(".label")) == 0
-  expect refusal(tab)
-    == ["This sheet is refused, since P-05-01-7 may be on the tag for Pool, 5 Feb 2027, item 1."]
+  expect problem(tab) == [
+    "This sheet is refused, since P-05-01-7 may be on the tag for Pool, 5 Feb 2027, item 1. Go on from 22",
+  ]
   before = tab.stored(:local, "printed")
   print(tab)
   expect tab.stored(:local, "printed") == before
@@ -155,8 +147,7 @@ fn give_marks(tab: BrowserTab, pool: Str, marina: Str) {
 }
 
 test "the warning names the places as their tags show them, and the last date on the shelf" {
-  tab = open_tool("Print tags")
-  print(tab)
+  tab = print_first_sheet()
   for (place, date) in [("Marina", "03-04"), ("Marina", "03-02"), ("Restaurant", "03-08")] {
     tab.type("Place", place)
     tab.type("Date", "2027-{date}")
@@ -179,8 +170,7 @@ test "the warning names the places as their tags show them, and the last date on
 }
 
 test "the warning leaves out tags whose change was kept" {
-  tab = open_tool("Print tags")
-  print(tab)
+  tab = print_first_sheet()
   tab.type("Place", "Marina")
   tab.type("Date", "2027-03-08")
   print(tab)
@@ -192,8 +182,7 @@ test "the warning leaves out tags whose change was kept" {
 }
 
 test "a place that's given another's mark can't print that place's codes" {
-  tab = open_tool("Print tags")
-  print(tab)
+  tab = print_first_sheet()
   give_marks(tab, "W", "P")
   tab.click("Keep my changes")
   tab.type("Place", "Marina")
@@ -205,8 +194,7 @@ test "a place that's given another's mark can't print that place's codes" {
 }
 
 test "two places that have had one mark can each replace their own tags, and no others" {
-  tab = open_tool("Print tags")
-  print(tab)
+  tab = print_first_sheet()
   give_marks(tab, "W", "P")
   tab.type("Place", "Marina")
   print(tab)
@@ -228,7 +216,7 @@ test "skipped serials count as used, and a refusal says when no higher serial wo
   give_marks(tab, "W", "P")
   tab.type("Place", "Marina")
   tab.type("First serial", "1")
-  expect refusal(tab) == [
+  expect problem(tab) == [
     "This sheet is refused, since P-P1-01-S may be on the tag for Pool, 1 Mar 2027, item 1. No higher serial leaves room for this many tags.",
   ]
   expect tab.count(css(".tool .alert button")) == 0
@@ -242,8 +230,7 @@ test "a tab that hasn't heard of another's sheet still won't print its codes" {
   tab = open_tool("Print tags")
   var other_design = example, other_log = PrintLog()
   other_design.places[0].name = "Lido"
-  today = day("2027-03-01")
-  other_log.record(other_design, Batch { place: 0, day: today, first: 1, count: 21 }, today)
+  other_log.record(other_design, Batch { place: 0, day: monday, first: 1, count: 21 }, monday)
   tab.store(:local, "printed", json.encode(other_log), is_heard: false)
   expect tab.count(css(".label")) == 21
   if each(true, false) { tab.click("Print") } else { tab.set_printing(true) }
@@ -251,8 +238,7 @@ test "a tab that hasn't heard of another's sheet still won't print its codes" {
 }
 
 test "after a change is kept, the box doesn't quietly take a printed tag for another item" {
-  tab = open_tool("Print tags")
-  print(tab)
+  tab = print_first_sheet()
   expect reading_of(tab, "P-P1-01-S")[0] == "Pool" and tab.count(css(".answer .warning")) == 0
   show_tool(tab, "Your resort")
   tab.type("Mark for Pool", "W")
@@ -262,15 +248,14 @@ test "after a change is kept, the box doesn't quietly take a printed tag for ano
   warning =
     "Before the scheme was changed, this code may have been printed for Pool, 1 Mar 2027, item 1."
   expect reading_of(tab, "p p1 01 s")[0] == "Marina"
-  expect tab.texts(css(".answer .warning")) == [warning]
+  expect reading_warnings(tab) == [warning]
   choose_check(tab, "none")
   expect tab.is_visible("This isn't the code of any item")
-  expect tab.texts(css(".answer .warning")) == [warning]
+  expect reading_warnings(tab) == [warning]
 }
 
 test "going back to the printed scheme keeps what's been entered about the resort since" {
-  tab = open_tool("Print tags")
-  print(tab)
+  tab = print_first_sheet()
   show_tool(tab, "Your resort")
   tab.type("Resort", "Otter Lodge")
   tab.type("Name of place 5", "Jetty")
@@ -282,15 +267,14 @@ test "going back to the printed scheme keeps what's been entered about the resor
   tab.click("Give the serial 3 characters")
   tab.click("Go back to the printed scheme")
 
-  expect not is_warning(tab) and tab.value("Resort") == "Otter Lodge"
+  expect not is_stranded(tab) and tab.value("Resort") == "Otter Lodge"
   expect tab.count(css("input.name")) == 6 and tab.value("Mark for Jetty") == "M"
   expect tab.texts(css("#busiest-week :is(strong, p)"))
     == ["Runs out", "Spa takes in 2,000 items on Monday, and has 1,023 codes a day."]
 }
 
 test "a log that can't be read doesn't start the serials again unannounced" {
-  tab = open_tool("Print tags")
-  print(tab)
+  tab = print_first_sheet()
   tab.store(:local, "printed", (tab.stored(:local, "printed") else "").first_bytes(200))
   tab.store_file("printed", each(none, some("[".bytes)))
   tab.reload()
@@ -329,8 +313,7 @@ test "whichever version printed a sheet, and in any order, no crash frees its se
       }
       :print_in_earlier_version => {
         var earlier = PrintLog.from_text(tab.stored(:local, "printed") else "") else PrintLog()
-        today = day("2027-03-01")
-        earlier.record(example, Batch { place: 0, day: today, first: next, count: 21 }, today)
+        earlier.record(example, Batch { place: 0, day: monday, first: next, count: 21 }, monday)
         earlier_text = json.encode(earlier)
         tab.store(:local, "printed", earlier_text)
         next += 21
@@ -346,8 +329,7 @@ test "whichever version printed a sheet, and in any order, no crash frees its se
 }
 
 test "a log that can't be read comes back from its copy" {
-  tab = open_tool("Print tags")
-  print(tab)
+  tab = print_first_sheet()
   tab.store(:local, "printed", "[")
   tab.reload()
   show_tool(tab, "Print tags")

@@ -7,8 +7,9 @@ import ./checksum { Method }
 import ./design { Design, Tag, is_same_name }
 import ./example { example }
 import ./helpers {
-  choose_check, choose_dates, clear_out_on, day, keep_for, lodge, open_order, open_tool, print,
-  reading_of, reopen_after, show_order, show_tool, tick_only,
+  add_place, choose_check, choose_dates, clear_out_on, first_code, is_stranded, keep_for, lodge,
+  monday, name_pool, open_order, open_tool, print, print_first_sheet, reading_of, reading_warnings,
+  reopen_after, show_order, show_tool, tick_only,
 }
 import ./layout { Order }
 import ./period { Weekday, model_keep_to }
@@ -16,12 +17,6 @@ import ./print_log { PrintLog }
 import ./wording { date_text }
 
 with test_tabs
-
-fn print_first_sheet() -> BrowserTab {
-  tab = open_tool("Print tags")
-  print(tab)
-  tab
-}
 
 // The parts of the page that have this text.
 fn parts_saying(tab: BrowserTab, text: Str) -> List<Text> {
@@ -73,8 +68,6 @@ test "the promises leave out nothing once the check is back, or for a new mark" 
   expect parts_saying(tab, "leave out").is_empty()
 }
 
-fn warnings(tab: BrowserTab) -> List<Text> { tab.texts(css(".answer .warning")) }
-
 fn tag_says(date: Str) -> Text { "This item has a tag that says “Keep to {date}”." }
 
 const off_the_record = "This code may be on a tag that's no longer on record, which may show an earlier date or another place."
@@ -90,11 +83,11 @@ test "the box gives a tag's date when that's sooner than Kept until" {
   tab = print_for("30")
   keep_for(tab, "90")
   expect reading_of(tab, "P-P1-01-S") == ["Pool", "1 Mar 2027", "1", "30 May 2027"]
-  expect warnings(tab) == [tag_says("31 Mar 2027")]
-  expect reading_of(tab, "P-P1-0P-E")[2] == "22" and warnings(tab).is_empty()
+  expect reading_warnings(tab) == [tag_says("31 Mar 2027")]
+  expect reading_of(tab, "P-P1-0P-E")[2] == "22" and reading_warnings(tab).is_empty()
   keep_for(tab, "30")
   for code in ["P-P1-01-S", "P-P1-0P-E"] {
-    expect reading_of(tab, code)[3] == "31 Mar 2027" and warnings(tab).is_empty()
+    expect reading_of(tab, code)[3] == "31 Mar 2027" and reading_warnings(tab).is_empty()
   }
 }
 
@@ -103,7 +96,7 @@ test "the box gives a tag's date when that's later, even once the change is kept
   keep_for(tab, "30")
   tab.click("Keep my changes")
   expect reading_of(tab, "P-P1-01-S")[3] == "31 Mar 2027"
-  expect warnings(tab) == [tag_says("30 May 2027")]
+  expect reading_warnings(tab) == [tag_says("30 May 2027")]
 }
 
 test "the box gives each other date once, in order, for an item that was printed again" {
@@ -119,7 +112,7 @@ test "the box gives each other date once, in order, for an item that was printed
   clear_out_on(tab, "Every day")
   keep_for(tab, "31")
   expect reading_of(tab, "P-P1-01-S")[3] == "1 Apr 2027"
-  expect warnings(tab) == [
+  expect reading_warnings(tab) == [
     "This item has a tag that says “Keep to 31 Mar 2027”, and one that says “Keep to 30 Apr 2027”.",
   ]
 }
@@ -131,15 +124,10 @@ test "the box warns of a code that may be on a tag that the log has dropped" {
   print(tab)
   clear_out_on(tab, "Wednesday")
   expect reading_of(tab, "P-P1-01-S") == ["Pier", "1 Mar 2027", "1", "2 Jun 2027"]
-  expect warnings(tab) == [off_the_record]
-  expect reading_of(tab, "P-P1-0P-E")[2] == "22" and warnings(tab).is_empty()
+  expect reading_warnings(tab) == [off_the_record]
+  expect reading_of(tab, "P-P1-0P-E")[2] == "22" and reading_warnings(tab).is_empty()
   expect reading_of(tab, "P-RW-01-0") == ["Pier", "31 May 2027", "1", "1 Sep 2027"]
-  expect warnings(tab) == [tag_says("29 Aug 2027")]
-}
-
-fn name_pool(tab: BrowserTab, name: Str) {
-  show_tool(tab, "Your resort")
-  tab.type("Name of place 1", name)
+  expect reading_warnings(tab) == [tag_says("29 Aug 2027")]
 }
 
 test "a name's tags still count after a change of case, or a space at its end" {
@@ -148,10 +136,10 @@ test "a name's tags still count after a change of case, or a space at its end" {
   print(tab)
   for name in ["Pool ", "POOL"] {
     name_pool(tab, name)
-    expect tab.count(css(".stranded")) == 0
+    expect not is_stranded(tab)
     show_order(tab)
     expect tab.is_visible("No tags are missing, so there's nothing to print.")
-    expect reading_of(tab, "P-P1-01-S")[0] == name.trim() and warnings(tab).is_empty()
+    expect reading_of(tab, "P-P1-01-S")[0] == name.trim() and reading_warnings(tab).is_empty()
   }
 
   name_pool(tab, "Pier")
@@ -185,18 +173,12 @@ test "the warning names a place once, however its tags spell it" {
   expect tab.has_text(css(".stranded"), "for Pool are")
 }
 
-fn add_place(tab: BrowserTab, name: Str) {
-  show_tool(tab, "Your resort")
-  tab.type("New place", name)
-  tab.press("enter")
-}
-
 fn print_for_spa() -> BrowserTab {
   tab = open_tab("/")
   add_place(tab, "Spa")
   show_tool(tab, "Print tags")
   tab.type("Place", "Spa")
-  expect tab.texts(css(".label:first-child .code")) == ["S-P1-01-K"]
+  expect first_code(tab) == ["S-P1-01-K"]
   print(tab)
   show_tool(tab, "Your resort")
   tab
@@ -205,7 +187,7 @@ fn print_for_spa() -> BrowserTab {
 // The mark and name of each place, from the `first` on.
 fn places_after_going_back(tab: BrowserTab, first: Int = 7) -> List<Text> {
   tab.click("Go back to the printed scheme")
-  expect tab.is_visible("Scheme accepted") and tab.count(css(".stranded")) == 0
+  expect tab.is_visible("Scheme accepted") and not is_stranded(tab)
   show_tool(tab, "Your resort")
   List.filled_by(tab.count(css("input.name")) - first + 1, at => {
     name = tab.value("Name of place {first + at}")
@@ -278,8 +260,6 @@ test "a place that an earlier version saved, and that's renamed now, gets its ol
   tab.reload()
   expect places_after_going_back(tab) == ["S Spa"]
 }
-
-const monday = day("2027-03-01")
 
 type Change =
   | keep(u8)
@@ -371,11 +351,12 @@ test "the box gives what each tag on the shelf shows, or warns" (rounds: Rounds)
     keep_to = date_text(model_keep_to(paper.printer, paper.tag.day))
     if not is_same_name(place, paper.printer.places[paper.tag.place].name)
         or (date, serial) != (date_text(paper.tag.day), "{paper.tag.serial}") {
-      expect not warnings(tab).is_empty()
+      expect not reading_warnings(tab).is_empty()
     } else if paper.is_dropped {
-      expect warnings(tab).has(off_the_record)
+      expect reading_warnings(tab).has(off_the_record)
     } else {
-      expect warnings(tab).any(it => it.contains("Keep to {keep_to}")) == (keep_to != kept_until)
+      expect reading_warnings(tab).any(it => it.contains("Keep to {keep_to}"))
+        == (keep_to != kept_until)
     }
   }
 }

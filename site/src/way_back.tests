@@ -1,13 +1,12 @@
 import ./alphabet { Preset }
 import ./batch { Batch }
 import ./design { ItemCount }
-import ./helpers { day, lodge }
+import ./helpers { friday, lodge, print }
 import ./layout { Layout, PlaceWidth }
 import ./marks { add_place, change_layout }
 import ./print_log { PrintLog }
 import ./scheme { Scheme, mark_problem }
 
-const friday = day("2027-01-08")
 const names: List<Text> = ["Pool", "Spa", "Park", "Ski hut"]
 
 fn places_after_going_back(design: Design) -> List<Text> {

@@ -1,7 +1,8 @@
 import test_tabs { BrowserTab, css, role }
 import ../example { example }
 import ../helpers {
-  choose_dates, open_design, open_order, open_tool, show_order, show_tool, tick_only,
+  choose_dates, open_design, open_order, open_tool, print, problem, show_order, show_tool,
+  tick_only,
 }
 
 with test_tabs
@@ -9,8 +10,6 @@ with test_tabs
 fn week_of(tab: BrowserTab, place: Str) -> List<Text> {
   List.filled_by(7, at => tab.value("{place} on {at + 1} Mar 2027"))
 }
-
-fn problem(tab: BrowserTab) -> List<Text> { tab.texts(css(".tool [role=alert]")) }
 
 test "the table follows the percentage, and typing over it leaves the busiest week alone" {
   set_time_limit(120s)
@@ -36,7 +35,7 @@ test "the table shows what's been printed, and the serials to come" {
   tab = open_tool("Print tags")
   tab.type("First serial", "101")
   tab.type("How many", "5")
-  tab.fire_event(css("body"), "beforeprint")
+  print(tab)
   tab.click("Several days")
   tick_only(tab, "Pool")
   choose_dates(tab, "2027-03-01", "2027-03-01")

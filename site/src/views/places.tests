@@ -1,5 +1,5 @@
 import test_tabs { BrowserTab, css }
-import ../helpers { open_tool, sample_code, show_tool }
+import ../helpers { is_stranded, open_tool, print, sample_code, show_tool }
 
 with test_tabs
 
@@ -79,7 +79,7 @@ test "two places with one name are refused, even after a reload, until one is re
     expect tab.texts(css(".reason > *"))
       == ["More than one place is named “Pool”.", "Rename one under Your resort."]
     show_tool(tab, "Print tags")
-    tab.fire_event(css("body"), "beforeprint")
+    print(tab)
     expect tab.count(css(".label")) == 0 and tab.stored(:local, "printed") is none
     tab.reload()
     show_tool(tab, "Your resort")
@@ -104,12 +104,12 @@ test "choosing marks changes only the one that's wrong" {
 test "a shared mark stays with the place that has tags, or else where it was typed" {
   is_printed = each(false, true)
   tab = open_tool("Print tags")
-  if is_printed { tab.fire_event(css("body"), "beforeprint") }
+  if is_printed { print(tab) }
   show_tool(tab, "Your resort")
   tab.type("Mark for Marina", "P")
   tab.click("Choose marks for me")
   expect marks_shown(tab).join("") == if is_printed { "PFRKMT" } else { "1FRKPT" }
-  expect tab.is_visible("Scheme accepted") and tab.count(css(".stranded")) == 0
+  expect tab.is_visible("Scheme accepted") and not is_stranded(tab)
 }
 
 test "a double click removes one place, and one Undo brings it back" {

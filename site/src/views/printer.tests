@@ -1,5 +1,5 @@
 import test_tabs { css, wait }
-import ../helpers { choose_check, open_tool, sample_code, show_tool }
+import ../helpers { choose_check, is_stranded, open_tool, print, problem, sample_code, show_tool }
 
 with test_tabs
 
@@ -46,7 +46,7 @@ test "an order that can't be printed says why, and shows no tags" {
     ("How many", "", "Fill in the date, the first serial and how many tags."),
   ] {
     tab.type(field, entry)
-    expect tab.texts(css(".tool [role=alert]")) == [why]
+    expect problem(tab) == [why]
     expect tab.is_disabled("Print") and tab.count(css(".sheet")) == 0
   }
 }
@@ -57,7 +57,7 @@ test "used labels stay blank and take no serials, and the rest of their sheet is
   expect tab.value("How many") == "18" and tab.count(css(".sheet")) == 1
   expect tab.count(css(".sheet > :nth-child(-n + 3):empty")) == 3
   expect tab.texts(css(".label:nth-child(4) .code")) == ["P-P1-01-S"]
-  tab.fire_event(css("body"), "beforeprint")
+  print(tab)
   expect tab.is_visible("Go on from 19")
 
   tab.type("How many", "19")
@@ -69,9 +69,9 @@ test "used labels stay blank and take no serials, and the rest of their sheet is
 test "a sheet can't have all of its labels used, or fewer than none" {
   tab = open_tool("Print tags")
   tab.type("Labels already used", each("21", "-1", "", "1.5"))
-  expect tab.texts(css(".tool [role=alert]")) == ["Enter from 0 to 20 labels already used."]
+  expect problem(tab) == ["Enter from 0 to 20 labels already used."]
   expect tab.is_disabled("Print") and tab.count(css(".sheet")) == 0
-  tab.fire_event(css("body"), "beforeprint")
+  print(tab)
   expect tab.stored(:local, "printed") is none
 }
 
@@ -145,13 +145,13 @@ test "changing the codes after printing brings a warning, and a way back" {
   choose_check(tab, "luhn")
   tab.click("Print")
   tab.click("Threes")
-  expect tab.count(css(".stranded")) == 0
+  expect not is_stranded(tab)
   choose_check(tab, "none")
   tab.click("Go back to the printed scheme")
-  expect sample_code(tab) == "P-P1-0K-M" and tab.count(css(".stranded")) == 0
+  expect sample_code(tab) == "P-P1-0K-M" and not is_stranded(tab)
   choose_check(tab, "none")
   tab.click("Keep my changes")
-  expect sample_code(tab) == "P-P1-0K" and tab.count(css(".stranded")) == 0
+  expect sample_code(tab) == "P-P1-0K" and not is_stranded(tab)
 }
 
 test "a new label size fills its sheet, and a new day brings its own date" {
@@ -164,7 +164,7 @@ test "a new label size fills its sheet, and a new day brings its own date" {
 
 test "the browser's own Print command uses up serials too" {
   tab = open_tool("Print tags")
-  tab.fire_event(css("body"), "beforeprint")
+  print(tab)
   expect tab.is_visible("Go on from 22")
 }
 
@@ -185,7 +185,7 @@ test "whichever place another tab removes, the sheet is never for one that wasn'
   editor.click("Remove {removed}")
   editor.click("Digits")
   if removed == "Restaurant" {
-    expect printer.texts(css(".tool [role=alert]")) == ["Choose a place."]
+    expect problem(printer) == ["Choose a place."]
     expect printer.is_disabled("Print") and printer.count(css(".sheet")) == 0
     printer.type("Place", "Pool")
     expect printer.texts(css(".label .where")) == ["Pool"]

@@ -1,7 +1,8 @@
 // The ticket's cases for printing several days.
 import test_tabs { BrowserTab, css, wait }
 import ../helpers {
-  choose_dates, keep_for, open_order, open_tool, print, show_order, show_tool, tick_only,
+  choose_dates, keep_for, open_order, open_tool, print, print_first_sheet, problem, show_order,
+  show_tool, tick_only,
 }
 
 with test_tabs
@@ -115,8 +116,7 @@ test "an order passes over codes that may be on other tags, and says so" {
 }
 
 test "tags with a place's old mark don't count, though their serials stay used" {
-  tab = open_tool("Print tags")
-  print(tab)
+  tab = print_first_sheet()
   order_pool(tab, "2027-03-01")
   expect has_nothing_to_print(tab)
   show_tool(tab, "Your resort")
@@ -134,7 +134,7 @@ test "an order that runs out of serials gives no labels, and records nothing" {
   tab = open_order()
   tab.click("Digits")
   tab.type("Percent of the busiest week", "300")
-  expect tab.texts(css(".tool [role=alert]"))
+  expect problem(tab)
     == ["This order is refused, since Pool runs out on 6 Mar 2027: it needs 114 serials of 99."]
   expect tab.is_disabled("Print") and tab.value("Pool on 6 Mar 2027") == "114"
   print(tab)
@@ -151,7 +151,7 @@ test "an order can have 2,000 tags, and no more" {
   tab = open_order()
   tab.type("Front desk on 1 Mar 2027", "581")
   tab.type("Pool on 1 Mar 2027", "1000")
-  expect tab.texts(css(".tool [role=alert]"))
+  expect problem(tab)
     == ["This order is refused, since it has 2,001 tags, and an order can have 2,000."]
   print(tab)
   expect tab.count(css(".label")) == 0 and tab.stored(:local, "printed") is none

@@ -1,7 +1,7 @@
 import test_tabs { css }
 import ../design { model_code, model_part }
 import ../grouping { Grouping, Separator }
-import ../helpers { Choices, day, open_design, sample_code, show_tool }
+import ../helpers { Choices, day, monday, open_design, sample_code, show_tool }
 
 with test_tabs
 
@@ -14,7 +14,7 @@ test "in any design, a tag shows its own code, and the box reads that back" (
   set_time_limit(120s)
   design = choices.design(grouping, separator)
   tab = open_design(design)
-  sample = Tag { place: 0, day: day("2027-03-01"), serial: min(19, design.serials_a_day()) }
+  sample = Tag { place: 0, day: monday, serial: min(19, design.serials_a_day()) }
   expect sample_code(tab) == model_code(design, sample)
   for part in design.layout.order {
     expect tab.texts(css(".sample .code .{part.name}")).join("") == model_part(design, sample, part)

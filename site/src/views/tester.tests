@@ -1,5 +1,5 @@
 import test_tabs { css, wait }
-import ../helpers { choose_check, open_tool }
+import ../helpers { choose_check, open_tool, reading_warnings }
 
 with test_tabs
 
@@ -56,7 +56,7 @@ test "a valid code that's unlikely comes with a warning" {
   tab.type("Code to test", "P-P1-16")
   expect tab.count(css(".answer .warning")) == 0
   tab.type("Code to test", "P-P2-17")
-  expect tab.texts(css(".answer .warning")) == [
+  expect reading_warnings(tab) == [
     "That date hasn't come yet, so ask again.",
     "That's more items than this place had on its busiest day, so ask again.",
   ]
