@@ -1,13 +1,11 @@
 // The ticket's cases for the weekly clear-out. A page test begins on Monday 1 March 2027.
 import test_tabs { BrowserTab, css, open_tab, role }
 import ./helpers {
-  choose_dates, clear_out_on, first_code, is_stranded, keep_for, open_order, open_tool, print,
-  reading_of, reopen_after, sample_code, show_order, show_tool, tick_only,
+  choose_dates, chosen_day, clear_out_on, first_code, is_stranded, keep_for, open_order, open_tool,
+  print, reading_of, reopen_after, sample_code, show_order, show_tool, tick_only,
 }
 
 with test_tabs
-
-fn chosen_day(tab: BrowserTab) -> List<Text> { tab.texts(css(".keep option:checked")) }
 
 fn keep_to(tab: BrowserTab, tags: Str) -> List<Text> {
   tab.texts(css("{tags} .details div:last-child span:last-child"))
@@ -120,33 +118,4 @@ test "a sooner clear-out warns of printed tags, and a later one doesn't" {
   expect not is_stranded(tab)
   clear_out_on(tab, each("Tuesday", "Every day"))
   expect tab.has_text(css(".stranded"), "through 2 Jun 2027.")
-}
-
-// What the version before the clear-out day saved, once it had printed Pool's first sheet.
-const earlier_layout = `{"alphabet":{"characters":"0123456789ABCDEFGHJKMNPQRSTVWXYZ"},"order":["place","date","serial"],"place_width":1,"dating":{"count":2},"serial_width":2,"check":"luhn"}`
-const earlier_design = `{"resort":"Heron Bay Resort","keep_days":90,"places":[{"name":"Pool","mark":"P","busiest_week":[14,11,16,18,24,38,33],"is_mark_typed":false},{"name":"Front desk","mark":"F","busiest_week":[9,7,8,10,15,19,26],"is_mark_typed":false},{"name":"Restaurant","mark":"R","busiest_week":[5,6,6,8,13,17,12],"is_mark_typed":false},{"name":"Kids' club","mark":"K","busiest_week":[8,9,12,10,11,14,9],"is_mark_typed":false},{"name":"Marina","mark":"M","busiest_week":[2,3,2,4,6,11,8],"is_mark_typed":false},{"name":"Tennis courts","mark":"T","busiest_week":[1,0,2,2,3,6,4],"is_mark_typed":false}],"layout":LAYOUT,"grouping":"by_part","separator":"dash","label":"standard"}`
-const earlier_log = `{"runs":[{"layout":LAYOUT,"name":"Pool","mark":"P","day":20878,"last":21,"is_given_up":false,"keep_days":90,"first":1}],"design":DESIGN}`
-
-fn filled_in(saved: Str) -> Text {
-  saved.replace("DESIGN", earlier_design).replace("LAYOUT", earlier_layout)
-}
-
-test "what the earlier version saved opens with Every day, and nothing is lost" {
-  tab = open_tab("/")
-  tab.store(:local, "design", filled_in(earlier_design))
-  tab.store(:local, "printed", filled_in(earlier_log))
-  tab.store_file("printed", filled_in(earlier_log).bytes)
-  tab.reload()
-  show_tool(tab, "Print tags")
-  expect chosen_day(tab) == ["Every day"] and tab.count(role(:alert)) == 0
-  expect tab.value("First serial") == "22"
-}
-
-test "with Every day, the page saves just what it did, so a full log still fits" {
-  tab = open_tool("Print tags")
-  clear_out_on(tab, "Monday")
-  clear_out_on(tab, "Every day")
-  print(tab)
-  expect tab.stored(:local, "design") == filled_in(earlier_design)
-  expect tab.stored(:local, "printed") == filled_in(earlier_log)
 }

@@ -186,3 +186,16 @@ pub fn choose_dates(tab: BrowserTab, from: Str, to: Str) {
   tab.type("To", to)
   tab.type("From", from)
 }
+
+// The mark and name of each place, from the `first` on.
+pub fn places_after_going_back(tab: BrowserTab, first: Int = 7) -> List<Text> {
+  tab.click("Go back to the printed scheme")
+  expect tab.is_visible("Scheme accepted") and not is_stranded(tab)
+  show_tool(tab, "Your resort")
+  List.filled_by(tab.count(css("input.name")) - first + 1, at => {
+    name = tab.value("Name of place {first + at}")
+    "{tab.value("Mark for {name}")} {name}"
+  })
+}
+
+pub fn chosen_day(tab: BrowserTab) -> List<Text> { tab.texts(css(".keep option:checked")) }

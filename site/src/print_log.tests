@@ -95,19 +95,6 @@ test "a shorter period strands tags until the day that they say, and a longer on
   expect not log.has_stranded_tags(Design { ..lodge, keep_days: 31 }, friday + 31)
 }
 
-test "a log from before runs had a period takes that of the design that printed last" {
-  layout = """
-    \{"alphabet":\{"characters":"0123456789"},"order":["place","date","serial"],
-    "place_width":1,"dating":"month_and_day","serial_width":2}
-    """
-  saved = """
-    \{"runs":[\{"layout":{layout},"name":"Spa","mark":"7","day":20826,"last":21,"is_given_up":false}],
-    "design":{json.encode(lodge)}}
-    """
-  expect PrintLog.from_text(saved) == log_of([spa_batch])
-  expect PrintLog.from_text("[]") is none
-}
-
 test "runs that were printed with different periods each keep their own when they're saved" {
   var log = log_of([spa_batch])
   log.record(Design { ..lodge, keep_days: 5 }, spa_batch, friday)

@@ -38,19 +38,6 @@ test "a period that's a day shorter warns at once, and a longer one doesn't" {
   expect tab.value("Days that items are kept") == "90" and not is_stranded(tab)
 }
 
-test "tags that an earlier version of the page printed are watched too" {
-  tab = print_first_sheet()
-  stored = tab.stored(:local, "printed") else ""
-  earlier = stored.replace(`"is_given_up":false,"keep_days":90`, `"is_given_up":false`)
-  expect earlier != stored
-  tab.store(:local, "printed", earlier)
-  tab.store_file("printed", none)
-  tab.reload()
-  expect not is_stranded(tab)
-  keep_for(tab, "30")
-  expect is_stranded(tab)
-}
-
 test "a longer period that brings back a forgotten date doesn't start its serials again" {
   march = open_tool("Print tags")
   print(march)
@@ -296,57 +283,10 @@ test "a design that can't be read comes back whole from the log" {
   expect tab.count(role(:alert)) == 0 and tab.stored(:local, "design") == json.encode(lodge)
 }
 
-type Event = print | print_in_earlier_version | crash
-
-// Earlier versions keep their log only in :local, and a crash can undo any save that's made there.
-test "whichever version printed a sheet, and in any order, no crash frees its serials" {
-  set_time_limit(120s)
-  events = [each(Event.all), each(Event.all), each(Event.all), Event.crash]
-  tab = open_tool("Print tags")
-  var next = 1, earlier_text: Text? = none
-  for event in events {
-    match event {
-      :print => {
-        tab.type("First serial", "{next}")
-        print(tab)
-        next += 21
-      }
-      :print_in_earlier_version => {
-        var earlier = PrintLog.from_text(tab.stored(:local, "printed") else "") else PrintLog()
-        earlier.record(example, Batch { place: 0, day: monday, first: next, count: 21 }, monday)
-        earlier_text = json.encode(earlier)
-        tab.store(:local, "printed", earlier_text)
-        next += 21
-      }
-      :crash => {
-        tab.store(:local, "printed", earlier_text)
-        tab.reload()
-        show_tool(tab, "Print tags")
-        expect tab.value("First serial") == "{next}"
-      }
-    }
-  }
-}
-
 test "a log that can't be read comes back from its copy" {
   tab = print_first_sheet()
   tab.store(:local, "printed", "[")
   tab.reload()
   show_tool(tab, "Print tags")
   expect tab.value("First serial") == "22" and tab.count(role(:alert)) == 0
-}
-
-// What the version before this one saved, once it had printed Pool's first sheet.
-const earlier_log = `{"runs":[{"layout":LAYOUT,"name":"Pool","mark":"P","day":20878,"last":21,"is_given_up":false,"keep_days":90}],"design":DESIGN}`
-
-test "a sheet that the earlier version printed is on record, and can be printed again" {
-  tab = open_blank_tab()
-  text = earlier_log.replace("LAYOUT", json.encode(example.layout))
-  tab.store(:local, "printed", text.replace("DESIGN", json.encode(example)))
-  tab.visit("/")
-  show_tool(tab, "Print tags")
-  expect tab.value("First serial") == "22"
-  tab.type("First serial", "1")
-  expect tab.has_text(css(".alert.warning"), "Serials up to 21 have been sent")
-  expect tab.is_enabled("Print again") and tab.texts(css(".label .code"))[0] == "P-P1-01-S"
 }

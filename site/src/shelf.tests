@@ -8,8 +8,8 @@ import ./design { Design, Tag, is_same_name }
 import ./example { example }
 import ./helpers {
   add_place, choose_check, choose_dates, clear_out_on, first_code, is_stranded, keep_for, lodge,
-  monday, name_pool, open_order, open_tool, print, print_first_sheet, reading_of, reading_warnings,
-  reopen_after, show_order, show_tool, tick_only,
+  monday, name_pool, open_order, open_tool, places_after_going_back, print, print_first_sheet,
+  reading_of, reading_warnings, reopen_after, show_order, show_tool, tick_only,
 }
 import ./layout { Order }
 import ./period { Weekday, model_keep_to }
@@ -184,17 +184,6 @@ fn print_for_spa() -> BrowserTab {
   tab
 }
 
-// The mark and name of each place, from the `first` on.
-fn places_after_going_back(tab: BrowserTab, first: Int = 7) -> List<Text> {
-  tab.click("Go back to the printed scheme")
-  expect tab.is_visible("Scheme accepted") and not is_stranded(tab)
-  show_tool(tab, "Your resort")
-  List.filled_by(tab.count(css("input.name")) - first + 1, at => {
-    name = tab.value("Name of place {first + at}")
-    "{tab.value("Mark for {name}")} {name}"
-  })
-}
-
 test "going back keeps a new place that has a removed one's mark and figures" {
   tab = print_for_spa()
   if each(true, false) { tab.click("Remove Spa") } else { tab.click("Undo") }
@@ -231,34 +220,6 @@ test "going back keeps a front desk that a remedy added, whatever it's then call
   tab.click("Start with the front desk")
   tab.type("Name of place 1", "Lobby")
   expect places_after_going_back(tab, first: 1) == ["B Lobby", "P Pool", "F Front desk"]
-}
-
-// An earlier version saved just this, whether Spa was renamed or replaced.
-const earlier_place =
-  `{"name":"NAME","mark":"S","busiest_week":[0,0,0,0,0,0,0],"is_mark_typed":false}`
-
-fn open_earlier_save(name: Str) -> BrowserTab {
-  saved = json.encode(example).replace(`}],"layout"`, "},{earlier_place}],\"layout\"")
-  printed = json.decode<Design>(saved.replace("NAME", "Spa"))
-  var log = PrintLog()
-  log.record(printed, Batch { place: 6, day: monday, first: 1, count: 21 }, monday)
-  tab = open_blank_tab()
-  tab.store(:local, "design", saved.replace("NAME", name))
-  tab.store(:local, "printed", json.encode(log))
-  tab.visit("/")
-  tab
-}
-
-test "going back keeps both places where an earlier version's save can't tell them apart" {
-  expect places_after_going_back(open_earlier_save("Sauna")) == ["A Sauna", "S Spa"]
-}
-
-test "a place that an earlier version saved, and that's renamed now, gets its old name back" {
-  tab = open_earlier_save("Spa")
-  show_tool(tab, "Your resort")
-  for name in ["Sp", "Sauna"] { tab.type("Name of place 7", name) }
-  tab.reload()
-  expect places_after_going_back(tab) == ["S Spa"]
 }
 
 type Change =

@@ -102,7 +102,7 @@ def crash_after_an_order(profile, address):
 
 def crash_with_a_large_log(profile, address):
     with doomed_browser(profile, address) as browser:
-        browser.evaluate(f"localStorage.setItem('printed', {json.dumps(large_earlier_log())})")
+        browser.evaluate(f"localStorage.setItem('printed', {json.dumps(large_version_2_log())})")
         time.sleep(2)  # The text has to reach the browser from its tab.
         browser.quit()
     with doomed_browser(profile, address) as browser:
@@ -127,8 +127,8 @@ def open_largest_order(browser):
     enter(browser, "Front desk on 1 Mar 2027", "622")
 
 
-def large_earlier_log():
-    """Pool's first sheet among 15,000 others, as the earlier version saved them."""
+def large_version_2_log():
+    """Pool's first sheet among 15,000 others, as version 2 saved them (see old_saves.tests)."""
     layout = {
         "alphabet": {"characters": "0123456789ABCDEFGHJKMNPQRSTVWXYZ"},
         "order": ["place", "date", "serial"],
