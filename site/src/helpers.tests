@@ -110,6 +110,8 @@ pub fn keep_for(tab: BrowserTab, days: Str) {
 
 pub fn clear_out_on(tab: BrowserTab, choice: Str) { tab.type("Clear-out day", choice) }
 
+pub fn clear_out_day(tab: BrowserTab) -> List<Text> { tab.texts(css(".keep option:checked")) }
+
 pub fn open_tool(name: Str) -> BrowserTab {
   tab = open_tab("/")
   show_tool(tab, name)
@@ -123,6 +125,13 @@ pub fn print(tab: BrowserTab) { tab.fire_event(css("body"), "beforeprint") }
 
 pub fn print_first_sheet() -> BrowserTab {
   tab = open_tool("Print tags")
+  print(tab)
+  tab
+}
+
+pub fn print_for_wednesday() -> BrowserTab {
+  tab = open_tool("Print tags")
+  clear_out_on(tab, "Wednesday")
   print(tab)
   tab
 }
@@ -145,6 +154,11 @@ pub fn reopen_after(tab: BrowserTab, days: Int) -> BrowserTab {
   open_tool("Print tags")
 }
 
+// The "Keep to" line of each tag that the selector `tags` finds.
+pub fn keep_to_lines(tab: BrowserTab, tags: Str) -> List<Text> {
+  tab.texts(css("{tags} .details div:last-child span:last-child"))
+}
+
 pub fn reading_of(tab: BrowserTab, code: Str) -> List<Text> {
   show_tool(tab, "Test a code")
   tab.type("Code to test", code)
@@ -162,6 +176,13 @@ pub fn add_place(tab: BrowserTab, name: Str) {
   show_tool(tab, "Your resort")
   tab.type("New place", name)
   tab.press("enter")
+}
+
+pub fn give_marks(tab: BrowserTab, pool: Str, marina: Str) {
+  show_tool(tab, "Your resort")
+  tab.type("Mark for Pool", pool)
+  tab.type("Mark for Marina", marina)
+  show_tool(tab, "Print tags")
 }
 
 pub fn show_order(tab: BrowserTab) {
@@ -197,5 +218,3 @@ pub fn places_after_going_back(tab: BrowserTab, first: Int = 7) -> List<Text> {
     "{tab.value("Mark for {name}")} {name}"
   })
 }
-
-pub fn chosen_day(tab: BrowserTab) -> List<Text> { tab.texts(css(".keep option:checked")) }

@@ -8,7 +8,7 @@ import test_tabs { BrowserTab, css, open_blank_tab, open_tab, role }
 import ./batch { Batch }
 import ./example { example }
 import ./helpers {
-  chosen_day, clear_out_on, first_code, friday, is_stranded, keep_for, lodge, monday, open_tool,
+  clear_out_day, clear_out_on, first_code, friday, is_stranded, keep_for, lodge, monday, open_tool,
   places_after_going_back, print, print_first_sheet, show_tool,
 }
 import ./print_log { PrintLog }
@@ -109,7 +109,7 @@ test "what version 4 saved opens with Every day, and nothing is lost" {
   tab.store_file("printed", filled_in(version_4_log).bytes)
   tab.reload()
   show_tool(tab, "Print tags")
-  expect chosen_day(tab) == ["Every day"] and tab.count(role(:alert)) == 0
+  expect clear_out_day(tab) == ["Every day"] and tab.count(role(:alert)) == 0
   expect tab.value("First serial") == "22"
 }
 

@@ -3,8 +3,7 @@ import zone
 import ./design { Design }
 import ./helpers { day, lodge }
 
-// The rule in the ticket's words, a day at a time by the calendar. The other slow models use it
-// too.
+// The "Keep to" date, found a day at a time by the calendar. The other slow models use it too.
 pub fn model_keep_to(design: Design, found: Int) -> Int {
   var last = found + design.keep_days
   weekday = design.clear_out else return last

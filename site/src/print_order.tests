@@ -75,7 +75,7 @@ fn add_papers(edit papers: List<Paper>, printer: Design, batch: Batch) {
   }
 }
 
-// The ticket's rules, one tag at a time. Returns none if the place runs out.
+// README.md's rules for an order, one tag at a time. Returns none if the place runs out.
 fn slow_tags(shelf: [Paper], design: Design, need: Need, last_used: Int) -> List<Tag>? {
   place = design.places[need.place]
   good = shelf.filter(it => {

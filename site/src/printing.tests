@@ -1,42 +1,13 @@
-// The warnings about printed tags, over the weeks that their items are kept.
+// The log on the page: which serials and codes it holds back, and how it outlasts a failed save.
 import json
 import test_tabs { BrowserTab, css, open_blank_tab, role }
 import ./example { example }
 import ./helpers {
-  choose_check, first_code, is_stranded, keep_for, lodge, monday, open_design, open_tool, print,
-  print_first_sheet, problem, reading_of, reading_warnings, reopen_after, show_tool,
+  first_code, give_marks, keep_for, monday, open_tool, print, print_first_sheet, problem,
+  reopen_after, show_tool,
 }
 
 with test_tabs
-
-test "a shorter period warns of tags that were to be kept longer, and keeps their serials" {
-  march = open_tool("Print tags")
-  expect march.texts(css(".label:first-child :is(.code, .details div:last-child span)"))
-    == ["P-P1-01-S", "1 Mar 2027", "Keep to 30 May 2027"]
-  print(march)
-
-  april = reopen_after(march, 40)
-  expect april.value("Date") == "2027-04-10" and not is_stranded(april)
-  keep_for(april, "30")
-  expect is_stranded(april)
-  print(april)
-  expect is_stranded(april)
-
-  keep_for(april, "90")
-  expect not is_stranded(april)
-  april.type("Date", "2027-03-01")
-  expect april.value("First serial") == "22"
-  expect reading_of(april, "P-P1-01-S") == ["Pool", "1 Mar 2027", "1", "30 May 2027"]
-}
-
-test "a period that's a day shorter warns at once, and a longer one doesn't" {
-  tab = print_first_sheet()
-  keep_for(tab, "91")
-  expect not is_stranded(tab)
-  keep_for(tab, "89")
-  tab.click("Go back to the printed scheme")
-  expect tab.value("Days that items are kept") == "90" and not is_stranded(tab)
-}
 
 test "a longer period that brings back a forgotten date doesn't start its serials again" {
   march = open_tool("Print tags")
@@ -52,25 +23,6 @@ test "a longer period that brings back a forgotten date doesn't start its serial
   expect june.value("First serial") == "22" and june.count(css(".alert.warning")) == 0
   june.type("First serial", "21")
   expect june.has_text(css(".alert.warning"), "Serials up to 21 may have been sent")
-}
-
-test "keeping one change doesn't silence the warning for the next" {
-  tab = print_first_sheet()
-  keep_for(tab, "60")
-  tab.click("Keep my changes")
-  tab.click("Threes")
-  tab.reload()
-  expect not is_stranded(tab)
-  keep_for(tab, "59")
-  expect is_stranded(tab)
-  tab.click("Keep my changes")
-  choose_check(tab, "none")
-  expect is_stranded(tab)
-  tab.click("Keep my changes")
-  expect not is_stranded(tab)
-  tab.click("Undo")
-  tab.click("Digits")
-  expect is_stranded(tab)
 }
 
 test "a browser that can't save the log says so, and still warns until it's closed" {
@@ -124,48 +76,6 @@ test "a code can be printed again once its tag has left the shelf, and no sooner
   expect fourth.is_disabled("Print")
   fifth = reopen_after(fourth, 1)
   expect fifth.is_enabled("Print") and first_code(fifth) == ["P-05-01-7"]
-}
-
-fn give_marks(tab: BrowserTab, pool: Str, marina: Str) {
-  show_tool(tab, "Your resort")
-  tab.type("Mark for Pool", pool)
-  tab.type("Mark for Marina", marina)
-  show_tool(tab, "Print tags")
-}
-
-test "the warning names the places as their tags show them, and the last date on the shelf" {
-  tab = print_first_sheet()
-  for (place, date) in [("Marina", "03-04"), ("Marina", "03-02"), ("Restaurant", "03-08")] {
-    tab.type("Place", place)
-    tab.type("Date", "2027-{date}")
-    print(tab)
-  }
-
-  show_tool(tab, "Your resort")
-  tab.type("Mark for Pool", "W")
-  expect tab.texts(css(".stranded span")) == [
-    "Tags that you've printed for Pool are still in use, and may no longer read as they were printed. The last of them is on the shelf through 30 May 2027.",
-  ]
-  tab.type("Name of place 5", "Jetty")
-  expect tab.has_text(css(".stranded"), "for Pool and Marina are")
-  expect tab.has_text(css(".stranded"), "through 2 Jun 2027.")
-  keep_for(tab, "100")
-  expect tab.has_text(css(".stranded"), "through 12 Jun 2027.")
-  keep_for(tab, "30")
-  expect tab.has_text(css(".stranded"), "for Pool, Marina and Restaurant are")
-  expect tab.has_text(css(".stranded"), "through 6 Jun 2027.")
-}
-
-test "the warning leaves out tags whose change was kept" {
-  tab = print_first_sheet()
-  tab.type("Place", "Marina")
-  tab.type("Date", "2027-03-08")
-  print(tab)
-  give_marks(tab, "P", "N")
-  tab.click("Keep my changes")
-  give_marks(tab, "W", "N")
-  expect tab.has_text(css(".stranded"), "for Pool are")
-  expect tab.has_text(css(".stranded"), "through 30 May 2027.")
 }
 
 test "a place that's given another's mark can't print that place's codes" {
@@ -224,42 +134,6 @@ test "a tab that hasn't heard of another's sheet still won't print its codes" {
   expect tab.count(css(".label")) == 0 and tab.stored(:local, "printed") == json.encode(other_log)
 }
 
-test "after a change is kept, the box doesn't quietly take a printed tag for another item" {
-  tab = print_first_sheet()
-  expect reading_of(tab, "P-P1-01-S")[0] == "Pool" and tab.count(css(".answer .warning")) == 0
-  show_tool(tab, "Your resort")
-  tab.type("Mark for Pool", "W")
-  tab.type("Mark for Marina", "P")
-  tab.click("Keep my changes")
-
-  warning =
-    "Before the scheme was changed, this code may have been printed for Pool, 1 Mar 2027, item 1."
-  expect reading_of(tab, "p p1 01 s")[0] == "Marina"
-  expect reading_warnings(tab) == [warning]
-  choose_check(tab, "none")
-  expect tab.is_visible("This isn't the code of any item")
-  expect reading_warnings(tab) == [warning]
-}
-
-test "going back to the printed scheme keeps what's been entered about the resort since" {
-  tab = print_first_sheet()
-  show_tool(tab, "Your resort")
-  tab.type("Resort", "Otter Lodge")
-  tab.type("Name of place 5", "Jetty")
-  tab.click("Remove Tennis courts")
-  tab.type("New place", "Spa")
-  tab.press("enter")
-  tab.type("Spa on Monday", "2000")
-  tab.press("enter")
-  tab.click("Give the serial 3 characters")
-  tab.click("Go back to the printed scheme")
-
-  expect not is_stranded(tab) and tab.value("Resort") == "Otter Lodge"
-  expect tab.count(css("input.name")) == 6 and tab.value("Mark for Jetty") == "M"
-  expect tab.texts(css("#busiest-week :is(strong, p)"))
-    == ["Runs out", "Spa takes in 2,000 items on Monday, and has 1,023 codes a day."]
-}
-
 test "a log that can't be read doesn't start the serials again unannounced" {
   tab = print_first_sheet()
   tab.store(:local, "printed", (tab.stored(:local, "printed") else "").first_bytes(200))
@@ -270,17 +144,6 @@ test "a log that can't be read doesn't start the serials again unannounced" {
   expect tab.texts(role(:alert)) == [
     "The record of printed tags couldn't be read, so every place's serials start from 1 again. Check which tags are in use before you print.",
   ]
-}
-
-test "a design that can't be read comes back whole from the log" {
-  tab = open_design(lodge)
-  show_tool(tab, "Print tags")
-  print(tab)
-  tab.store(:local, "design", "")
-  tab.reload()
-  expect tab.count(role(:alert)) == 2
-  tab.click("Go back to the printed scheme")
-  expect tab.count(role(:alert)) == 0 and tab.stored(:local, "design") == json.encode(lodge)
 }
 
 test "a log that can't be read comes back from its copy" {

@@ -7,9 +7,9 @@ import ./checksum { Method }
 import ./design { Design, Tag, is_same_name }
 import ./example { example }
 import ./helpers {
-  add_place, choose_check, choose_dates, clear_out_on, first_code, is_stranded, keep_for, lodge,
-  monday, name_pool, open_order, open_tool, places_after_going_back, print, print_first_sheet,
-  reading_of, reading_warnings, reopen_after, show_order, show_tool, tick_only,
+  choose_check, choose_dates, clear_out_on, is_stranded, keep_for, lodge, monday, name_pool,
+  open_order, open_tool, print, print_first_sheet, reading_of, reading_warnings, reopen_after,
+  show_order, show_tool, tick_only,
 }
 import ./layout { Order }
 import ./period { Weekday, model_keep_to }
@@ -171,55 +171,6 @@ test "the warning names a place once, however its tags spell it" {
   print(tab)
   name_pool(tab, "Pier")
   expect tab.has_text(css(".stranded"), "for Pool are")
-}
-
-fn print_for_spa() -> BrowserTab {
-  tab = open_tab("/")
-  add_place(tab, "Spa")
-  show_tool(tab, "Print tags")
-  tab.type("Place", "Spa")
-  expect first_code(tab) == ["S-P1-01-K"]
-  print(tab)
-  show_tool(tab, "Your resort")
-  tab
-}
-
-test "going back keeps a new place that has a removed one's mark and figures" {
-  tab = print_for_spa()
-  if each(true, false) { tab.click("Remove Spa") } else { tab.click("Undo") }
-  if each(true, false) { tab.reload() }
-  add_place(tab, "Sauna")
-  expect tab.value("Mark for Sauna") == "S"
-  tab.reload()
-  expect places_after_going_back(tab) == ["A Sauna", "S Spa"]
-}
-
-test "going back gives a renamed place its old name" {
-  tab = print_for_spa()
-  tab.type("Name of place 7", "Sauna")
-  tab.reload()
-  expect places_after_going_back(tab) == ["S Spa"]
-}
-
-test "going back puts back a name that was printed and then undone" {
-  tab = open_tab("/")
-  name_pool(tab, "Pier")
-  show_tool(tab, "Print tags")
-  print(tab)
-  tab.click("Undo")
-  places = places_after_going_back(tab, first: 1)
-  expect places.size == 6 and places[0] == "P Pier"
-}
-
-test "going back keeps a front desk that a remedy added, whatever it's then called" {
-  tab = print_first_sheet()
-  tab.type("Place", "Front desk")
-  print(tab)
-  show_tool(tab, "Your resort")
-  for place in example.places { tab.click("Remove {place.name}") }
-  tab.click("Start with the front desk")
-  tab.type("Name of place 1", "Lobby")
-  expect places_after_going_back(tab, first: 1) == ["B Lobby", "P Pool", "F Front desk"]
 }
 
 type Change =

@@ -1,5 +1,8 @@
-import test_tabs { css, open_tab, wait }
-import ../helpers { choose_check, choose_serial_width, keep_for, sample_code }
+import test_tabs { css, open_tab, role, wait }
+import ../helpers {
+  choose_check, choose_serial_width, clear_out_day, clear_out_on, keep_for, keep_to_lines,
+  open_tool, sample_code,
+}
 
 with test_tabs
 
@@ -103,4 +106,35 @@ test "the settings that are out of sight are named, and a click brings them into
     box = tab.bounding_box(control)
     expect 0.0 < box.y and box.y + box.height <= F64(height)
   }
+}
+
+test "the clear-out day moves the sample's date, and neither its code nor the days" {
+  tab = open_tab("/")
+  expect tab.texts(css(".keep option"))
+    == ["Every day", "Monday", "Tuesday", "Wednesday", "Thursday", "Friday", "Saturday", "Sunday"]
+  expect clear_out_day(tab) == ["Every day"]
+    and keep_to_lines(tab, ".sample") == ["Keep to 30 May 2027"]
+  for (choice, date) in [
+    ("Sunday", "30 May"), ("Monday", "31 May"), ("Wednesday", "2 Jun"), ("Every day", "30 May"),
+  ] {
+    clear_out_on(tab, choice)
+    expect clear_out_day(tab) == [choice]
+      and keep_to_lines(tab, ".sample") == ["Keep to {date} 2027"]
+    expect sample_code(tab) == "P-P1-0K-M" and tab.value("Days that items are kept") == "90"
+  }
+}
+
+test "the clear-out day is undone and saved like the rest of the design" {
+  tab = open_tool("Description")
+  keep_for(tab, "30")
+  clear_out_on(tab, "Wednesday")
+  expect keep_to_lines(tab, ".sample") == ["Keep to 31 Mar 2027"]
+  clear_out_on(tab, "Tuesday")
+  expect keep_to_lines(tab, ".sample") == ["Keep to 6 Apr 2027"]
+  expect tab.has_text(role(:tabpanel), "The clear-out day is Tuesday.")
+  tab.click("Undo")
+  expect clear_out_day(tab) == ["Wednesday"]
+  tab.reload()
+  expect clear_out_day(tab) == ["Wednesday"]
+    and keep_to_lines(tab, ".sample") == ["Keep to 31 Mar 2027"]
 }

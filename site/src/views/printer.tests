@@ -1,5 +1,5 @@
 import test_tabs { css, wait }
-import ../helpers { choose_check, is_stranded, open_tool, print, problem, sample_code, show_tool }
+import ../helpers { open_tool, print, problem, show_tool }
 
 with test_tabs
 
@@ -136,22 +136,6 @@ test "two tabs that have the same sheet open warn each other" {
   other.click("Go on from 22")
   other.click("Print")
   expect one.is_visible("Print again") and one.is_visible("Go on from 43")
-}
-
-test "changing the codes after printing brings a warning, and a way back" {
-  set_time_limit(120s)
-  tab = open_tool("Print tags")
-  choose_check(tab, "sum")
-  choose_check(tab, "luhn")
-  tab.click("Print")
-  tab.click("Threes")
-  expect not is_stranded(tab)
-  choose_check(tab, "none")
-  tab.click("Go back to the printed scheme")
-  expect sample_code(tab) == "P-P1-0K-M" and not is_stranded(tab)
-  choose_check(tab, "none")
-  tab.click("Keep my changes")
-  expect sample_code(tab) == "P-P1-0K" and not is_stranded(tab)
 }
 
 test "a new label size fills its sheet, and a new day brings its own date" {

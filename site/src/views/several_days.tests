@@ -1,4 +1,3 @@
-// The ticket's cases for printing several days.
 import test_tabs { BrowserTab, css, wait }
 import ../helpers {
   choose_dates, keep_for, open_order, open_tool, print, print_first_sheet, problem, show_order,

@@ -1,7 +1,10 @@
 import test_tabs { css }
 import ../design { model_code, model_part }
 import ../grouping { Grouping, Separator }
-import ../helpers { Choices, day, monday, open_design, sample_code, show_tool }
+import ../helpers {
+  Choices, clear_out_on, day, keep_to_lines, monday, open_design, open_order, sample_code,
+  show_tool,
+}
 
 with test_tabs
 
@@ -37,4 +40,20 @@ test "in any design, a tag shows its own code, and the box reads that back" (
   tab.type("Code to test", codes[1])
   expect tab.texts(css(".answer dd"))
     == ["Spa", "20 Feb 2027", (first + 1).with_commas(), "1 Mar 2027"]
+}
+
+test "labels have their own date's clear-out, in both ways of printing" {
+  set_time_limit(120s)
+  tab = open_order()
+  codes = tab.texts(css(".label .code"))
+  clear_out_on(tab, "Wednesday")
+  expect tab.texts(css(".totals")) == ["443 tags on 24 sheets"]
+  expect tab.texts(css(".label .code")) == codes
+  found = tab.texts(css(".label .details div:last-child span:first-child"))
+  expect found.size == 443 and Set.of(found).size == 7
+  expect keep_to_lines(tab, ".label")
+    == found.map(date => "Keep to {if date < "5 Mar" { 2 } else { 9 }} Jun 2027")
+
+  tab.click("One day")
+  expect keep_to_lines(tab, ".label:first-child") == ["Keep to 2 Jun 2027"]
 }

@@ -1,5 +1,8 @@
-import test_tabs { css, wait }
-import ../helpers { choose_check, open_tool, reading_warnings }
+import test_tabs { BrowserTab, css, open_tab, role, wait }
+import ../helpers {
+  choose_check, choose_dates, clear_out_on, first_code, open_tool, print, print_first_sheet,
+  print_for_wednesday, reading_of, reading_warnings, reopen_after, show_order, show_tool, tick_only,
+}
 
 with test_tabs
 
@@ -79,4 +82,57 @@ test "the buttons try the sample, right and wrong" {
     expect tab.value("Code to test") != "P-P1-0K-M"
     expect tab.is_visible("The check character doesn't match the rest.")
   }
+}
+
+fn is_refused(tab: BrowserTab, code: Str) -> Bool {
+  reading_of(tab, code).is_empty() and tab.is_visible("This isn't the code of any item")
+}
+
+test "an item that's waiting for the clear-out is read, and its tags can be printed" {
+  tab = open_tab("/")
+  expect is_refused(tab, "P-K3-01-R")
+  clear_out_on(tab, "Wednesday")
+  expect reading_of(tab, "P-K3-01-R") == ["Pool", "27 Nov 2026", "1", "3 Mar 2027"]
+  expect is_refused(tab, "P-K2-01-T")
+
+  show_tool(tab, "Print tags")
+  tab.type("Date", "2026-11-27")
+  expect tab.is_enabled("Print") and first_code(tab) == ["P-K3-01-R"]
+  tab.type("Date", "2026-11-26")
+  expect tab.is_disabled("Print") and tab.count(css(".label")) == 0
+  expect tab.texts(role(:alert)) == ["Choose a date from 27 Nov 2026 to 8 Mar 2027."]
+}
+
+test "printed tags are read and counted through the clear-out day, and are gone the next" {
+  second = reopen_after(print_for_wednesday(), 93)
+  expect second.value("Date") == "2027-06-02"
+
+  // This sheet has the log forget whatever has gone.
+  print(second)
+  second.type("Date", "2027-03-01")
+  expect second.value("First serial") == "22"
+  expect reading_of(second, "P-P1-01-S") == ["Pool", "1 Mar 2027", "1", "2 Jun 2027"]
+  show_order(second)
+  tick_only(second, "Pool")
+  choose_dates(second, "2027-03-01", "2027-03-01")
+  expect second.is_visible("No tags are missing, so there's nothing to print.")
+
+  expect is_refused(reopen_after(second, 1), "P-P1-01-S")
+}
+
+test "after a change is kept, the box doesn't quietly take a printed tag for another item" {
+  tab = print_first_sheet()
+  expect reading_of(tab, "P-P1-01-S")[0] == "Pool" and tab.count(css(".answer .warning")) == 0
+  show_tool(tab, "Your resort")
+  tab.type("Mark for Pool", "W")
+  tab.type("Mark for Marina", "P")
+  tab.click("Keep my changes")
+
+  warning =
+    "Before the scheme was changed, this code may have been printed for Pool, 1 Mar 2027, item 1."
+  expect reading_of(tab, "p p1 01 s")[0] == "Marina"
+  expect reading_warnings(tab) == [warning]
+  choose_check(tab, "none")
+  expect tab.is_visible("This isn't the code of any item")
+  expect reading_warnings(tab) == [warning]
 }
