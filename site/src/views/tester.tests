@@ -1,8 +1,12 @@
 import test_tabs { BrowserTab, css, open_tab, role, wait }
+import ../design { is_same_name }
 import ../helpers {
-  choose_check, choose_dates, clear_out_on, first_code, open_tool, print, print_first_sheet,
-  print_for_wednesday, reading_of, reading_warnings, reopen_after, show_order, show_tool, tick_only,
+  choose_check, choose_dates, clear_out_on, first_code, keep_for, monday, name_pool, open_tool,
+  print, print_first_sheet, print_for_wednesday, reading_of, reading_warnings, reopen_after,
+  show_order, show_tool, tick_only,
 }
+import ../period { model_keep_to }
+import ../shelves { Rounds, open_after }
 
 with test_tabs
 
@@ -135,4 +139,85 @@ test "after a change is kept, the box doesn't quietly take a printed tag for ano
   choose_check(tab, "none")
   expect tab.is_visible("This isn't the code of any item")
   expect reading_warnings(tab) == [warning]
+}
+
+fn tag_says(date: Str) -> Text { "This item has a tag that says “Keep to {date}”." }
+
+const off_the_record = "This code may be on a tag that's no longer on record, which may show an earlier date or another place."
+
+fn print_for(days: Str) -> BrowserTab {
+  tab = open_tool("Print tags")
+  keep_for(tab, days)
+  print(tab)
+  tab
+}
+
+test "the box gives a tag's date when that's sooner than Kept until" {
+  tab = print_for("30")
+  keep_for(tab, "90")
+  expect reading_of(tab, "P-P1-01-S") == ["Pool", "1 Mar 2027", "1", "30 May 2027"]
+  expect reading_warnings(tab) == [tag_says("31 Mar 2027")]
+  expect reading_of(tab, "P-P1-0P-E")[2] == "22" and reading_warnings(tab).is_empty()
+  keep_for(tab, "30")
+  for code in ["P-P1-01-S", "P-P1-0P-E"] {
+    expect reading_of(tab, code)[3] == "31 Mar 2027" and reading_warnings(tab).is_empty()
+  }
+}
+
+test "the box gives a tag's date when that's later, even once the change is kept" {
+  tab = print_for("90")
+  keep_for(tab, "30")
+  tab.click("Keep my changes")
+  expect reading_of(tab, "P-P1-01-S")[3] == "31 Mar 2027"
+  expect reading_warnings(tab) == [tag_says("30 May 2027")]
+}
+
+test "the box gives each other date once, in order, for an item that was printed again" {
+  tab = print_for("60")
+  for days in ["31", "30"] {
+    keep_for(tab, days)
+    print(tab)
+  }
+
+  // This tag's date is 31 March too.
+  clear_out_on(tab, "Wednesday")
+  print(tab)
+  clear_out_on(tab, "Every day")
+  keep_for(tab, "31")
+  expect reading_of(tab, "P-P1-01-S")[3] == "1 Apr 2027"
+  expect reading_warnings(tab) == [
+    "This item has a tag that says “Keep to 31 Mar 2027”, and one that says “Keep to 30 Apr 2027”.",
+  ]
+}
+
+test "the box warns of a code that may be on a tag that the log has dropped" {
+  tab = reopen_after(print_first_sheet(), 91)
+  name_pool(tab, "Pier")
+  show_tool(tab, "Print tags")
+  print(tab)
+  clear_out_on(tab, "Wednesday")
+  expect reading_of(tab, "P-P1-01-S") == ["Pier", "1 Mar 2027", "1", "2 Jun 2027"]
+  expect reading_warnings(tab) == [off_the_record]
+  expect reading_of(tab, "P-P1-0P-E")[2] == "22" and reading_warnings(tab).is_empty()
+  expect reading_of(tab, "P-RW-01-0") == ["Pier", "31 May 2027", "1", "1 Sep 2027"]
+  expect reading_warnings(tab) == [tag_says("29 Aug 2027")]
+}
+
+test "the box gives what each tag on the shelf shows, or warns" (rounds: Rounds) {
+  set_time_limit(120s)
+  (tab, design, papers) = open_after(rounds)
+  for paper in papers.filter(it => it.last_day(design) >= monday) {
+    [place, date, serial, kept_until] =
+      reading_of(tab, paper.printer.shown_code(paper.tag)) else continue
+    keep_to = date_text(model_keep_to(paper.printer, paper.tag.day))
+    if not is_same_name(place, paper.printer.places[paper.tag.place].name)
+        or (date, serial) != (date_text(paper.tag.day), "{paper.tag.serial}") {
+      expect not reading_warnings(tab).is_empty()
+    } else if paper.is_dropped {
+      expect reading_warnings(tab).has(off_the_record)
+    } else {
+      expect reading_warnings(tab).any(it => it.contains("Keep to {keep_to}"))
+        == (keep_to != kept_until)
+    }
+  }
 }
