@@ -1,5 +1,5 @@
+import ./changes { Change, cramped }
 import ./helpers { day, desk_for, friday, lodge, print }
-import ./layout { Order }
 import ./period { model_keep_to }
 import ./scheme { Scheme }
 
@@ -170,46 +170,35 @@ test "a clear-out day strands tags that were printed ahead, if their date is now
   expect not log.has_stranded_tags(design, friday + 2)
 }
 
-type Step =
-  | print(place: Bool, age: u8)
-  | wait(u8)
-  | keep(u8)
-  | clear_weekly(u8, Weekday)
-  | swap_marks
-  | toggle_check
+// A change, and then perhaps the next two tags for a place and date.
+data Step { change: Change, print: Print? }
+data Print { is_spa: Bool, age: u8 }
 
 data Printed { printer: Design, tag: Tag }
 
 // The proofs leave out a log that panics, or that warns of everything.
 test "the log agrees with a list of every tag that was ever printed" (steps: List<Step>) {
-  var log = PrintLog(), history = List<Printed>(), design = lodge, today: Int = friday
-  design.layout.dating = :count(1)
-  design.keep_days = 3
-  for step in steps {
-    match step {
-      :print(is_spa, age) => {
-        desk = Desk(Scheme.accept(design) else panic("refused"), today)
-        place = if is_spa { 1 } else { 0 }
-        date = desk.last_day() - Int(age) % (desk.last_day() - desk.first_day() + 1)
-        first = log.last_serial(design.places[place], date) + 1
-        batch = Batch { place, day: date, first, count: 2 }
-        expect not log.is_reprint(design, batch)
-        for tag in batch.tags(desk) catch :too_few_serials(_) { return } {
-          history.push(Printed { printer: design, tag })
-        }
+  var log = PrintLog(), history = List<Printed>(), design = cramped(3), today: Int = friday
 
-        log.record(design, batch, today)
-        expect log.is_reprint(design, batch)
+  // Each print takes new serials, and nine would soon run out.
+  design.layout.serial_width = 2
+  for step in steps {
+    // This follows a place by its position. To the log, one that has a new name and a new mark is
+    // another place.
+    if step.change is not :rename(_) { step.change.apply(edit design, edit today) }
+    if step.print is some(print) {
+      desk = Desk(Scheme.accept(design) else panic("refused"), today)
+      place = if print.is_spa { 1 } else { 0 }
+      date = desk.last_day() - Int(print.age) % (desk.last_day() - desk.first_day() + 1)
+      first = log.last_serial(design.places[place], date) + 1
+      batch = Batch { place, day: date, first, count: 2 }
+      expect not log.is_reprint(design, batch)
+      for tag in batch.tags(desk) catch :too_few_serials(_) { return } {
+        history.push(Printed { printer: design, tag })
       }
-      :wait(days) => today += Int(days) % 6
-      :keep(days) => (design.keep_days, design.clear_out) = (Int(days) % 9 + 1, none)
-      :clear_weekly(days, weekday) =>
-        (design.keep_days, design.clear_out) = (Int(days) % 3 + 1, weekday)
-      :swap_marks => {
-        mark = copy design.places[0].mark
-        design.places[0].mark = replace(edit design.places[1].mark, mark)
-      }
-      :toggle_check => design.layout.check = if design.layout.check is none { :sum } else { none }
+
+      log.record(design, batch, today)
+      expect log.is_reprint(design, batch)
     }
 
     for it in history {
@@ -273,16 +262,6 @@ test "a lost log comes back whole from its copy, and an older copy undoes nothin
   expect lost == log
 }
 
-type Change =
-  | none_at_all
-  | swap_marks
-  | rename(u8)
-  | keep(u8)
-  | clear_weekly(u8, Weekday)
-  | wait(u8)
-  | swap_parts
-  | check(Bool)
-
 data Request { change: Change, is_spa: Bool, age: u8, first: u8, count: u8 }
 
 // A tag as it was on paper, or as it would have been if its serial hadn't been skipped.
@@ -308,28 +287,17 @@ fn is_allowed(shelf: [Paper], design: Design, batch: Batch) -> Bool {
   })
 }
 
-test "a sheet is refused just when one of its codes is another item's" (requests: List<Request>) {
-  var log = PrintLog(), shelf = List<Paper>(), design = lodge, today: Int = friday
-  design.layout = Layout { ..design.layout, dating: :count(1), serial_width: 1 }
-  design.places[0].busiest_week = [0; 7]
-  design.keep_days = 9
-  for request in requests {
-    match request.change {
-      :none_at_all => {}
-      :swap_marks => {
-        mark = copy design.places[0].mark
-        design.places[0].mark = replace(edit design.places[1].mark, mark)
-      }
-      :rename(name) => design.places[0].name = ["Pool", " POOL", "Lido"][name % 3]
-      :keep(days) => (design.keep_days, design.clear_out) = (Int(days) % 9 + 1, none)
-      :clear_weekly(days, weekday) =>
-        (design.keep_days, design.clear_out) = (Int(days) % 3 + 1, weekday)
-      :wait(days) => today += Int(days) % 6
-      :swap_parts =>
-        design.layout.order = Order.of(design.layout.order.reversed()) else panic("lost")
-      :check(is_sum) => design.layout.check = if is_sum { :sum } else { :luhn }
-    }
+// Some clashes take several changes that seldom come together, so each run tries many shelves.
+test "a sheet is refused just when one of its codes is another item's" (
+  shelves: [List<Request>; 8],
+) {
+  for requests in shelves { compare_sheets(requests) }
+}
 
+fn compare_sheets(requests: [Request]) {
+  var log = PrintLog(), shelf = List<Paper>(), design = cramped(9), today: Int = friday
+  for request in requests {
+    request.change.apply(edit design, edit today)
     log.give_up_stranded_tags(design, today)
     desk = Desk(Scheme.accept(design) else panic("refused"), today)
     place = if request.is_spa { 1 } else { 0 }
@@ -344,7 +312,8 @@ test "a sheet is refused just when one of its codes is another item's" (requests
     kept = shelf.filter(it => today <= max(it.keep_to, model_keep_to(design, it.day)))
     tags = log.tags_to_print(desk, batch) catch _ { [] }
     expect tags.is_empty() != is_allowed(kept, design, batch)
-    higher = List.filled_by(10 - batch.count - batch.first, at => batch.first + 1 + at)
+    last_start = design.serials_a_day() - batch.count + 1
+    higher = List.filled_by(last_start - batch.first, at => batch.first + 1 + at)
     expect log.next_clear_serial(desk, batch)
       == higher.first_where(first => is_allowed(kept, design, Batch { ..batch, first }))
     if tags.is_empty() { continue }

@@ -1,5 +1,6 @@
+import ./changes { Change, cramped }
 import ./example { example }
-import ./helpers { desk_for, lodge, monday }
+import ./helpers { desk_for, monday }
 import ./layout { Layout, Order }
 import ./period { Weekday, model_keep_to }
 import ./scheme { Scheme }
@@ -29,33 +30,6 @@ test "an order can have 2,000 tags, and use a day's last serial, but no more" {
   for count in [1024, Int.max_value()] {
     needs = [pool(count, date: monday + 1), pool(count, date: monday + 2)]
     expect plan_order(log, desk, needs) fails OrderRefusal.runs_out(Need { day: 20879, .. }, _, 0)
-  }
-}
-
-type Change =
-  | none_at_all
-  | swap_marks
-  | rename(u8)
-  | keep(u8)
-  | clear_weekly(u8, Weekday)
-  | wait(u8)
-  | swap_parts
-  | check(Bool)
-
-fn Change.apply(self, edit design: Design, edit today: Int) {
-  match self {
-    :none_at_all => {}
-    :swap_marks => {
-      mark = copy design.places[0].mark
-      design.places[0].mark = replace(edit design.places[1].mark, mark)
-    }
-    :rename(name) => design.places[0].name = ["Pool", " POOL", "Lido"][name % 3]
-    :keep(days) => (design.keep_days, design.clear_out) = (Int(days) % 9 + 1, none)
-    :clear_weekly(days, weekday) =>
-      (design.keep_days, design.clear_out) = (Int(days) % 3 + 1, weekday)
-    :wait(days) => today += Int(days) % 4
-    :swap_parts => design.layout.order = Order.of(design.layout.order.reversed()) else panic("lost")
-    :check(is_sum) => design.layout.check = if is_sum { :sum } else { :luhn }
   }
 }
 
@@ -101,10 +75,7 @@ fn slow_tags(shelf: [Paper], design: Design, need: Need, last_used: Int) -> List
 
 test "an order agrees with a list of every tag printed, after any changes" (rounds: List<Round>) {
   set_time_limit(120s)
-  var log = PrintLog(), shelf = List<Paper>(), design = lodge, today: Int = monday
-  design.layout = Layout { ..design.layout, dating: :count(1), serial_width: 1 }
-  design.places[0].busiest_week = [0; 7]
-  design.keep_days = 7
+  var log = PrintLog(), shelf = List<Paper>(), design = cramped(7), today: Int = monday
   for round in rounds {
     round.change.apply(edit design, edit today)
     if round.is_kept { log.give_up_stranded_tags(design, today) }

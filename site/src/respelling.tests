@@ -1,10 +1,11 @@
 // A new spelling of a place's name isn't a renaming, anywhere on the page.
 import test_tabs { BrowserTab, css, open_tab }
+import ./changes { Change }
 import ./helpers {
   choose_dates, is_stranded, name_pool, open_order, open_tool, print, print_first_sheet, reading_of,
   reading_warnings, show_order, show_tool, tick_only,
 }
-import ./shelves { Change, Paper, Round, open_after }
+import ./shelves { Paper, Round, open_after }
 
 with test_tabs
 
@@ -66,12 +67,12 @@ fn page_text(tab: BrowserTab, papers: [Paper]) -> List<Text> {
 test "a new spelling changes nothing that the page says but the spelling" {
   set_time_limit(120s)
   changes: List<Change> = [
-    :keep(0), :keep(8), :clear_out(:sunday), :check(:sum), :swap_parts, :use_letters, :swap_marks,
-    :rename(1), :rename(2),
+    :keep(1), :keep(9), :clear_out(:sunday), :check(:sum), :swap_parts, :use_letters, :swap_marks,
+    :rename(:respelled), :rename(:other),
   ]
 
   // Both places print before the change, and Pool may print after it too.
-  spa = Round { is_spa: true, is_second: false, change: :keep(3), is_kept: false, days: 0 }
+  spa = Round { is_spa: true, is_second: false, change: :keep(4), is_kept: false, days: 0 }
   pool = Round { ..spa, is_spa: false, is_kept: each(true, false) }
   var rounds: List<Round> = [spa, Round { ..pool, change: each(changes), days: 1 }]
   if each(true, false) { rounds.push(pool) }
