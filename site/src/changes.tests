@@ -11,7 +11,9 @@ import ./period { Weekday }
 // They're drawn as bytes, since a `where` on these types made the tests miss rare clashes.
 fn days_kept(drawn: u8) -> Int { (Int(drawn) - 1).floor_mod(9) + 1 }
 
-pub fn Change.days_waited(self) -> Int { if self is :wait(drawn) { Int(drawn) % 6 } else { 0 } }
+pub fn Change.days_waited(self) -> Int {
+  if self is :wait(drawn) { Int(drawn) % 6 } else { 0 }
+}
 
 pub table PoolName | text: Str {
   original         | "Pool"

@@ -107,6 +107,21 @@ test "going back gives a renamed place its old name" {
   expect places_after_going_back(tab) == ["S Spa"]
 }
 
+test "going back knows a place by its first name, after two new names, a new mark and reloads" {
+  tab = print_first_sheet()
+  name_pool(tab, "Pier")
+  tab.reload()
+  name_pool(tab, "Lido")
+  tab.type("Mark for Lido", "W")
+  tab.type("Lido on Monday", "5")
+  tab.press("enter")
+  tab.reload()
+  expect json.parse(tab.stored(:local, "design") else "").at("places").item(0).at("id").text()
+    == "Pool"
+  places = places_after_going_back(tab, first: 1)
+  expect places.size == 6 and places[0] == "P Pool" and tab.value("Pool on Monday") == "5"
+}
+
 test "going back puts back a name that was printed and then undone" {
   tab = open_tab("/")
   name_pool(tab, "Pier")

@@ -196,6 +196,8 @@ pub fn open_order() -> BrowserTab {
   tab
 }
 
+pub fn totals(tab: BrowserTab) -> Text { tab.texts(css(".totals")).join("") }
+
 // Of the example's places, leaves only this one ticked.
 pub fn tick_only(tab: BrowserTab, name: Str) {
   for place in example.places {

@@ -4,6 +4,7 @@ import test_tabs { BrowserTab, css, wait }
 import ./example { example }
 import ./helpers {
   choose_dates, monday, open_order, open_tool, print, problem, show_order, show_tool, tick_only,
+  totals,
 }
 import ./print_log { PrintLog }
 
@@ -39,7 +40,7 @@ test "a printed order outlasts new ways of filling the sheets, other tools and m
   tab.type("Labels already used", "21")
   expect tab.is_disabled("Print again") and tab.count(css(".label")) == 0
   tab.type("Labels already used", "20")
-  expect tab.texts(css(".totals")) == ["19 tags on 2 sheets"]
+  expect totals(tab) == "19 tags on 2 sheets"
   show_tool(tab, "Test a code")
   show_order(tab)
   wait(15h)
@@ -143,6 +144,17 @@ test "only the way that's on the screen is recorded" {
   print(tab)
   tab.click("Several days")
   expect serials(tab) == "1 2"
+}
+
+test "printing the description records no tags, though an order was open before it" {
+  tab = open_order()
+  show_tool(tab, "Description")
+  print(tab)
+  expect tab.stored(:local, "printed") is none
+  show_tool(tab, "Print tags")
+  expect tab.value("First serial") == "1"
+  tab.click("Several days")
+  expect totals(tab) == "443 tags on 24 sheets"
 }
 
 test "every label of an order decodes to the place, date and serial that it shows" {

@@ -1,7 +1,6 @@
 import ./changes { Change, cramped }
 import ./example { example }
 import ./helpers { desk_for, monday }
-import ./layout { Layout, Order }
 import ./period { Weekday, model_keep_to }
 import ./scheme { Scheme }
 

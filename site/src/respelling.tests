@@ -2,8 +2,8 @@
 import test_tabs { BrowserTab, css, open_tab }
 import ./changes { Change }
 import ./helpers {
-  choose_dates, is_stranded, name_pool, open_order, open_tool, print, print_first_sheet, reading_of,
-  reading_warnings, show_order, show_tool, tick_only,
+  add_place, choose_dates, first_code, is_stranded, name_pool, open_order, open_tool, print,
+  print_first_sheet, reading_of, reading_warnings, show_order, show_tool, tick_only, totals,
 }
 import ./shelves { Paper, Round, open_after }
 
@@ -24,7 +24,26 @@ test "a name's tags still count after a change of case, or a space at its end" {
   name_pool(tab, "Pier")
   expect tab.has_text(css(".stranded"), "for Pool are")
   show_order(tab)
-  expect tab.texts(css(".totals")) == ["154 tags on 8 sheets"]
+  expect totals(tab) == "154 tags on 8 sheets"
+}
+
+test "an accent that's typed another way is the same name, and no accent is another" {
+  set_time_limit(120s)
+  tab = open_tab("/")
+  add_place(tab, "Caf\u{e9}")
+  show_tool(tab, "Print tags")
+  tab.type("Place", "Caf\u{e9}")
+  expect first_code(tab) == ["C-P1-01-E"]
+  print(tab)
+  for (name, printed) in [("Cafe\u{301}", 21), ("Cafe", 0)] {
+    show_tool(tab, "Your resort")
+    tab.type("Name of place 7", name)
+    expect is_stranded(tab) == (printed == 0)
+    show_order(tab)
+    expect tab.texts(css(".numbers tr:nth-child(7) .muted"))[0] == "{printed} printed"
+  }
+
+  expect tab.has_text(css(".stranded"), "for Caf\u{e9} are")
 }
 
 test "a respelled place keeps its tick and typed numbers, and new labels show the spelling" {

@@ -1,7 +1,7 @@
 import test_tabs { css, open_tab, role, wait }
 import ../helpers {
   choose_check, choose_serial_width, clear_out_day, clear_out_on, keep_for, keep_to_lines,
-  open_tool, sample_code,
+  open_tool, reading_of, sample_code,
 }
 
 with test_tabs
@@ -83,6 +83,22 @@ test "a period that makes no sense is ignored, and the design outlasts a reload"
   tab.reload()
   expect tab.value("Days that items are kept") == "30"
   expect tab.is_visible("Keep to 31 Mar 2027")
+}
+
+test "items can be kept for 3,650 days, and no more" {
+  tab = open_tab("/")
+  keep_for(tab, "3650")
+  expect tab.is_visible("Scheme refused")
+  tab.click("Count days in 3 characters")
+  for _ in 0..2 {
+    expect sample_code(tab) == "P-9P1-0K-S"
+    expect keep_to_lines(tab, ".sample") == ["Keep to 26 Feb 2037"]
+    keep_for(tab, "3651")
+  }
+
+  expect reading_of(tab, "P-63Z-01-T") == ["Pool", "3 Mar 2017", "1", "1 Mar 2027"]
+  expect reading_of(tab, "P-63Y-01-W").is_empty()
+  expect tab.is_visible("This isn't the code of any item")
 }
 
 test "the sample's serial shrinks to one that the scheme has" {

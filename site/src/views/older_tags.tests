@@ -1,5 +1,5 @@
 import test_tabs { BrowserTab, css, role }
-import ../helpers { choose_check, monday, print_first_sheet, reopen_after, show_tool }
+import ../helpers { choose_check, monday, print, print_first_sheet, reopen_after, show_tool }
 import ../shelves { Rounds, open_after }
 import ../wording { date_text }
 
@@ -53,6 +53,19 @@ test "the promises leave out nothing once the check is back, or for a new mark" 
   }
 
   expect parts_saying(tab, "leave out").is_empty()
+}
+
+test "with tags of two schemes, the promises give the last date of those that they leave out" {
+  set_time_limit(120s)
+  tab = print_first_sheet()
+  choose_check(tab, "sum")
+  tab.click("Keep my changes")
+  tab.type("Date", "2027-03-08")
+  print(tab)
+  for (check, last_date) in [("barcode", "6 Jun"), ("sum", "30 May"), ("luhn", "6 Jun")] {
+    choose_check(tab, check)
+    expect tab.texts(css(".findings .older-tags")) == [leaving_out("{last_date} 2027")]
+  }
 }
 
 test "any part of the page that promises a catch says which tags it leaves out" (rounds: Rounds) {

@@ -1,14 +1,12 @@
 import test_tabs { BrowserTab, css, wait }
 import ../helpers {
   choose_dates, keep_for, open_order, open_tool, print, print_first_sheet, problem, show_order,
-  show_tool, tick_only,
+  show_tool, tick_only, totals,
 }
 
 with test_tabs
 
 fn codes(tab: BrowserTab) -> List<Text> { tab.texts(css(".label .code")) }
-
-fn totals(tab: BrowserTab) -> Text { tab.texts(css(".totals")).join("") }
 
 fn has_nothing_to_print(tab: BrowserTab) -> Bool {
   tab.is_visible("No tags are missing, so there's nothing to print.")
@@ -111,6 +109,26 @@ test "an order passes over codes that may be on other tags, and says so" {
   tab.type("Pool on 5 Mar 2027", "1003")
   expect tab.texts(css(".tool .alert")) == [
     "This order is refused, since Pool runs out on 5 Mar 2027: it needs 1,003 serials in a row, and too many of their codes may be on other tags.",
+  ]
+}
+
+test "an order that passes over codes on two dates names the first, and counts the other" {
+  tab = open_tool("Print tags")
+  tab.type("Date style", "Day of the month, DD")
+  keep_for(tab, "27")
+  for date in ["2027-02-05", "2027-02-06"] {
+    tab.type("Date", date)
+    print(tab)
+  }
+
+  keep_for(tab, "14")
+  tab.click("Keep my changes")
+  order_pool(tab, "2027-03-05")
+  tab.type("To", "2027-03-06")
+  expect totals(tab) == "62 tags on 3 sheets"
+  expect tab.texts(css(".need small")) == ["0 printed", "Print 22–45", "0 printed", "Print 22–59"]
+  expect tab.texts(css(".tool .alert")) == [
+    "This order passed over codes that may be on other tags, so Pool starts at 22 on 5 Mar 2027. It did the same for 1 more in the table.",
   ]
 }
 

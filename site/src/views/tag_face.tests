@@ -3,7 +3,7 @@ import ../design { model_code, model_part }
 import ../grouping { Grouping, Separator }
 import ../helpers {
   Choices, clear_out_on, day, keep_to_lines, monday, open_design, open_order, sample_code,
-  show_tool,
+  show_tool, totals,
 }
 
 with test_tabs
@@ -47,7 +47,7 @@ test "labels have their own date's clear-out, in both ways of printing" {
   tab = open_order()
   codes = tab.texts(css(".label .code"))
   clear_out_on(tab, "Wednesday")
-  expect tab.texts(css(".totals")) == ["443 tags on 24 sheets"]
+  expect totals(tab) == "443 tags on 24 sheets"
   expect tab.texts(css(".label .code")) == codes
   found = tab.texts(css(".label .details div:last-child span:first-child"))
   expect found.size == 443 and Set.of(found).size == 7
