@@ -73,10 +73,6 @@ class Chromium:
         self.call("Browser.close")
         self.process.wait()
 
-    def close(self):
-        self.process.terminate()
-        self.process.wait()
-
     def kill(self):
         """Ends all of this browser's processes, with no chance to save anything."""
         if self.process.returncode is None:

@@ -3,29 +3,23 @@
 
 A page test's browser never loses what it has stored, so only this can show it.
 """
-import contextlib
 import json
 import sys
-import tempfile
 import time
 
 sys.dont_write_bytecode = True
-from chromium import Chromium, serve_site
+from chromium import serve_site
+from page import enter, new_profile, open_page, press
 
-# This runs before the page does. It sets the clock to 1 March 2027, and opens Print tags the moment
-# that there's a tab to click, which is sooner than anyone could.
-FIRST_SCRIPT = """{
-  const now = Date.now, shift = new Date(2027, 2, 1, 9).getTime() - now();
-  Date.now = () => now() + shift;
-  window.named = (selector, text) =>
-    [...document.querySelectorAll(selector)].find(it => it.textContent.trim() == text);
+# This opens Print tags the moment that there's a tab to click, which is sooner than anyone could.
+OPEN_PRINT_TAGS = """{
   new MutationObserver((_, observer) => {
     const tab = named("[role=tab]", "Print tags");
     if (tab) { observer.disconnect(); tab.click(); }
   }).observe(document, {childList: true, subtree: true});
 }"""
 
-OFFER = """named("label", "First serial")?.querySelector("input").value + " is " +
+OFFER = """field("First serial")?.value + " is " +
   document.querySelector(".label .code")?.textContent"""
 
 ORDER = """document.querySelector(".totals")?.textContent ||
@@ -33,14 +27,8 @@ ORDER = """document.querySelector(".totals")?.textContent ||
 NOTHING_MISSING = "No tags are missing, so there's nothing to print."
 
 
-@contextlib.contextmanager
 def doomed_browser(profile, address):
-    browser = Chromium(profile)
-    try:
-        browser.open(address, FIRST_SCRIPT)
-        yield browser
-    finally:
-        browser.kill()
+    return open_page(address, profile, OPEN_PRINT_TAGS)
 
 
 def expect(browser, script, wanted):
@@ -54,21 +42,8 @@ def expect_offer(browser, wanted):
     expect(browser, OFFER, wanted)
 
 
-def enter(browser, field, text):
-    browser.evaluate(f"""{{
-      const field = document.querySelector("[aria-label='{field}']") ??
-        named("label", "{field}").querySelector("input");
-      field.value = "{text}";
-      field.dispatchEvent(new Event("input", {{bubbles: true}}));
-    }}""")
-
-
-def open_order(browser):
-    expect(browser, 'named("button", "Several days") != null', True)
-    browser.evaluate('named("button", "Several days").click()')
-
-
 def press_print(browser):
+    """Unlike `press`, this gives the page no time afterward."""
     browser.evaluate('named("button", "Print").click()')
 
 
@@ -88,7 +63,7 @@ def crash_after_each_way_of_printing(profile, address):
 
 def crash_after_an_order(profile, address):
     with doomed_browser(profile, address) as browser:
-        open_order(browser)
+        press(browser, "Several days")
         expect(browser, ORDER, "443 tags on 24 sheets")
         press_print(browser)
         time.sleep(2)
@@ -96,7 +71,7 @@ def crash_after_an_order(profile, address):
         expect_offer(browser, "15 is P-P1-0F-X")
         enter(browser, "Date", "2027-03-06")
         expect(browser, f'({OFFER}).split(" ")[0]', "39")
-        open_order(browser)
+        press(browser, "Several days")
         expect(browser, ORDER, NOTHING_MISSING)
 
 
@@ -122,7 +97,7 @@ def crash_with_a_large_log(profile, address):
 
 def open_largest_order(browser):
     """It has 2,000 tags, if Pool has 42 for 1 March already."""
-    open_order(browser)
+    press(browser, "Several days")
     enter(browser, "Pool on 1 Mar 2027", "1000")
     enter(browser, "Front desk on 1 Mar 2027", "622")
 
@@ -142,7 +117,7 @@ def large_version_2_log():
 def main():
     address = serve_site()
     for trial in [crash_after_each_way_of_printing, crash_after_an_order, crash_with_a_large_log]:
-        with tempfile.TemporaryDirectory(ignore_cleanup_errors=True) as profile:
+        with new_profile() as profile:
             trial(profile, address)
 
 

@@ -3,41 +3,15 @@
 
 A page test can read a sentence's text, but only this sees the order that it's shown in.
 """
-import contextlib
 import json
 import sys
-import tempfile
 import time
 
 sys.dont_write_bytecode = True
-from chromium import Chromium, serve_site
+from chromium import serve_site
+from page import enter, new_profile, open_page, press
 
-# This runs before the page does, and sets the clock to 1 March 2027.
-HELPERS = r"""{
-  const now = Date.now, shift = new Date(2027, 2, 1, 9).getTime() - now();
-  Date.now = () => now() + shift;
-  const settle = () => new Promise(done => setTimeout(done, 50));
-  const find = async look => {
-    for (let tries = 0; tries < 200; tries++) {
-      if (look()) return look();
-      await settle();
-    }
-    throw Error("The page has no " + look);
-  };
-  const named = (selector, text) =>
-    [...document.querySelectorAll(selector)].find(it => it.textContent.trim() == text);
-
-  window.press = async text => { (await find(() => named("button", text))).click(); await settle(); };
-
-  // A field is given by its label or by a selector that starts with a class.
-  window.enter = async (name, text) => {
-    const field = await find(() => name.startsWith(".") ? document.querySelector(name) :
-      document.querySelector(`[aria-label="${name}"]`) ?? named("label", name)?.querySelector("input"));
-    field.value = text;
-    for (const event of ["input", "change"]) field.dispatchEvent(new Event(event, {bubbles: true}));
-    await settle();
-  };
-
+MEASURING = r"""{
   // The characters that are drawn in each block of text, in the order that they were written.
   const blocks = () => {
     const found = new Map(), walker = document.createTreeWalker(document.body, NodeFilter.SHOW_TEXT);
@@ -78,29 +52,9 @@ HELPERS = r"""{
 }"""
 
 
-@contextlib.contextmanager
-def open_page(address):
-    with tempfile.TemporaryDirectory(ignore_cleanup_errors=True) as profile:
-        browser = Chromium(profile)
-        try:
-            browser.open(address, HELPERS)
-            yield browser
-        finally:
-            browser.close()
-
-
-def press(browser, *buttons):
-    for button in buttons:
-        browser.evaluate(f"press({json.dumps(button)})")
-
-
-def enter(browser, field, text):
-    browser.evaluate(f"enter({json.dumps(field)}, {json.dumps(text)})")
-
-
-def mistype(browser, selector):
+def mistype(browser, name):
     """Brings the notice that names a field, which takes a real key."""
-    browser.evaluate(f"document.querySelector('{selector}').focus()")
+    browser.evaluate(f"field({json.dumps(name)}).focus()")
     browser.call("Input.insertText", text="x")
     browser.evaluate("document.activeElement.blur()")
 
@@ -199,10 +153,10 @@ def check_every_sentence(browser, names):
 
 def main():
     address = serve_site()
-    with open_page(address) as browser:
+    with new_profile() as profile, open_page(address, profile, MEASURING) as browser:
         check_description(browser)
     for names in NAMES:
-        with open_page(address) as browser:
+        with new_profile() as profile, open_page(address, profile, MEASURING) as browser:
             check_every_sentence(browser, names)
 
 

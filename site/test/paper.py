@@ -7,11 +7,11 @@ shrinking to fit, and a blank sheet between two full ones.
 import base64
 import re
 import sys
-import tempfile
 import zlib
 
 sys.dont_write_bytecode = True
-from chromium import Chromium, serve_site
+from chromium import serve_site
+from page import enter, new_profile, open_page, press
 
 A4, LETTER = (210.0, 297.0), (215.9, 279.4)
 
@@ -28,40 +28,6 @@ SHEETS = {
 # Chromium rounds paper and boxes to its pixels, which are 0.26 mm.
 TOLERANCE = 0.3
 MM_PER_POINT = 25.4 / 72
-
-HELPERS = """
-  const settle = () => new Promise(done => setTimeout(done, 50));
-  const enter = async (field, value) => {
-    field.value = value;
-    for (const name of ["input", "change"]) field.dispatchEvent(new Event(name, {bubbles: true}));
-    await settle();
-  };
-  const find = (selector, text) =>
-    [...document.querySelectorAll(selector)].find(it => it.textContent.trim() == text);
-"""
-
-# Each label is filled with red, so that it can be found in the PDF.
-SET_UP = "(async () => {" + HELPERS + """
-  find("[role=tab]", "Print tags").click();
-  await enter(document.querySelector("[aria-label='Label size']"), "%(label)s");
-  while (document.querySelectorAll(".label").length != %(count)d) await settle();
-  await enter(find("label", "How many").querySelector("input"), "" + 2 * %(count)d);
-  while (document.querySelectorAll(".label").length != 2 * %(count)d) await settle();
-  for (const label of document.querySelectorAll(".label")) label.style.background = "#f00";
-})()"""
-
-# One tag for each place, after two rows of used labels.
-SET_UP_ORDER = "(async () => {" + HELPERS + """
-  const field = name => find("label", name).querySelector("input");
-  find("[role=tab]", "Print tags").click();
-  while (!find("button", "Several days")) await settle();
-  find("button", "Several days").click();
-  await settle();
-  await enter(field("Percent of the busiest week"), "1");
-  await enter(field("To"), field("From").value);
-  await enter(field("Labels already used"), "6");
-  for (const label of document.querySelectorAll(".label")) label.style.background = "#f00";
-})()"""
 
 
 def red_boxes(drawing, paper_height):
@@ -99,10 +65,23 @@ def is_near(found, wanted):
     return all(abs(a - b) < TOLERANCE for a, b in zip(found, wanted))
 
 
-def check(browser, label, paper, count, extent):
-    browser.evaluate(SET_UP % {"label": label, "count": count})
+def wait_for_labels(browser, count):
+    browser.evaluate(f'until(() => document.querySelectorAll(".label").length == {count})')
+
+
+def print_pages(browser):
+    """Each label is filled with red first, so that it can be found in the PDF."""
+    browser.evaluate('document.querySelectorAll(".label").forEach(it => it.style.background = "#f00")')
     pdf = browser.call("Page.printToPDF", preferCSSPageSize=True, printBackground=True)
-    printed = list(pages(base64.b64decode(pdf["data"])))
+    return list(pages(base64.b64decode(pdf["data"])))
+
+
+def check(browser, label, paper, count, extent):
+    enter(browser, "Label size", label)
+    wait_for_labels(browser, count)
+    enter(browser, "How many", str(2 * count))
+    wait_for_labels(browser, 2 * count)
+    printed = print_pages(browser)
     assert len(printed) == 2, f"{label}: two sheets took {len(printed)} pages"
     for size, boxes in printed:
         assert is_near(size, paper), f"{label}: the paper is {size}"
@@ -113,9 +92,12 @@ def check(browser, label, paper, count, extent):
 
 
 def check_order(browser):
-    browser.evaluate(SET_UP_ORDER)
-    pdf = browser.call("Page.printToPDF", preferCSSPageSize=True, printBackground=True)
-    printed = list(pages(base64.b64decode(pdf["data"])))
+    """It has one tag for each place, after two rows of used labels."""
+    press(browser, "Several days")
+    enter(browser, "Percent of the busiest week", "1")
+    enter(browser, "To", "2027-03-01")
+    enter(browser, "Labels already used", "6")
+    printed = print_pages(browser)
     assert len(printed) == 6, f"an order for six places took {len(printed)} pages"
     for at, (size, boxes) in enumerate(printed):
         top = 15.15 + (2 * 38.1 if at == 0 else 0)
@@ -131,13 +113,9 @@ def check_each_label(browser):
 def main():
     address = serve_site()
     for trial in [check_each_label, check_order]:
-        with tempfile.TemporaryDirectory(ignore_cleanup_errors=True) as profile:
-            browser = Chromium(profile)
-            try:
-                browser.open(address)
-                trial(browser)
-            finally:
-                browser.close()
+        with new_profile() as profile, open_page(address, profile) as browser:
+            press(browser, "Print tags")
+            trial(browser)
 
 
 main()
