@@ -1,0 +1,44 @@
+// The tags on the shelf that the page's promises about mistakes leave out.
+part of print_log
+
+// The last day on the shelf for the tags that were printed with other parts, alphabet or check, and
+// none if there are none. No promise about mistakes covers them, whatever changes were kept.
+pub fn PrintLog.older_tags_last_day(self, design: Design, today: Int) -> Int? {
+  claim if result is some(last) {
+    today <= last and any run in @runs {
+      run.layout != design.layout and run.kept_until(design) == last
+    }
+  }
+
+  older = @runs.filter(run => run.layout != design.layout and run.is_kept(design, today))
+  older.map(run => run.kept_until(design)).max()
+}
+
+// A promise holds for every tag on the shelf, unless it's one of the older tags that the page says
+// are left out, through a date that's no sooner than this one's.
+pub proof fn promise_covers_the_shelf(
+  log: PrintLog,
+  run: Run,
+  printer: Design,
+  tag: Tag,
+  code: Text,
+  desk: Desk,
+  mistake: Mistake,
+  typed: Text,
+) {
+  spec design = desk.scheme.design
+  spec last_day = max(printer.keep_to(tag.day), design.keep_to(tag.day))
+
+  require log.runs.has(run) and run.has(printer, tag) and printer.code(tag) == code
+  require desk.today <= last_day
+  require mistake.is_always_caught(design.layout)
+    and mistake.can_turn(spelling(code), spelling(typed))
+
+  claim if printer.layout == design.layout {
+    desk.read(typed) is :malformed(_)
+  } else {
+    log.older_tags_last_day(design, desk.today) is some(last) and last >= last_day
+  }
+
+  if printer.layout == design.layout { promise_is_kept(desk, code, mistake, typed) }
+}
