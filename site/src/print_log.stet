@@ -41,10 +41,10 @@ pub type PrintLog {
   }
   // Nor does a tag leave the log without a trace.
   claim every method {
-    every printer: Design {
+    every printed_with: Design {
       every tag: Tag {
-        if (old self).has(printer, tag) or (old self).may_have_dropped(tag) {
-          @has(printer, tag) or @may_have_dropped(tag)
+        if (old self).has(printed_with, tag) or (old self).may_have_dropped(tag) {
+          @has(printed_with, tag) or @may_have_dropped(tag)
         }
       }
     }
@@ -68,9 +68,10 @@ pub fn PrintLog.from_text(text: Str) -> PrintLog? {
 // Puts back the sheets that a copy of the log has, and this one has lost. Neither need be the
 // newer.
 pub fn PrintLog.recover(edit self, backup: PrintLog) {
-  claim every printer: Design {
+  claim every printed_with: Design {
     every tag: Tag {
-      @has(printer, tag) == ((old self).has(printer, tag) or backup.has(printer, tag))
+      @has(printed_with, tag)
+        == ((old self).has(printed_with, tag) or backup.has(printed_with, tag))
     }
   }
 
@@ -85,23 +86,23 @@ pub fn PrintLog.recover(edit self, backup: PrintLog) {
   if backup.forgotten is some(gone) { @forget(gone) }
 }
 
-pub spec fn PrintLog.has(self, printer: Design, tag: Tag) -> Bool {
-  any run in @runs { run.has(printer, tag) }
+pub spec fn PrintLog.has(self, printed_with: Design, tag: Tag) -> Bool {
+  any run in @runs { run.has(printed_with, tag) }
 }
 
 // The highest serial that counts as used, or 0 if none does.
 pub fn PrintLog.last_serial(self, place: Place, day: Int) -> Int {
   claim result >= @forgotten_serial(day)
   claim every run in @runs {
-    if run.is_for(place, day) { run.last <= result }
+    if run.uses_serials_of(place, day) { run.last <= result }
   }
 
   claim result == @forgotten_serial(day)
-    or any run in @runs { run.is_for(place, day) and run.last == result }
+    or any run in @runs { run.uses_serials_of(place, day) and run.last == result }
 
   var last = @forgotten_serial(day)
   for run in @runs {
-    if run.is_for(place, day) { last = max(last, run.last) }
+    if run.uses_serials_of(place, day) { last = max(last, run.last) }
   }
 
   last
@@ -125,9 +126,11 @@ pub fn PrintLog.record(edit self, design: Design, batch: Batch, today: Int) {
     @has(design, Tag { place: batch.place, day: batch.day, serial })
   }
 
-  claim every printer: Design {
+  claim every printed_with: Design {
     every tag: Tag {
-      if (old self).has(printer, tag) and today <= printer.keep_to(tag.day) { @has(printer, tag) }
+      if (old self).has(printed_with, tag) and today <= printed_with.keep_to(tag.day) {
+        @has(printed_with, tag)
+      }
     }
   }
 
@@ -170,11 +173,11 @@ pub fn PrintLog.record(edit self, design: Design, batch: Batch, today: Int) {
 
 // This keeps the log small, however many years it's used for.
 fn PrintLog.forget_old_runs(edit self, design: Design, today: Int) {
-  gone = @runs.filter(run => not run.is_kept(design, today))
+  gone = @runs.filter(run => not run.is_on_shelf(design, today))
   day = gone.map(run => run.day).max() else return
   last = gone.map(run => run.last).max() else return
   @forget(Forgotten { day, last })
-  @runs.retain(run => run.is_kept(design, today))
+  @runs.retain(run => run.is_on_shelf(design, today))
 }
 
 fn PrintLog.forget(edit self, gone: Forgotten) {
@@ -186,7 +189,7 @@ fn PrintLog.forget(edit self, gone: Forgotten) {
 pub fn PrintLog.marks_in_use(self, design: Design, today: Int) -> List<Text> {
   var marks = List<Text>()
   for run in @runs {
-    if run.is_kept(design, today) and not marks.has(run.mark) { marks.push(run.mark) }
+    if run.is_on_shelf(design, today) and not marks.has(run.mark) { marks.push(run.mark) }
   }
 
   marks
@@ -194,5 +197,7 @@ pub fn PrintLog.marks_in_use(self, design: Design, today: Int) -> List<Text> {
 
 // The places that have tags on the shelf with their present name and mark.
 pub fn PrintLog.tagged_places(self, design: Design, today: Int) -> List<Place> {
-  design.places.filter(place => @runs.any(run => run.shows(place) and run.is_kept(design, today)))
+  design.places.filter(
+    place => @runs.any(run => run.shows_place(place) and run.is_on_shelf(design, today))
+  )
 }

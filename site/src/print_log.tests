@@ -68,7 +68,7 @@ test "a tag stays on record through its clear-out day, whatever the design's bec
 data Step { change: Change, print: Print? }
 data Print { is_spa: Bool, age: u8 }
 
-data Printed { printer: Design, tag: Tag }
+data Printed { printed_with: Design, tag: Tag }
 
 // The proofs leave out a log that panics, or that warns of everything.
 test "the log agrees with a list of every tag that was ever printed" (steps: List<Step>) {
@@ -88,7 +88,7 @@ test "the log agrees with a list of every tag that was ever printed" (steps: Lis
       batch = Batch { place, day: date, first, count: 2 }
       expect not log.is_reprint(design, batch)
       for tag in batch.tags(desk) catch :too_few_serials(_) { return } {
-        history.push(Printed { printer: design, tag })
+        history.push(Printed { printed_with: design, tag })
       }
 
       log.record(design, batch, today)
@@ -100,12 +100,12 @@ test "the log agrees with a list of every tag that was ever printed" (steps: Lis
     }
 
     if log.has_stranded_tags(design, today) {
-      expect history.any(it => it.printer != design)
+      expect history.any(it => it.printed_with != design)
     } else {
       scheme = Scheme.accept(design) else panic("refused")
       for it in history {
-        for later in today..=model_keep_to(it.printer, it.tag.day) {
-          expect Desk(scheme, later).read(it.printer.code(it.tag) else "") == :item(it.tag)
+        for later in today..=model_keep_to(it.printed_with, it.tag.day) {
+          expect Desk(scheme, later).read(it.printed_with.code(it.tag) else "") == :item(it.tag)
         }
       }
     }

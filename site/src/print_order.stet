@@ -4,7 +4,7 @@ import ./batch { Batch }
 import ./design { Design, Place, Tag, is_same_name }
 import ./desk { Desk }
 import ./grouping { bare }
-import ./print_log { PrintLog, Run, no_code_on_two_items }
+import ./print_log { PrintLog, Run, leaves_shelf_after, no_code_on_two_items }
 
 pub const largest_order = 2000
 
@@ -199,7 +199,7 @@ pub proof fn order_repeats_no_code(
 pub proof fn order_is_new(
   log: PrintLog,
   run: Run,
-  printer: Design,
+  printed_with: Design,
   tag: Tag,
   code: Text,
   desk: Desk,
@@ -209,8 +209,8 @@ pub proof fn order_is_new(
 ) {
   spec design = desk.scheme.design
 
-  require log.runs.has(run) and run.has(printer, tag) and printer.code(tag) == code
-  require desk.today <= max(printer.keep_to(tag.day), design.keep_to(tag.day))
+  require log.runs.has(run) and run.has(printed_with, tag) and printed_with.code(tag) == code
+  require desk.today <= leaves_shelf_after(tag, printed_with, design)
   require is_order(desk, needs) and plan_order(log, desk, needs) == batches
   require order_tags(log, desk, batches) returns tags and tags.has(fresh)
 
@@ -222,12 +222,12 @@ pub proof fn order_is_new(
   if batches.first_where(batch => batch.has(fresh)) is some(batch)
       and design.code(fresh) is some(fresh_code)
       and bare(fresh_code) == bare(code) {
-    no_code_on_two_items(log, run, printer, tag, code, desk, batch, largest_order, fresh)
+    no_code_on_two_items(log, run, printed_with, tag, code, desk, batch, largest_order, fresh)
     prove log.last_serial(design.places[batch.place], batch.day) returns _
       and batch.first > log.last_serial(design.places[batch.place], batch.day)
     prove run.day == batch.day
       and run.last >= fresh.serial
-      and run.name == printer.places[tag.place].name
+      and run.name == printed_with.places[tag.place].name
   }
 }
 

@@ -37,14 +37,14 @@ test "an order can have 2,000 tags, and use a day's last serial, but no more" {
 data Round { change: Change, is_kept: Bool, single: (u8, u8)?, counts: (u8, u8, u8, u8) }
 
 // A tag as it was on paper, or as it would have been if its serial hadn't been skipped.
-data Paper { printer: Design, tag: Tag, is_skipped: Bool }
+data Paper { printed_with: Design, tag: Tag, is_skipped: Bool }
 
-fn Paper.code(self) -> List<u8> { bare(@printer.shown_code(@tag)) }
+fn Paper.code(self) -> List<u8> { bare(@printed_with.shown_code(@tag)) }
 
-fn add_papers(edit papers: List<Paper>, printer: Design, batch: Batch) {
+fn add_papers(edit papers: List<Paper>, printed_with: Design, batch: Batch) {
   for serial in 1..batch.first + batch.count {
     tag = Tag { place: batch.place, day: batch.day, serial }
-    papers.push(Paper { printer, tag, is_skipped: serial < batch.first })
+    papers.push(Paper { printed_with, tag, is_skipped: serial < batch.first })
   }
 }
 
@@ -52,12 +52,12 @@ fn add_papers(edit papers: List<Paper>, printer: Design, batch: Batch) {
 fn slow_tags(shelf: [Paper], design: Design, need: Need, last_used: Int) -> List<Tag>? {
   place = design.places[need.place]
   good = shelf.filter(it => {
-    shown = it.printer.places[it.tag.place]
+    shown = it.printed_with.places[it.tag.place]
     not it.is_skipped
       and (it.tag.day, shown.mark) == (need.day, place.mark)
       and shown.name.trim().lower_ascii() == place.name.trim().lower_ascii()
-      and it.printer.layout == design.layout
-      and model_keep_to(it.printer, need.day) <= model_keep_to(design, need.day)
+      and it.printed_with.layout == design.layout
+      and model_keep_to(it.printed_with, need.day) <= model_keep_to(design, need.day)
   })
 
   missing = need.count - Set.of(good.map(it => it.tag.serial)).size
@@ -88,7 +88,7 @@ test "an order agrees with a list of every tag printed, after any changes" (roun
     ]
 
     var kept = shelf.filter(it => {
-      today <= max(model_keep_to(it.printer, it.tag.day), model_keep_to(design, it.tag.day))
+      today <= max(model_keep_to(it.printed_with, it.tag.day), model_keep_to(design, it.tag.day))
     })
 
     if round.single is some((at, serial)) {

@@ -76,7 +76,7 @@ fn page_text(tab: BrowserTab, papers: [Paper]) -> List<Text> {
   show_order(tab)
   var said = tab.texts(css(".stage, .need small, .label, .totals, .tool .alert"))
   for paper in papers {
-    _ = reading_of(tab, paper.printer.shown_code(paper.tag))
+    _ = reading_of(tab, paper.printed_with.shown_code(paper.tag))
     said += tab.texts(css(".answer"))
   }
 

@@ -16,10 +16,10 @@ pub type Rounds = List<Round> where it.size <= 5
 fn Round.pause(self) -> Int { Int(@days) % 4 }
 
 // A tag as it is on paper, and whether a later print found that it had left the shelf.
-pub data Paper { printer: Design, tag: Tag, is_dropped: Bool = false }
+pub data Paper { printed_with: Design, tag: Tag, is_dropped: Bool = false }
 
 pub fn Paper.last_day(self, design: Design) -> Int {
-  max(model_keep_to(@printer, @tag.day), model_keep_to(design, @tag.day))
+  max(model_keep_to(@printed_with, @tag.day), model_keep_to(design, @tag.day))
 }
 
 // Opens the page on what these rounds left, as of today.
@@ -36,7 +36,7 @@ pub fn open_after(rounds: Rounds) -> (BrowserTab, Design, List<Paper>) {
 
     (place, serial) = (if round.is_spa { 1 } else { 0 }, if round.is_second { 2 } else { 1 })
     log.record(design, Batch { place, day: today, first: serial, count: 1 }, today)
-    papers.push(Paper { printer: design, tag: Tag { place, day: today, serial } })
+    papers.push(Paper { printed_with: design, tag: Tag { place, day: today, serial } })
     round.change.apply(edit design, edit today)
     if round.is_kept { log.give_up_stranded_tags(design, today) }
     today += round.pause()

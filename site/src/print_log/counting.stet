@@ -1,6 +1,7 @@
 // How many tags a place already has for a day, which an order then doesn't print.
 part of print_log
 
+// Whether this serial is on a tag that counts toward an order.
 pub spec fn PrintLog.is_printed(
   self,
   design: Design,
@@ -9,10 +10,12 @@ pub spec fn PrintLog.is_printed(
   day: Int,
   serial: Int,
 ) -> Bool {
+  // The proofs in print_order.stet only pass this fact along, and run out of time if the prover
+  // looks inside it first.
   opaque
 
   any run in @runs {
-    run.counts_for(design, today, place, day) and run.first <= serial <= run.last
+    run.counts_toward_order(design, today, place, day) and run.first <= serial <= run.last
   }
 }
 
@@ -28,7 +31,7 @@ pub fn PrintLog.printed_count(self, desk: Desk, place: Place, day: Int) -> Int {
   claim result == @printed_up_to(desk, place, day, desk.scheme.design.serials_a_day())
 
   design = desk.scheme.design
-  runs = @runs.filter(run => run.counts_for(design, desk.today, place, day))
+  runs = @runs.filter(run => run.counts_toward_order(design, desk.today, place, day))
   last = min(runs.map(run => run.last).max() else 0, design.serials_a_day())
   var count = 0
   for serial in 1..=last {

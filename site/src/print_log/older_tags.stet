@@ -6,12 +6,12 @@ part of print_log
 pub fn PrintLog.older_tags_last_day(self, design: Design, today: Int) -> Int? {
   claim if result is some(last) {
     today <= last and any run in @runs {
-      run.layout != design.layout and run.kept_until(design) == last
+      run.layout != design.layout and run.last_day_on_shelf(design) == last
     }
   }
 
-  older = @runs.filter(run => run.layout != design.layout and run.is_kept(design, today))
-  older.map(run => run.kept_until(design)).max()
+  older = @runs.filter(run => run.layout != design.layout and run.is_on_shelf(design, today))
+  older.map(run => run.last_day_on_shelf(design)).max()
 }
 
 // A promise holds for every tag on the shelf, unless it's one of the older tags that the page says
@@ -19,7 +19,7 @@ pub fn PrintLog.older_tags_last_day(self, design: Design, today: Int) -> Int? {
 pub proof fn promise_covers_the_shelf(
   log: PrintLog,
   run: Run,
-  printer: Design,
+  printed_with: Design,
   tag: Tag,
   code: Text,
   desk: Desk,
@@ -27,18 +27,18 @@ pub proof fn promise_covers_the_shelf(
   typed: Text,
 ) {
   spec design = desk.scheme.design
-  spec last_day = max(printer.keep_to(tag.day), design.keep_to(tag.day))
+  spec last_day = leaves_shelf_after(tag, printed_with, design)
 
-  require log.runs.has(run) and run.has(printer, tag) and printer.code(tag) == code
+  require log.runs.has(run) and run.has(printed_with, tag) and printed_with.code(tag) == code
   require desk.today <= last_day
   require mistake.is_always_caught(design.layout)
     and mistake.can_turn(spelling(code), spelling(typed))
 
-  claim if printer.layout == design.layout {
+  claim if printed_with.layout == design.layout {
     desk.read(typed) is :malformed(_)
   } else {
     log.older_tags_last_day(design, desk.today) is some(last) and last >= last_day
   }
 
-  if printer.layout == design.layout { promise_is_kept(desk, code, mistake, typed) }
+  if printed_with.layout == design.layout { promise_is_kept(desk, code, mistake, typed) }
 }

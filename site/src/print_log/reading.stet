@@ -1,18 +1,18 @@
 // What the log adds to the desk's answer in Test a code.
 part of print_log
 
-fn Run.misread_tag(self, desk: Desk, code: [u8]) -> MisreadTag? {
+fn Run.misread_tag(self, desk: Desk, code: [u8]) -> RecordedTag? {
   serial = try @serial_in(code)
   is_read_right = desk.read_bare(code) is :item(found)
     and is_same_name(@name, desk.scheme.design.places[found.place].name)
     and found.day == @day
     and found.serial == serial
-  if is_read_right { none } else { MisreadTag { code, name: @name, day: @day, serial } }
+  if is_read_right { none } else { RecordedTag { code, name: @name, day: @day, serial } }
 }
 
-// Finds a misread tag that has one of these bare codes. "Keep my changes" doesn't hide it, since
-// the tag is still on its item.
-pub fn PrintLog.misread_tag(self, desk: Desk, codes: [List<u8>]) -> MisreadTag? {
+// Finds a tag on the shelf with one of these bare codes, which the desk refuses or takes for
+// something else. "Keep my changes" doesn't hide it, since the tag is still on its item.
+pub fn PrintLog.misread_tag(self, desk: Desk, codes: [List<u8>]) -> RecordedTag? {
   claim (result is none) == every run in @runs {
     if run.is_stranded(desk.scheme.design, desk.today) {
       every code in codes { run.misread_tag(desk, code) is none }
@@ -37,17 +37,17 @@ pub fn PrintLog.misread_tag(self, desk: Desk, codes: [List<u8>]) -> MisreadTag? 
 // The "Keep to" dates on this item's tags, apart from the design's own, with the soonest first.
 pub fn PrintLog.other_keep_to_dates(self, design: Design, item: Tag) -> List<Int> {
   claim every run in @runs {
-    if run.has_item(design, item) and run.keep_to() != design.keep_to(item.day) {
+    if run.has_tag_for(design, item) and run.keep_to() != design.keep_to(item.day) {
       result.has(run.keep_to())
     }
   }
 
   claim every date in result {
     date != design.keep_to(item.day)
-      and any run in @runs { run.has_item(design, item) and run.keep_to() == date }
+      and any run in @runs { run.has_tag_for(design, item) and run.keep_to() == date }
   }
 
-  shown = @runs.filter(run => run.has_item(design, item)).map(run => run.keep_to())
+  shown = @runs.filter(run => run.has_tag_for(design, item)).map(run => run.keep_to())
   Set.of(shown.filter(date => date != design.keep_to(item.day))).keys().sorted()
 }
 
@@ -56,7 +56,7 @@ pub fn PrintLog.other_keep_to_dates(self, design: Design, item: Tag) -> List<Int
 pub proof fn unwarned_reading_is_right(
   log: PrintLog,
   run: Run,
-  printer: Design,
+  printed_with: Design,
   tag: Tag,
   code: Text,
   desk: Desk,
@@ -64,12 +64,12 @@ pub proof fn unwarned_reading_is_right(
 ) {
   spec design = desk.scheme.design
 
-  require log.runs.has(run) and run.has(printer, tag) and printer.code(tag) == code
-  require desk.today <= max(printer.keep_to(tag.day), design.keep_to(tag.day))
+  require log.runs.has(run) and run.has(printed_with, tag) and printed_with.code(tag) == code
+  require desk.today <= leaves_shelf_after(tag, printed_with, design)
   require codes.has(bare(code)) and log.misread_tag(desk, codes) is none
 
   claim desk.read(code) is :item(found)
-    and is_same_name(printer.places[tag.place].name, design.places[found.place].name)
+    and is_same_name(printed_with.places[tag.place].name, design.places[found.place].name)
     and found.day == tag.day
     and found.serial == tag.serial
 
@@ -85,16 +85,17 @@ pub proof fn unwarned_reading_is_right(
 pub proof fn keep_to_date_is_given(
   log: PrintLog,
   run: Run,
-  printer: Design,
+  printed_with: Design,
   tag: Tag,
   design: Design,
   found: Tag,
 ) {
-  require log.runs.has(run) and run.has(printer, tag) and 0 <= found.place < design.places.size
-  require is_same_name(printer.places[tag.place].name, design.places[found.place].name)
+  require log.runs.has(run) and run.has(printed_with, tag) and 0 <= found.place < design.places.size
+  require is_same_name(printed_with.places[tag.place].name, design.places[found.place].name)
   require found.day == tag.day and found.serial == tag.serial
 
   claim if log.other_keep_to_dates(design, found) returns others {
-    printer.keep_to(tag.day) == design.keep_to(found.day) or others.has(printer.keep_to(tag.day))
+    printed_with.keep_to(tag.day) == design.keep_to(found.day)
+      or others.has(printed_with.keep_to(tag.day))
   }
 }

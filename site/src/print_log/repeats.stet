@@ -1,6 +1,9 @@
 // Refusing a sheet that would put one code on two items, and warning of one that's printed again.
 part of print_log
 
+// A sheet would repeat the code of this tag, which is another item's and is still on the shelf.
+pub data RepeatedCode { older: RecordedTag }
+
 // Whether to warn that a batch has serials that were printed before.
 pub fn PrintLog.is_reprint(self, design: Design, batch: Batch) -> Bool {
   design.places.get(batch.place) is some(place)
@@ -11,7 +14,7 @@ pub fn PrintLog.is_reprint(self, design: Design, batch: Batch) -> Bool {
 fn PrintLog.runs_near(self, desk: Desk, batch: Batch) -> List<Run> {
   design = desk.scheme.design
   @runs.filter(run => {
-    run.is_kept(design, desk.today)
+    run.is_on_shelf(design, desk.today)
       and if run.layout == design.layout {
         mark_number(run.layout, run.mark) == design.place_number(batch.place)
           and design.stamp(run.day) == design.stamp(batch.day)
@@ -34,13 +37,13 @@ spec fn Run.leaves_room_for(self, design: Design, tag: Tag) -> Bool {
 
 // Finds another item's tag that has this new tag's code. A skipped serial counts as such a tag,
 // unless the new one only replaces itself.
-fn repeated_tag(runs: [Run], design: Design, tag: Tag) -> MisreadTag? {
+fn repeated_tag(runs: [Run], design: Design, tag: Tag) -> RecordedTag? {
   claim if result is none {
     every run in runs { run.leaves_room_for(design, tag) }
   }
 
   code = bare(design.shown_code(tag))
-  var skipped: MisreadTag? = none, is_replacement = false
+  var skipped: RecordedTag? = none, is_replacement = false
   for run in runs {
     serial = run.serial_in(code) else continue
     is_printed = serial >= run.first
@@ -51,7 +54,7 @@ fn repeated_tag(runs: [Run], design: Design, tag: Tag) -> MisreadTag? {
       continue
     }
 
-    other = MisreadTag { code, name: run.name, day: run.day, serial }
+    other = RecordedTag { code, name: run.name, day: run.day, serial }
     if is_printed { return other }
     if skipped is none { skipped = other }
   }
@@ -59,8 +62,8 @@ fn repeated_tag(runs: [Run], design: Design, tag: Tag) -> MisreadTag? {
   if is_replacement { none } else { skipped }
 }
 
-// The only source of the tags on a sheet. It fails with an Obstacle, or with the first tag on the
-// shelf whose code the sheet would repeat.
+// The only source of the tags on a sheet. It fails with an Obstacle, or with the first
+// RepeatedCode.
 pub fn PrintLog.tags_to_print(
   self,
   desk: Desk,
@@ -81,7 +84,7 @@ pub fn PrintLog.tags_to_print(
   tags = batch.tags(desk, most: most)
   runs = @runs_near(desk, batch)
   for tag in tags {
-    if repeated_tag(runs, desk.scheme.design, tag) is some(other) { fail other }
+    if repeated_tag(runs, desk.scheme.design, tag) is some(older) { fail RepeatedCode { older } }
   }
 
   tags
@@ -117,7 +120,7 @@ pub fn PrintLog.next_clear_serial(self, desk: Desk, batch: Batch) -> Int? {
 pub proof fn no_code_on_two_items(
   log: PrintLog,
   run: Run,
-  printer: Design,
+  printed_with: Design,
   tag: Tag,
   code: Text,
   desk: Desk,
@@ -127,13 +130,13 @@ pub proof fn no_code_on_two_items(
 ) {
   spec design = desk.scheme.design
 
-  require log.runs.has(run) and run.has(printer, tag) and printer.code(tag) == code
-  require desk.today <= max(printer.keep_to(tag.day), design.keep_to(tag.day))
+  require log.runs.has(run) and run.has(printed_with, tag) and printed_with.code(tag) == code
+  require desk.today <= leaves_shelf_after(tag, printed_with, design)
   require log.tags_to_print(desk, batch, most: most) returns tags and tags.has(fresh)
   require design.code(fresh) is some(fresh_code) and bare(fresh_code) == bare(code)
 
   claim tag.day == fresh.day and tag.serial == fresh.serial
-  claim is_same_name(printer.places[tag.place].name, design.places[fresh.place].name)
+  claim is_same_name(printed_with.places[tag.place].name, design.places[fresh.place].name)
 
   prove run.serial_in(bare(code)) == tag.serial
   prove log.runs_near(desk, batch).has(run)
@@ -143,7 +146,7 @@ pub proof fn no_code_on_two_items(
 pub proof fn unwarned_batch_is_new(
   log: PrintLog,
   run: Run,
-  printer: Design,
+  printed_with: Design,
   tag: Tag,
   code: Text,
   desk: Desk,
@@ -153,8 +156,8 @@ pub proof fn unwarned_batch_is_new(
 ) {
   spec design = desk.scheme.design
 
-  require log.runs.has(run) and run.has(printer, tag) and printer.code(tag) == code
-  require desk.today <= max(printer.keep_to(tag.day), design.keep_to(tag.day))
+  require log.runs.has(run) and run.has(printed_with, tag) and printed_with.code(tag) == code
+  require desk.today <= leaves_shelf_after(tag, printed_with, design)
   require log.tags_to_print(desk, batch, most: most) returns tags
     and 0 <= at < tags.size
     and not log.is_reprint(design, batch)
@@ -164,12 +167,14 @@ pub proof fn unwarned_batch_is_new(
 
   claim design.code(batch.tags(desk, most: most)[at]) is some(fresh) and bare(fresh) != bare(code)
 
-  prove run.day == tag.day and run.last >= tag.serial and run.name == printer.places[tag.place].name
+  prove run.day == tag.day
+    and run.last >= tag.serial
+    and run.name == printed_with.places[tag.place].name
   if log.tags_to_print(desk, batch, most: most) returns tags
       and design.code(tags[at]) is some(fresh)
       and bare(fresh) == bare(code) {
     prove tags[at] == Tag { place: batch.place, day: batch.day, serial: batch.first + at }
-    no_code_on_two_items(log, run, printer, tag, code, desk, batch, most, tags[at])
+    no_code_on_two_items(log, run, printed_with, tag, code, desk, batch, most, tags[at])
     prove tag.day == batch.day
     prove tag.serial >= batch.first
   }

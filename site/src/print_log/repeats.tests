@@ -14,8 +14,8 @@ test "a new tag can repeat one that was printed with its parts in another order"
 
   // The eighth item of 9 January is now 7-08-09, which was the ninth of 8 January.
   batch = Batch { ..spa_batch, day: friday + 1 }
-  names_that_tag = log.tags_to_print(desk, batch).is_empty() catch MisreadTag(found) {
-    found == MisreadTag { code: bare("7-08-09"), name: "Spa", day: friday, serial: 9 }
+  names_that_tag = log.tags_to_print(desk, batch).is_empty() catch RepeatedCode(repeat) {
+    repeat.older == RecordedTag { code: bare("7-08-09"), name: "Spa", day: friday, serial: 9 }
   }
 
   expect names_that_tag

@@ -21,16 +21,22 @@ pub data Run {
 
 Run is Json
 
-// Whether the run stands for a tag that the design `printer` made.
-pub spec fn Run.has(self, printer: Design, tag: Tag) -> Bool {
-  printer.places.get(tag.place) is some(place)
-    and @layout == printer.layout
-    and @keep_days == printer.keep_days
-    and @clear_out == printer.clear_out
+// Whether the run stands for a tag that the design `printed_with` made.
+pub spec fn Run.has(self, printed_with: Design, tag: Tag) -> Bool {
+  printed_with.places.get(tag.place) is some(place)
+    and @layout == printed_with.layout
+    and @keep_days == printed_with.keep_days
+    and @clear_out == printed_with.clear_out
     and @name == place.name
     and @mark == place.mark
     and @day == tag.day
     and @first <= tag.serial <= @last
+}
+
+// When the proofs say that a tag is on the shelf, they mean through this day. It's the later of the
+// date that the tag shows, and the one that the present design would give it.
+pub spec fn leaves_shelf_after(tag: Tag, printed_with: Design, design: Design) -> Int {
+  max(printed_with.keep_to(tag.day), design.keep_to(tag.day))
 }
 
 // Stretches the run over each of the others that it adjoins.
@@ -64,9 +70,9 @@ fn Run.keep_to(self) -> Int {
 }
 
 // An item may be on the shelf for as long as either its tag or the design says.
-fn Run.kept_until(self, design: Design) -> Int { max(@keep_to(), design.keep_to(@day)) }
+fn Run.last_day_on_shelf(self, design: Design) -> Int { max(@keep_to(), design.keep_to(@day)) }
 
-fn Run.is_kept(self, design: Design, today: Int) -> Bool { today <= @kept_until(design) }
+fn Run.is_on_shelf(self, design: Design, today: Int) -> Bool { today <= @last_day_on_shelf(design) }
 
 // A longer period can leave no room for a date that was printed ahead, which then means an old one.
 fn Run.numbers_read_as_printed(self, design: Design, today: Int) -> Bool {
@@ -75,22 +81,28 @@ fn Run.numbers_read_as_printed(self, design: Design, today: Int) -> Bool {
     and @day <= today + days_ahead(design, today)
 }
 
-// A place is the same one after it's been renamed, or been given a new mark.
-fn Run.is_for(self, place: Place, day: Int) -> Bool {
+// A place's name and mark can each change, so how a run is matched to a place depends on what a
+// wrong match would cost. These are the four ways.
+
+// To rely on the tags, both have to agree, though the name may be spelled another way.
+fn Run.shows_place(self, place: Place) -> Bool {
+  @mark == place.mark and is_same_name(@name, place.name)
+}
+
+// To leave tags out of an order, their dates and serials also have to read as they were printed.
+// "Keep my changes" makes no difference.
+fn Run.counts_toward_order(self, design: Design, today: Int, place: Place, day: Int) -> Bool {
+  @day == day and @shows_place(place) and @numbers_read_as_printed(design, today)
+}
+
+// To hold back serials, either is enough, so that neither a new name nor a new mark frees them.
+fn Run.uses_serials_of(self, place: Place, day: Int) -> Bool {
   @day == day and (@mark == place.mark or is_same_name(@name, place.name))
 }
 
-// Whether its tags have this place's mark and name, however that's spelled.
-fn Run.shows(self, place: Place) -> Bool { @mark == place.mark and is_same_name(@name, place.name) }
-
-// Whether the run's tags are for this place and day, and would bring no warning even if no change
-// had been kept.
-fn Run.counts_for(self, design: Design, today: Int, place: Place, day: Int) -> Bool {
-  @day == day and @shows(place) and @numbers_read_as_printed(design, today)
-}
-
-// Whether the run printed a tag for this item. If its place has been renamed, the code tells.
-fn Run.has_item(self, design: Design, item: Tag) -> Bool {
+// To say what an item's tag shows, the name is enough, and so is the very code. That takes the same
+// layout as well as the same mark.
+fn Run.has_tag_for(self, design: Design, item: Tag) -> Bool {
   place = design.places[item.place]
   @day == item.day
     and @first <= item.serial <= @last
@@ -106,5 +118,5 @@ fn Run.serial_in(self, code: [u8]) -> Int? {
   if is_ours { numbers.serial } else { none }
 }
 
-// A tag on the shelf, by what it shows, which the desk refuses or takes for something else.
-pub data MisreadTag { code: List<u8>, name: Text, day: DayNumber, serial: Int }
+// One of a run's tags, by what it shows. `code` has no separators.
+pub data RecordedTag { code: List<u8>, name: Text, day: DayNumber, serial: Int }

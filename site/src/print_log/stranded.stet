@@ -1,14 +1,16 @@
 // Stranded tags are on the shelf, but the design may no longer read them as they were printed.
 part of print_log
 
-fn Run.place_in(self, design: Design) -> Int? { design.places.find_where(place => @shows(place)) }
+fn Run.place_in(self, design: Design) -> Int? {
+  design.places.find_where(place => @shows_place(place))
+}
 
 fn Run.reads_as_printed(self, design: Design, today: Int) -> Bool {
   @numbers_read_as_printed(design, today) and @place_in(design) is not none
 }
 
 fn Run.is_stranded(self, design: Design, today: Int) -> Bool {
-  @is_kept(design, today) and not @reads_as_printed(design, today)
+  @is_on_shelf(design, today) and not @reads_as_printed(design, today)
 }
 
 // Giving up on a run excuses the changes that had been made by then, and no later ones.
@@ -39,7 +41,7 @@ pub fn PrintLog.stranded_tags(self, design: Design, today: Int) -> Stranded? {
   claim (result is not none) == @has_stranded_tags(design, today)
 
   runs = @runs.filter(run => run.is_stranded(design, today) and not @excuses(run, design))
-  last_day = try runs.map(run => run.kept_until(design)).max()
+  last_day = try runs.map(run => run.last_day_on_shelf(design)).max()
   var titles = Map<NameKey, Text>()
   for name in Set.of(runs.map(run => run.name)) {
     _ = titles.get_or_insert(NameKey(name), place_title(name))
@@ -52,9 +54,9 @@ pub fn PrintLog.stranded_tags(self, design: Design, today: Int) -> Stranded? {
 // count as used.
 pub fn PrintLog.give_up_stranded_tags(edit self, design: Design, today: Int) {
   claim not @has_stranded_tags(design, today)
-  claim every printer: Design {
+  claim every printed_with: Design {
     every tag: Tag {
-      if (old self).has(printer, tag) { @has(printer, tag) }
+      if (old self).has(printed_with, tag) { @has(printed_with, tag) }
     }
   }
 
@@ -68,7 +70,7 @@ pub fn PrintLog.give_up_stranded_tags(edit self, design: Design, today: Int) {
 pub proof fn unwarned_tag_reads_back(
   log: PrintLog,
   run: Run,
-  printer: Design,
+  printed_with: Design,
   tag: Tag,
   code: Text,
   today: Int,
@@ -76,13 +78,13 @@ pub proof fn unwarned_tag_reads_back(
 ) {
   spec design = desk.scheme.design
 
-  require log.runs.has(run) and run.has(printer, tag) and printer.code(tag) == code
+  require log.runs.has(run) and run.has(printed_with, tag) and printed_with.code(tag) == code
   require not log.has_stranded_tags(design, today) and not log.excuses(run, design)
-  require today <= desk.today <= printer.keep_to(tag.day)
+  require today <= desk.today <= printed_with.keep_to(tag.day)
 
   claim desk.read(code) is :item(found)
-    and is_same_name(printer.places[tag.place].name, design.places[found.place].name)
-    and design.places[found.place].mark == printer.places[tag.place].mark
+    and is_same_name(printed_with.places[tag.place].name, design.places[found.place].name)
+    and design.places[found.place].mark == printed_with.places[tag.place].mark
     and found.day == tag.day
     and found.serial == tag.serial
 

@@ -71,7 +71,7 @@ test "with tags of two schemes, the promises give the last date of those that th
 test "any part of the page that promises a catch says which tags it leaves out" (rounds: Rounds) {
   set_time_limit(120s)
   (tab, design, papers) = open_after(rounds)
-  older = papers.filter(it => not it.is_dropped and it.printer.layout != design.layout)
+  older = papers.filter(it => not it.is_dropped and it.printed_with.layout != design.layout)
   last_day = older.map(it => it.last_day(design)).filter(last => last >= monday).max()
   for tool in ["Misreadings", "Your resort", "Test a code", "Print tags", "Description"] {
     show_tool(tab, tool)

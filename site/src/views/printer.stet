@@ -3,7 +3,7 @@ import time { Date }
 import ../batch { Batch, Obstacle, largest_batch }
 import ../design { Design, is_same_name }
 import ../desk { Desk }
-import ../print_log { MisreadTag }
+import ../print_log { RecordedTag, RepeatedCode }
 import ../printing
 import ../sheet { Sheet, fill_sheets }
 import ../wording { date_text, item_text, used_labels_text }
@@ -11,7 +11,7 @@ import ./segmented { Segmented }
 import ./several_days { SeveralDays }
 import ./sheets { Sheets }
 
-type Plan = ready(List<Sheet>) | blocked(Text) | refused(older: MisreadTag, next_clear: Int?)
+type Plan = ready(List<Sheet>) | blocked(Text) | refused(older: RecordedTag, next_clear: Int?)
 
 table Way      | title: Str {
   one_day      | "One day"
@@ -179,7 +179,7 @@ fn plan_for(desk: Desk, place: Int?, wanted: Batch?, used: Int?) -> Plan {
   tags = printing.log.tags_to_print(desk, batch) catch why {
     return match why {
       Obstacle(obstacle) => :blocked(explain(desk, obstacle))
-      MisreadTag(older) => :refused(older, printing.log.next_clear_serial(desk, batch))
+      RepeatedCode(repeat) => :refused(repeat.older, printing.log.next_clear_serial(desk, batch))
     }
   }
 

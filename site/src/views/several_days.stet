@@ -4,7 +4,7 @@ import ../design { Tag }
 import ../desk { Desk }
 import ../order_form { Dates, FormFault, highest_percent, most_dates }
 import ../ordering
-import ../print_log { MisreadTag }
+import ../print_log { RepeatedCode }
 import ../print_order { OrderRefusal, largest_order, order_tags, plan_order }
 import ../printing
 import ../sheet { Sheet, fill_sheets }
@@ -140,7 +140,8 @@ fn plan_for(desk: Desk) -> Plan {
     :refused(match why {
       FormFault(fault) => fault_text(desk, fault)
       OrderRefusal(refusal) => "This order is refused, since {refusal_text(desk, refusal)}."
-      MisreadTag(older) => {
+      RepeatedCode(repeat) => {
+        older = repeat.older
         code = desk.scheme.design.grouped(older.code)
         item = item_text(older.name, older.day, older.serial)
         "This order is refused, since {code} may be on the tag for {item}."

@@ -208,9 +208,9 @@ test "the box gives what each tag on the shelf shows, or warns" (rounds: Rounds)
   (tab, design, papers) = open_after(rounds)
   for paper in papers.filter(it => it.last_day(design) >= monday) {
     [place, date, serial, kept_until] =
-      reading_of(tab, paper.printer.shown_code(paper.tag)) else continue
-    keep_to = date_text(model_keep_to(paper.printer, paper.tag.day))
-    if not is_same_name(place, paper.printer.places[paper.tag.place].name)
+      reading_of(tab, paper.printed_with.shown_code(paper.tag)) else continue
+    keep_to = date_text(model_keep_to(paper.printed_with, paper.tag.day))
+    if not is_same_name(place, paper.printed_with.places[paper.tag.place].name)
         or (date, serial) != (date_text(paper.tag.day), "{paper.tag.serial}") {
       expect not reading_warnings(tab).is_empty()
     } else if paper.is_dropped {
