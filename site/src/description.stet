@@ -1,11 +1,11 @@
 // The scheme in words, with enough detail for someone else to make and check its codes.
 import ./checksum { Checksum }
 import ./design { Design, Tag, weekdays }
-import ./direction { isolated }
 import ./grouping { bare }
 import ./layout { Layout, Part }
 import ./load { peak }
 import ./mistakes { Mistake }
+import ./naming { mention }
 import ./phone { say_aloud }
 import ./scheme { Scheme }
 import ./wording { date_text, older_tags_text, tag_text }
@@ -17,7 +17,7 @@ pub data Description { title: Text, sections: List<Section> }
 pub fn describe(scheme: Scheme, example: Tag, older_tags_last_day: Int?) -> Description {
   design = scheme.design
   code = design.code(example) else panic("the example has no code")
-  resort = if design.resort.is_blank() { "" } else { " at {isolated(design.resort.trim())}" }
+  resort = if design.resort.is_blank() { "" } else { " at {mention(design.resort)}" }
 
   var sections: List<Section> = [overview(design, example, code), alphabet_section(design.layout)]
   for part in design.layout.order { sections.push(part_section(design, part, example)) }
@@ -64,7 +64,7 @@ fn positions(start: Int, width: Int) -> Text {
 fn part_section(design: Design, part: Part, example: Tag) -> Section {
   layout = design.layout
   lines: List<Text> = match part {
-    :place => [design.places.map(place => "{place.mark} is {place.mention()}").join(", ") + "."]
+    :place => [design.places.map(place => "{place.mark} is {mention(place.name)}").join(", ") + "."]
     :date => [
       date_rule(design),
       "For {date_text(example.day)}, that number is {design.stamp(example.day)}.",
@@ -127,7 +127,7 @@ fn promises(design: Design, older_tags_last_day: Int?) -> Section {
     heading: "What to count on",
     lines: keeping_rules(design)
       + [
-        "The busiest day, {weekdays[worst.weekday]} at {design.places[worst.place].mention()}, uses {worst.count.with_commas()} of its {design.serials_a_day().with_commas()} codes.",
+        "The busiest day, {weekdays[worst.weekday]} at {mention(design.places[worst.place].name)}, uses {worst.count.with_commas()} of its {design.serials_a_day().with_commas()} codes.",
         promise("One wrong character", Mistake.slip.is_always_caught(design.layout)),
         promise("A swap of two neighbors", Mistake.swap.is_always_caught(design.layout)),
         promise("A dropped or extra character", Mistake.length.is_always_caught(design.layout)),

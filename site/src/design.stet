@@ -1,12 +1,11 @@
 // All that the supervisor chooses. A design may be unsound, and scheme.stet decides that.
 import json { Json }
 import time { Date, DayNumber }
-import unicode
 import ./digits { number_from }
-import ./direction { isolated }
 import ./grouping { Grouping, Separator, bare }
 import ./labels { Label }
 import ./layout { Layout, Numbers }
+import ./naming { NameKey }
 import ./period { Period, Weekday }
 
 pub const weekdays: List<Text> = Weekday.all.map(weekday => Text(weekday.title))
@@ -16,10 +15,8 @@ pub type KeepDays = Int where 1 <= it <= 3650, "Enter a whole number of days fro
 pub type Week = List<ItemCount> where it.size == 7
 
 // `mark` stands for the place in a code. It's kept with the place, and isn't worked out from the
-// place's position, so that removing one place doesn't change the others' codes.
-//
-// `id` tells a renamed place from a new one. A place is given a random id when it's added. One from
-// the example or an earlier version goes by its first name, which is kept here once it's renamed.
+// place's position, so that removing one place doesn't change the others' codes. `id` is only there
+// to be saved, so compare places by `identity()`.
 pub data Place {
   name: Text,
   mark: Text,
@@ -49,31 +46,22 @@ pub Design is Json
 // start from 1 every day.
 pub data Tag { place: Int, day: DayNumber, serial: Int }
 
-pub fn place_title(name: Str) -> Text {
-  if name.is_blank() { "Unnamed place" } else { name.trim() }
-}
+// For a sentence, use `naming.mention`.
+pub fn Place.title(self) -> Text { naming.title(@name) }
 
-// What all spellings of a name have in common. Case makes no difference, and nor do spaces at
-// either end. Whatever is kept by a place's name is kept by this.
-pub type NameKey { text: Text }
+// What tells a renamed place from a new one. A place that's added gets a random id. One from the
+// example or an earlier version has none, so it goes by the first name that it had.
+//
+// Both are saved as the plain text of `Place.id`, which doesn't say which it holds. So both are
+// keyed as a first name has to be. A random id is in small letters, and is its own key.
+pub type Identity { key: NameKey }
 
-pub fn NameKey.new(name: Str) -> NameKey { NameKey { text: unicode.name_key(name) } }
+pub fn Place.identity(self) -> Identity { Identity { key: NameKey(@id else @name) } }
 
-pub fn is_same_name(one: Str, other: Str) -> Bool { one == other or NameKey(one) == NameKey(other) }
-
-// A title has to stand alone, as on a label. A mention can go in a sentence.
-pub fn Place.title(self) -> Text { place_title(@name) }
-
-pub fn Place.mention(self) -> Text { isolated(@title()) }
-
+// Setting `name` directly could give the place another identity.
 pub fn Place.rename(edit self, name: Str) {
   if @id is none { @id = @name }
   @name = name
-}
-
-// Whether these are known to be one place, whatever has been changed in between.
-pub fn Place.has_id_of(self, other: Place) -> Bool {
-  is_same_name(@id else @name, other.id else other.name)
 }
 
 // Returns none unless the mark has the right length, and is written in the alphabet.

@@ -81,3 +81,15 @@ test "any design's codes are the ones that its description gives" (
 test "a tag with no code shows the code's shape" {
   expect lodge.shown_code(Tag { place: 2, day: day("2027-01-08"), serial: 1 }) == "?-????-??"
 }
+
+test "a place keeps its identity through any renaming, and a new one has its own" {
+  added = Place { ..lodge.places[0], id: "0b9f6c1e-5d52-4c0e-9a37-2f1d8e7b6a40" }
+  expect added.identity() != lodge.places[0].identity()
+  for first in [lodge.places[0], added] {
+    var place = copy first
+    for name in ["POOL", "Spa", ""] {
+      place.rename(name)
+      expect place.identity() == first.identity() and place.identity() != lodge.places[1].identity()
+    }
+  }
+}

@@ -1,7 +1,8 @@
 // What the supervisor enters for an order, and how many tags that asks for.
 import time { Date, DayNumber }
-import ./design { Design, NameKey, Place, is_same_name }
+import ./design { Design, Place }
 import ./desk { Desk }
+import ./naming { NameKey, is_same_name }
 import ./print_order { Need, is_order }
 
 pub const most_dates = 8

@@ -4,11 +4,12 @@
 import json { Json }
 import time { DayNumber }
 import ./batch { Batch, largest_batch }
-import ./design { Design, NameKey, Place, Tag, is_same_name, mark_number, place_title }
+import ./design { Design, Place, Tag, mark_number }
 import ./desk { Desk, days_ahead, numbers_read_back }
 import ./grouping { bare, spelling }
 import ./layout { Layout }
 import ./mistakes { Mistake, promise_is_kept }
+import ./naming { NameKey, is_same_name }
 import ./period { Period, Weekday }
 
 part print_log/run

@@ -58,7 +58,7 @@ test "a tag stays on record through its clear-out day, whatever the design's bec
   var log = PrintLog.from_text(json.encode(weekly_log())) else panic("unreadable")
   log.record(lodge, Batch { ..spa_batch, day: friday + 33 }, friday + 33)
   expect log.stranded_tags(lodge, friday + 33)
-    == Stranded { places: ["Spa"], last_day: day("2027-02-10") }
+    == Stranded { names: ["Spa"], last_day: day("2027-02-10") }
   expect not log.has_stranded_tags(lodge, friday + 34)
   log.record(lodge, Batch { ..spa_batch, day: friday + 34 }, friday + 34)
   expect log.runs.map(run => run.day - friday) == [33, 34]

@@ -1,9 +1,10 @@
 // An order: the tags that several places are missing over several days, to print in one go.
 import time { DayNumber }
 import ./batch { Batch }
-import ./design { Design, Place, Tag, is_same_name }
+import ./design { Design, Place, Tag }
 import ./desk { Desk }
 import ./grouping { bare }
+import ./naming { is_same_name }
 import ./print_log { PrintLog, Run, leaves_shelf_after, no_code_on_two_items }
 
 pub const largest_order = 2000

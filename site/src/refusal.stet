@@ -4,6 +4,7 @@ import ./layout { Layout, SerialWidth }
 import ./dating { CountWidth }
 import ./load { peak }
 import ./marks
+import ./naming { mention }
 import ./scheme { Problem, problems }
 
 pub type Remedy =
@@ -46,20 +47,19 @@ fn reason_for(design: Design, problem: Problem) -> Text {
       "There are {design.places.size} places, and only {design.layout.room_in(:place)} marks."
     :bad_mark(at) => {
       length = design.layout.place_width.with_noun("character", "characters")
-      "{design.places[at].mention()} needs a mark of {length} from the alphabet."
+      "{mention(design.places[at].name)} needs a mark of {length} from the alphabet."
     }
-    :shared_mark(first, second) =>
-      "{design.places[first].mention()} and {design.places[second].mention()} have the same mark."
+    :shared_mark(first, second) => "{mention(design.places[first].name)} and {mention(design.places[second].name)} have the same mark."
     :shared_name(first, _) if design.places[first].name.is_blank() =>
       "More than one place has no name."
-    :shared_name(first, _) => "More than one place is named “{design.places[first].mention()}”."
+    :shared_name(first, _) => "More than one place is named “{mention(design.places[first].name)}”."
   }
 }
 
 fn shortage(design: Design) -> Text {
   worst = peak(design) else panic("only a place can run out")
   codeless = (worst.count - design.serials_a_day()).with_noun("item", "items")
-  "{design.places[worst.place].mention()} would have no code for {codeless} on {weekdays[worst.weekday]}."
+  "{mention(design.places[worst.place].name)} would have no code for {codeless} on {weekdays[worst.weekday]}."
 }
 
 fn has_too_many_places(design: Design) -> Bool {

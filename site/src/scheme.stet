@@ -1,9 +1,9 @@
 // Whether a design is accepted. Only a Scheme can print tags or read codes, and only this file can
 // make one.
-import unicode
 import ./dating { stamps_differ }
-import ./design { Design, Tag, is_same_name }
+import ./design { Design, Tag }
 import ./grouping { bare }
+import ./naming { NameKey, is_same_name }
 
 // Each Int is a position in the design's places.
 pub type Problem =
@@ -35,7 +35,7 @@ pub fn problems(design: Design) -> List<Problem> {
   var found = List<Problem>()
   if design.places.is_empty() { found.push(:no_places) }
   if design.cycle() <= design.period().longest() { found.push(:repeats_too_soon) }
-  names = design.places.map(place => unicode.name_key(place.name))
+  keys = design.places.map(place => NameKey(place.name))
   for at, place in design.places {
     invariant found.is_empty()
       == (design.period().longest() < design.cycle()
@@ -44,7 +44,7 @@ pub fn problems(design: Design) -> List<Problem> {
 
     if place.busiest_week.any(count => count > design.serials_a_day()) { found.push(:runs_out(at)) }
     if mark_problem(design, at) is some(problem) { found.push(problem) }
-    if names[..at].find(names[at]) is some(earlier) { found.push(:shared_name(earlier, at)) }
+    if keys[..at].find(keys[at]) is some(earlier) { found.push(:shared_name(earlier, at)) }
   }
 
   found

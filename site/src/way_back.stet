@@ -1,6 +1,7 @@
 // Going back to the scheme that printed the latest tags.
-import ./design { Design, Place, is_same_name, mark_number }
+import ./design { Design, Place, mark_number }
 import ./marks { fill_marks }
+import ./naming { is_same_name }
 
 // Puts back the settings and the marks, and keeps what's been entered about the resort. `in_use`
 // has the marks on the tags that are still on the shelf, whose places come back if they've gone.
@@ -42,7 +43,8 @@ pub fn go_back(design: Design, printed: Design, in_use: [Text]) -> Design {
 
 // A place keeps its name, unless it's known to be one that was printed under another.
 spec fn may_be_named(place: Place, name: Text, printed: Design) -> Bool {
-  name == place.name or any was in printed.places { was.name == name and place.has_id_of(was) }
+  name == place.name
+    or any was in printed.places { was.name == name and place.identity() == was.identity() }
 }
 
 fn find_former_self(place: Place, printed: [Place], in_use: [Text]) -> Int? {
@@ -53,5 +55,5 @@ fn find_former_self(place: Place, printed: [Place], in_use: [Text]) -> Int? {
 
   // A new name is undone only where tags show the old one. A mark and figures prove nothing, since
   // a new place can have those of one that was removed.
-  printed.find_where(was => in_use.has(was.mark) and place.has_id_of(was))
+  printed.find_where(was => in_use.has(was.mark) and place.identity() == was.identity())
 }

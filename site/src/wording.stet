@@ -1,11 +1,11 @@
 // Phrases that several parts of the page share.
 import time { Date, DayNumber }
 import zone
-import ./design { Design, Tag, place_title }
+import ./design { Design, Tag }
 import ./desk { Desk }
-import ./direction { isolated }
 import ./labels { Label }
 import ./layout { Fault, Layout }
+import ./naming { mention }
 import ./survey { Trial }
 
 // The month is spelled out, since 8/1 means different days to different guests.
@@ -24,7 +24,7 @@ pub fn list_text(names: [Text]) -> Text {
 }
 
 pub fn item_text(place_name: Str, day: DayNumber, serial: Int) -> Text {
-  "{isolated(place_title(place_name))}, {date_text(day)}, item {serial.with_commas()}"
+  "{mention(place_name)}, {date_text(day)}, item {serial.with_commas()}"
 }
 
 pub fn tag_text(design: Design, tag: Tag) -> Text {

@@ -34,20 +34,19 @@ pub fn PrintLog.has_stranded_tags(self, design: Design, today: Int) -> Bool {
   @runs.any(run => run.is_stranded(design, today) and not @excuses(run, design))
 }
 
-// The places that those tags show, and the last day that any of them is on the shelf.
-pub data Stranded { places: List<Text>, last_day: Int }
+// The names of the places as those tags show them, and the last day that any of them is on the
+// shelf.
+pub data Stranded { names: List<Text>, last_day: Int }
 
 pub fn PrintLog.stranded_tags(self, design: Design, today: Int) -> Stranded? {
   claim (result is not none) == @has_stranded_tags(design, today)
 
   runs = @runs.filter(run => run.is_stranded(design, today) and not @excuses(run, design))
   last_day = try runs.map(run => run.last_day_on_shelf(design)).max()
-  var titles = Map<NameKey, Text>()
-  for name in Set.of(runs.map(run => run.name)) {
-    _ = titles.get_or_insert(NameKey(name), place_title(name))
-  }
+  var spellings = Map<NameKey, Text>()
+  for name in Set.of(runs.map(run => run.name)) { _ = spellings.get_or_insert(NameKey(name), name) }
 
-  Stranded { places: titles.values(), last_day }
+  Stranded { names: spellings.values(), last_day }
 }
 
 // Stops warning of stranded tags, until the design changes for them again. Their serials still

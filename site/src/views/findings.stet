@@ -1,6 +1,7 @@
 import icons { Icon }
 import ../design { weekdays }
 import ../load { peak }
+import ../naming { mention }
 import ../printing
 import ../refusal { Refusal, Remedy, refusals }
 import ../survey { Survey }
@@ -61,7 +62,7 @@ view BusiestWeek() {
     >
       <Meter used={worst.count} available={@serials}/>
       <p>
-        "{@design.places[worst.place].mention()} takes in {worst.count.with_noun("item", "items")} on "
+        "{mention(@design.places[worst.place].name)} takes in {worst.count.with_noun("item", "items")} on "
         "{weekdays[worst.weekday]}, and has {@serials.with_commas()} codes a day."
       </p>
     </Finding>

@@ -3,7 +3,7 @@ import time { DayNumber }
 import extra/data_table
 import ../batch { Batch }
 import ../desk { Desk }
-import ../direction { without_controls }
+import ../naming { field_label }
 import ../ordering
 import ../printing
 import ../wording { date_text, weekday_text }
@@ -46,7 +46,7 @@ view Cell(desk: Desk, at: Int, day: DayNumber, batch: Batch?) {
 
   <div class="need">
     <NumberField
-      aria-label="{without_controls(place.title())} on {date_text(day)}"
+      aria-label={field_label(place.name, date_text(day))}
       number={ordering.form.count(place, day)}
       on.enter={ordering.change(it => it.type_over(place, day, value))}
     />

@@ -2,9 +2,9 @@ import fields
 import icons { Icon }
 import extra/data_table
 import ../design { ItemCount, weekdays }
-import ../direction { without_controls }
 import ../load { peak, week_total }
 import ../marks
+import ../naming { field_label }
 import ../scheme { mark_problem }
 import ../workshop
 
@@ -60,7 +60,7 @@ view Cell(at: Int, field: Str) {
   place = workshop.design.places.get(at) else return
 
   if weekdays.find_where(weekday => weekday == field) is some(weekday) {
-    <DayCount at={at} weekday={weekday} name={place.title()} count={place.busiest_week[weekday]}/>
+    <DayCount at={at} weekday={weekday} name={place.name} count={place.busiest_week[weekday]}/>
   } else if field == "name" {
     <input
       class="name"
@@ -101,7 +101,7 @@ view DayCount(at: Int, weekday: Int, name: Str, count: ItemCount) {
   <input
     class="count"
     inputmode="numeric"
-    aria-label="{without_controls(name)} on {weekdays[weekday]}"
+    aria-label={field_label(name, weekdays[weekday])}
     aria-invalid={count > workshop.design.serials_a_day()}
     style.background-size="100% {100 * count / @worst}%"
     value={count}

@@ -1,8 +1,9 @@
 import icons { Icon }
 import time { Date }
 import ../batch { Batch, Obstacle, largest_batch }
-import ../design { Design, is_same_name }
+import ../design { Design }
 import ../desk { Desk }
+import ../naming { is_same_name }
 import ../print_log { RecordedTag, RepeatedCode }
 import ../printing
 import ../sheet { Sheet, fill_sheets }

@@ -2,6 +2,7 @@ import icons { Icon }
 import ../batch { Batch, Obstacle }
 import ../design { Tag }
 import ../desk { Desk }
+import ../naming { mention }
 import ../order_form { Dates, FormFault, highest_percent, most_dates }
 import ../ordering
 import ../print_log { RepeatedCode }
@@ -115,7 +116,7 @@ pub view SeveralDays(desk: Desk, edit used: Int?) {
     if @passed_over.first() is some(batch) {
       <p class="alert" role="status">
         "This order passed over codes that may be on other tags, so "
-        "{@design.places[batch.place].mention()} starts at {batch.first.with_commas()} on "
+        "{mention(@design.places[batch.place].name)} starts at {batch.first.with_commas()} on "
         "{date_text(batch.day)}."
         if @passed_over.size > 1 {
           " It did the same for {(@passed_over.size - 1).with_commas()} more in the table."
@@ -174,7 +175,7 @@ fn fault_text(desk: Desk, fault: FormFault) -> Text {
     :none_ticked => "Tick at least one place."
     :bad_dates => "Choose 1 to {most_dates} dates in a row, from {date_text(desk.first_day())} to {date_text(desk.last_day())}."
     :bad_percent => "Enter a whole percentage from 1 to {highest_percent}."
-    :bad_number(place, day) => "Enter a whole number for {desk.scheme.design.places[place].mention()} on {date_text(day)}, or 0 for none."
+    :bad_number(place, day) => "Enter a whole number for {mention(desk.scheme.design.places[place].name)} on {date_text(day)}, or 0 for none."
   }
 }
 
@@ -192,7 +193,7 @@ fn refusal_text(desk: Desk, refusal: OrderRefusal) -> Text {
         else => " in a row, and too many of their codes may be on other tags"
       }
 
-      "{design.places[need.place].mention()} runs out on {date_text(need.day)}: it needs {wanted}{shortage}"
+      "{mention(design.places[need.place].name)} runs out on {date_text(need.day)}: it needs {wanted}{shortage}"
     }
   }
 }

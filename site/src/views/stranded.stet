@@ -1,5 +1,5 @@
 import icons { Icon }
-import ../direction { isolated }
+import ../naming { mention }
 import ../printing
 import ../wording { last_on_shelf_text, list_text }
 import ../workshop
@@ -11,7 +11,7 @@ pub view StrandedTags() {
   <div class="alert warning stranded" role="alert">
     <Icon name={icons.triangle_alert}/>
     <span>
-      "Tags that you've printed for {list_text(stranded.places.map(title => isolated(title)))} are still in use, and may no "
+      "Tags that you've printed for {list_text(stranded.names.map(name => mention(name)))} are still in use, and may no "
       "longer read as they were printed."
       {last_on_shelf_text(stranded.last_day)}
     </span>

@@ -1,10 +1,10 @@
 import test_tabs { BrowserTab, css, open_tab, role, wait }
-import ../design { is_same_name }
 import ../helpers {
   choose_check, choose_dates, clear_out_on, first_code, keep_for, monday, name_pool, open_tool,
   print, print_first_sheet, print_for_wednesday, reading_of, reading_warnings, reopen_after,
   show_order, show_tool, tick_only,
 }
+import ../naming { is_same_name }
 import ../period { model_keep_to }
 import ../shelves { Rounds, open_after }
 
