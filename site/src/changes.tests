@@ -2,10 +2,10 @@
 // setting goes here. Each test draws them all, and one that has to skip a kind says why.
 import ./alphabet { Preset }
 import ./checksum { Method }
-import ./design { Design, KeepDays }
+import ./design { Design }
 import ./helpers { lodge }
 import ./layout { Order }
-import ./period { Weekday }
+import ./period { KeepDays, Weekday }
 
 // A period is 1 to 9 days and a wait 0 to 5, so that tags leave the shelf within a few changes.
 // They're drawn as bytes, since a `where` on these types made the tests miss rare clashes.

@@ -1,6 +1,6 @@
 // The scheme in words, with enough detail for someone else to make and check its codes.
 import ./checksum { Checksum }
-import ./design { Design, Tag, weekdays }
+import ./design { Design, Tag }
 import ./grouping { bare }
 import ./layout { Layout, Part }
 import ./load { peak }
@@ -127,7 +127,7 @@ fn promises(design: Design, older_tags_last_day: Int?) -> Section {
     heading: "What to count on",
     lines: keeping_rules(design)
       + [
-        "The busiest day, {weekdays[worst.weekday]} at {mention(design.places[worst.place].name)}, uses {worst.count.with_commas()} of its {design.serials_a_day().with_commas()} codes.",
+        "The busiest day, {worst.weekday.title} at {mention(design.places[worst.place].name)}, uses {worst.count.with_commas()} of its {design.serials_a_day().with_commas()} codes.",
         promise("One wrong character", Mistake.slip.is_always_caught(design.layout)),
         promise("A swap of two neighbors", Mistake.swap.is_always_caught(design.layout)),
         promise("A dropped or extra character", Mistake.length.is_always_caught(design.layout)),

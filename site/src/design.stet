@@ -6,12 +6,11 @@ import ./grouping { Grouping, Separator, bare }
 import ./labels { Label }
 import ./layout { Layout, Numbers }
 import ./naming { NameKey }
-import ./period { Period, Weekday }
-
-pub const weekdays: List<Text> = Weekday.all.map(weekday => Text(weekday.title))
+import ./period { KeepDays, Period, Weekday }
 
 pub type ItemCount = Int where 0 <= it <= 99_999, "Enter a whole number from 0 to 99,999."
-pub type KeepDays = Int where 1 <= it <= 3650, "Enter a whole number of days from 1 to 3,650."
+
+// A figure for each Weekday, from Monday.
 pub type Week = List<ItemCount> where it.size == 7
 
 // `mark` stands for the place in a code. It's kept with the place, and isn't worked out from the
@@ -28,7 +27,7 @@ pub data Place {
 pub Place is Json
 
 // An item is kept on the day that it's found, for `keep_days` more, and then through `clear_out`,
-// which is none for "Every day".
+// which is none for "Every day". Those two are its `period()`, and are apart only as they're saved.
 pub data Design {
   resort: Text,
   keep_days: KeepDays,

@@ -14,8 +14,15 @@ pub table Weekday | title: Str {
 
 pub Weekday is Json
 
-// `clear_out` is none if the shelf is cleared every day.
-pub data Period { days: Int, clear_out: Weekday? } where 0 <= days <= 3650
+const most_days = 3650
+
+// A design keeps items for at least a day. Only a run from an old save can have 0, as `Run` says.
+pub type PeriodDays = Int where 0 <= it <= most_days
+pub type KeepDays = PeriodDays where it >= 1, "Enter a whole number of days from 1 to 3,650."
+
+// `clear_out` is none if the shelf is cleared every day. A design and a run each hold these two as
+// fields of their own, since that's how they're saved, and each has `period()` to work with.
+pub data Period { days: PeriodDays, clear_out: Weekday? }
 
 // From 0 to 6. Day 0 was a Thursday.
 fn Weekday.days_from(self, day: Int) -> Int {

@@ -10,7 +10,7 @@ import ./grouping { bare, spelling }
 import ./layout { Layout }
 import ./mistakes { Mistake, promise_is_kept }
 import ./naming { NameKey, is_same_name }
-import ./period { Period, Weekday }
+import ./period { Period, PeriodDays, Weekday }
 
 part print_log/run
 part print_log/counting
@@ -55,12 +55,13 @@ pub PrintLog is Json
 
 pub fn PrintLog.new() -> PrintLog { PrintLog {} }
 
-// For a run with no period of its own, the best guide is the design that printed last.
+// Every saved log is read through this. For a run that was saved with no period, the best guide is
+// the design that printed last. A field's default can't look there, so it's filled in afterward.
 pub fn PrintLog.from_text(text: Str) -> PrintLog? {
   var log = try json.try_decode<PrintLog>(text)
   latest = log.design?.keep_days else return log
   for edit run in log.runs {
-    if run.keep_days == 0 { run.keep_days = latest }
+    if run.keep_days == days_not_saved { run.keep_days = latest }
   }
 
   log

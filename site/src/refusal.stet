@@ -1,5 +1,5 @@
 // What to tell the supervisor about a refused design, and the smallest change that would mend it.
-import ./design { Design, Place, weekdays }
+import ./design { Design, Place }
 import ./layout { Layout, SerialWidth }
 import ./dating { CountWidth }
 import ./load { peak }
@@ -59,7 +59,7 @@ fn reason_for(design: Design, problem: Problem) -> Text {
 fn shortage(design: Design) -> Text {
   worst = peak(design) else panic("only a place can run out")
   codeless = (worst.count - design.serials_a_day()).with_noun("item", "items")
-  "{mention(design.places[worst.place].name)} would have no code for {codeless} on {weekdays[worst.weekday]}."
+  "{mention(design.places[worst.place].name)} would have no code for {codeless} on {worst.weekday.title}."
 }
 
 fn has_too_many_places(design: Design) -> Bool {

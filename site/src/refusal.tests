@@ -1,6 +1,5 @@
-import ./design { KeepDays }
 import ./helpers { Choices, lodge }
-import ./period { Weekday }
+import ./period { KeepDays, Weekday }
 
 test "the reasons name the place that's at fault" {
   var design = lodge

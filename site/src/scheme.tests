@@ -1,7 +1,7 @@
 import ./dating { Dating }
-import ./design { KeepDays, Place }
+import ./design { Place }
 import ./helpers { day, lodge }
-import ./period { Weekday }
+import ./period { KeepDays, Weekday }
 
 test "a tag's code has its mark, its date and its serial" {
   expect lodge.code(Tag { place: 1, day: day("2027-01-08"), serial: 42 }) == "7-0108-42"

@@ -1,12 +1,12 @@
 // A run of printed tags, which is what the log keeps, and what can be asked of one.
 part of print_log
 
-// A design's period, or 0 in a run that was saved before runs had their own.
-type PrintedDays = Int where 0 <= it <= 3650
+// The first version saved no period with a run. What's saved can't change, so this stands for it.
+const days_not_saved = 0
 
 // The serials from `first` to `last` were printed, at one place on one day, and those below count
-// as used too. `keep_days` and `clear_out` are the period that their tags were printed with, and
-// promise, whatever becomes of the design's.
+// as used too. `keep_days` and `clear_out` are its `period()`, and are apart only as they're
+// saved.
 pub data Run {
   layout: Layout,
   name: Text,
@@ -14,7 +14,7 @@ pub data Run {
   day: DayNumber,
   last: Int,
   is_given_up: Bool,
-  keep_days: PrintedDays = 0,
+  keep_days: PeriodDays = days_not_saved,
   first: Int = 1,
   clear_out: Weekday? = none,
 }
@@ -25,8 +25,7 @@ Run is Json
 pub spec fn Run.has(self, printed_with: Design, tag: Tag) -> Bool {
   printed_with.places.get(tag.place) is some(place)
     and @layout == printed_with.layout
-    and @keep_days == printed_with.keep_days
-    and @clear_out == printed_with.clear_out
+    and @period() == printed_with.period()
     and @name == place.name
     and @mark == place.mark
     and @day == tag.day
@@ -64,10 +63,11 @@ fn Run.adjoins(self, other: Run) -> Bool {
     and @first - 1 <= other.last
 }
 
+// The period that its tags were printed with, and promise, whatever becomes of the design's.
+fn Run.period(self) -> Period { Period { days: @keep_days, clear_out: @clear_out } }
+
 // The "Keep to" date that its tags show.
-fn Run.keep_to(self) -> Int {
-  Period { days: @keep_days, clear_out: @clear_out }.keep_to(@day)
-}
+fn Run.keep_to(self) -> Int { @period().keep_to(@day) }
 
 // An item may be on the shelf for as long as either its tag or the design says.
 fn Run.last_day_on_shelf(self, design: Design) -> Int { max(@keep_to(), design.keep_to(@day)) }

@@ -1,5 +1,4 @@
 import icons { Icon }
-import ../design { weekdays }
 import ../load { peak }
 import ../naming { mention }
 import ../printing
@@ -63,7 +62,7 @@ view BusiestWeek() {
       <Meter used={worst.count} available={@serials}/>
       <p>
         "{mention(@design.places[worst.place].name)} takes in {worst.count.with_noun("item", "items")} on "
-        "{weekdays[worst.weekday]}, and has {@serials.with_commas()} codes a day."
+        "{worst.weekday.title}, and has {@serials.with_commas()} codes a day."
       </p>
     </Finding>
   }

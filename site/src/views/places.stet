@@ -1,10 +1,11 @@
 import fields
 import icons { Icon }
 import extra/data_table
-import ../design { ItemCount, weekdays }
+import ../design { ItemCount }
 import ../load { peak, week_total }
 import ../marks
 import ../naming { field_label }
+import ../period { Weekday }
 import ../scheme { mark_problem }
 import ../workshop
 
@@ -16,7 +17,7 @@ pub view Places() {
   live design = workshop.design
   live rows = List.filled_by(@design.places.size, at => Row { at })
   live columns = [column("name", "Place", none), column("mark", "Mark", 64)]
-    + weekdays.map(weekday => column(weekday, weekday[..3], 64))
+    + Weekday.all.map(weekday => column(weekday.name, weekday.title[..3], 64))
     + [data_table.actions_column("Remove")]
   live table = data_table.table(@rows, row => "{row.at}", @columns)
 
@@ -59,8 +60,8 @@ fn column(field: Str, label: Str, width: data_table.Width?) -> data_table.Column
 view Cell(at: Int, field: Str) {
   place = workshop.design.places.get(at) else return
 
-  if weekdays.find_where(weekday => weekday == field) is some(weekday) {
-    <DayCount at={at} weekday={weekday} name={place.name} count={place.busiest_week[weekday]}/>
+  if Weekday.from_name(field) is some(weekday) {
+    <DayCount at={at} weekday={weekday} name={place.name} count={place.busiest_week[Int(weekday)]}/>
   } else if field == "name" {
     <input
       class="name"
@@ -95,17 +96,17 @@ view Cell(at: Int, field: Str) {
 
 // The field fills from the bottom, by how busy the day is beside the worst one. Its label is shown
 // in the notice of a bad entry.
-view DayCount(at: Int, weekday: Int, name: Str, count: ItemCount) {
+view DayCount(at: Int, weekday: Weekday, name: Str, count: ItemCount) {
   live worst = max(peak(workshop.design)?.count else 0, 1)
 
   <input
     class="count"
     inputmode="numeric"
-    aria-label={field_label(name, weekdays[weekday])}
+    aria-label={field_label(name, weekday.title)}
     aria-invalid={count > workshop.design.serials_a_day()}
     style.background-size="100% {100 * count / @worst}%"
     value={count}
-    on.change={workshop.change(it => it.places[at].busiest_week[weekday] = value)}
+    on.change={workshop.change(it => it.places[at].busiest_week[Int(weekday)] = value)}
   />
 }
 
