@@ -29,8 +29,11 @@ const smallest_clear_height = 3.0
 
 pub fn Label.per_sheet(self) -> Int { @columns * @rows }
 
-// A sheet that's put in the printer has at least one label left.
-pub fn Label.can_have_used(self, used: Int) -> Bool { 0 <= used < @per_sheet() }
+// The labels to leave blank, or none if that many can't have been used. A sheet that's put in the
+// printer has at least one left.
+pub fn Label.blanks(self, used: Int?) -> Int? {
+  if used is some(count) and 0 <= count < @per_sheet() { count } else { none }
+}
 
 pub fn Label.margin(self) -> F64 { @height * 0.1 }
 

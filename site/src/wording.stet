@@ -3,9 +3,9 @@ import time { Date, DayNumber }
 import zone
 import ./design { Design, Tag }
 import ./desk { Desk }
-import ./labels { Label }
 import ./layout { Fault, Layout }
 import ./naming { mention }
+import ./print_log { RepeatedCode }
 import ./survey { Trial }
 
 // The month is spelled out, since 8/1 means different days to different guests.
@@ -31,8 +31,11 @@ pub fn tag_text(design: Design, tag: Tag) -> Text {
   item_text(design.places[tag.place].name, tag.day, tag.serial)
 }
 
-pub fn used_labels_text(label: Label) -> Text {
-  "Enter from 0 to {label.per_sheet() - 1} labels already used."
+// Why a sheet or an order is refused, to follow "since".
+pub fn repeat_text(design: Design, repeat: RepeatedCode) -> Text {
+  older = repeat.older
+  item = item_text(older.name, older.day, older.serial)
+  "{design.grouped(older.code)} may be on the tag for {item}"
 }
 
 // A survey that finds nothing isn't a promise, so only a proved result says "always".

@@ -4,6 +4,3 @@ section :global(.order label) { flex: 1 1 9rem }
 section :global(.order :is(input:not([type="checkbox"]), select)) { width: 100%; min-width: 0 }
 section :global(.alert) { display: flex; flex-wrap: wrap; align-items: center; gap: 0.5rem; margin: 0; overflow-wrap: anywhere }
 section :global(.alert span) { flex: 1 1 16rem }
-
-section .order label:has([inputmode]) { flex: 1 1 5rem }
-section .order label.labels-used:has(input) { flex-basis: 8.5rem }

@@ -1,27 +1,23 @@
-import icons { Icon }
-import ../batch { Batch, Obstacle }
-import ../design { Tag }
+import ../batch { Obstacle }
 import ../desk { Desk }
 import ../naming { mention }
 import ../order_form { Dates, FormFault, highest_percent, most_dates }
 import ../ordering
+import ../plan { Plan }
 import ../print_log { RepeatedCode }
 import ../print_order { OrderRefusal, largest_order, order_tags, plan_order }
 import ../printing
-import ../sheet { Sheet, fill_sheets }
-import ../wording { date_text, item_text, used_labels_text }
+import ../wording { date_text, repeat_text }
 import ./entries { DateField, NumberField }
 import ./order_table { OrderTable }
-import ./sheets { Sheets }
-
-type Plan = ready(batches: List<Batch>, tags: List<Tag>) | nothing_missing | refused(Text)
+import ./printout { Preview, PrintButton }
 
 pub view SeveralDays(desk: Desk, edit used: Int?) {
   live design = desk.scheme.design
   live dates = ordering.form.shown_dates(desk)
   live plan = plan_for(desk)
   live batches = if @plan is :ready(planned, _) { planned } else { [] }
-  live sheets = sheets_for(desk, @plan, @used)
+  live printout = @plan.lay_out(@design.label, @used, ordering.is_by_place)
   live is_reprint = ordering.printed_batches is not none
   live passed_over = @batches.filter(batch => {
     batch.count > 0
@@ -29,19 +25,6 @@ pub view SeveralDays(desk: Desk, edit used: Int?) {
   })
 
   fn set_dates(chosen: Dates) { ordering.change(it => it.dates = copy chosen) }
-
-  fn record() {
-    printing.catch_up()
-    if not @sheets.is_empty() { ordering.record(desk, @batches) }
-  }
-
-  // The browser's own Print command prints these sheets too.
-  task record_any_printout {
-    loop {
-      await Window.wait_for(["beforeprint"])
-      record()
-    }
-  }
 
   <div class="tool screen-only">
     <fieldset class="ticks">
@@ -89,22 +72,16 @@ pub view SeveralDays(desk: Desk, edit used: Int?) {
       </label>
       <div class="send">
         <strong class="totals" role="status">
-          if not @sheets.is_empty() {
-            "{@sheets.sum(sheet => sheet.tags.size).with_noun("tag", "tags")} on "
-            "{@sheets.size.with_noun("sheet", "sheets")}"
+          if @printout is :sheets(sheets) {
+            "{sheets.sum(sheet => sheet.tags.size).with_noun("tag", "tags")} on "
+            "{sheets.size.with_noun("sheet", "sheets")}"
           }
         </strong>
-        <button
-          class="primary"
-          disabled={@sheets.is_empty()}
-          on.click={
-            record()
-            if not @sheets.is_empty() { Window.print() }
-          }
-        >
-          <Icon name={icons.printer}/>
-          if @is_reprint { "Print again" } else { "Print" }
-        </button>
+        <PrintButton
+          can_print={() => @printout.can_print()}
+          is_reprint={@is_reprint}
+          on.record={ordering.record(desk, @batches)}
+        />
       </div>
     </div>
     if @is_reprint {
@@ -124,29 +101,16 @@ pub view SeveralDays(desk: Desk, edit used: Int?) {
       </p>
     }
   </div>
-  match @plan {
-    :refused(why) => <p class="alert danger" role="alert">{why}</p>
-    :nothing_missing => <p class="alert success" role="status">
-      "No tags are missing, so there's nothing to print."
-    </p>
-    :ready(_, _) if @sheets.is_empty() => <p class="alert danger" role="alert">
-      {used_labels_text(@design.label)}
-    </p>
-    :ready(_, _) => <Sheets design={@design} sheets={@sheets}/>
-  }
+  <Preview design={@design} printout={@printout}/>
 }
 
 fn plan_for(desk: Desk) -> Plan {
   try_plan(desk) catch why {
-    :refused(match why {
-      FormFault(fault) => fault_text(desk, fault)
-      OrderRefusal(refusal) => "This order is refused, since {refusal_text(desk, refusal)}."
-      RepeatedCode(repeat) => {
-        older = repeat.older
-        code = desk.scheme.design.grouped(older.code)
-        item = item_text(older.name, older.day, older.serial)
-        "This order is refused, since {code} may be on the tag for {item}."
-      }
+    :stopped(match why {
+      FormFault(fault) => :blocked(fault_text(desk, fault))
+      OrderRefusal(refusal) => :blocked(refused_since(refusal_text(desk, refusal)))
+      RepeatedCode(repeat) =>
+        :repeats_code(refused_since(repeat_text(desk.scheme.design, repeat)), none)
       Obstacle(_) => panic("an order has a batch that doesn't fit its design")
     })
   }
@@ -157,17 +121,7 @@ fn try_plan(desk: Desk) -> Plan {
   needs = ordering.form.needs(desk)
   batches = ordering.printed_batches else plan_order(printing.log, desk, needs)
   tags = order_tags(printing.log, desk, batches)
-  if tags.is_empty() { :nothing_missing } else { :ready(batches, tags) }
-}
-
-// There are none unless the order can be printed.
-fn sheets_for(desk: Desk, plan: Plan, used: Int?) -> List<Sheet> {
-  label = desk.scheme.design.label
-  if plan is :ready(_, tags) and used is some(blanks) and label.can_have_used(blanks) {
-    fill_sheets(tags, label.per_sheet(), blanks, ordering.is_by_place)
-  } else {
-    []
-  }
+  if tags.is_empty() { :stopped(:nothing_missing) } else { :ready(batches, tags) }
 }
 
 fn fault_text(desk: Desk, fault: FormFault) -> Text {
@@ -178,6 +132,8 @@ fn fault_text(desk: Desk, fault: FormFault) -> Text {
     :bad_number(place, day) => "Enter a whole number for {mention(desk.scheme.design.places[place].name)} on {date_text(day)}, or 0 for none."
   }
 }
+
+fn refused_since(reason: Str) -> Text { "This order is refused, since {reason}." }
 
 fn refusal_text(desk: Desk, refusal: OrderRefusal) -> Text {
   design = desk.scheme.design
