@@ -4,7 +4,7 @@ import ./alphabet { Preset }
 import ./checksum { Method }
 import ./design { Design }
 import ./helpers { lodge }
-import ./layout { Order }
+import ./layout { PartOrder }
 import ./period { KeepDays, Weekday }
 
 // A period is 1 to 9 days and a wait 0 to 5, so that tags leave the shelf within a few changes.
@@ -42,7 +42,8 @@ pub fn Change.apply(self, edit design: Design, edit today: Int) {
     :clear_out(weekday) => design.clear_out = weekday
     :period(days, weekday) => (design.keep_days, design.clear_out) = (days_kept(days), weekday)
     :check(method) => design.layout.check = method
-    :swap_parts => design.layout.order = Order.of(design.layout.order.reversed()) else panic("lost")
+    :swap_parts => design.layout.part_order =
+      PartOrder.of(design.layout.part_order.reversed()) else panic("lost")
     :use_letters => design.layout.alphabet = Preset.crockford.alphabet()
     :swap_marks => {
       mark = copy design.places[0].mark

@@ -20,7 +20,7 @@ pub fn describe(scheme: Scheme, example: Tag, older_tags_last_day: Int?) -> Desc
   resort = if design.resort.is_blank() { "" } else { " at {mention(design.resort)}" }
 
   var sections: List<Section> = [overview(design, example, code), alphabet_section(design.layout)]
-  for part in design.layout.order { sections.push(part_section(design, part, example)) }
+  for part in design.layout.part_order { sections.push(part_section(design, part, example)) }
   if design.layout.checksum() is some(checksum) {
     sections.push(check_section(design.layout, checksum, bare(code)))
   }

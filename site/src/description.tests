@@ -8,7 +8,7 @@ fn described(design: Design) -> Text {
 
 test "the description follows the parts' order, and works the example" {
   var design = lodge
-  design.layout.order = [:date, :serial, :place]
+  design.layout.part_order = [:date, :serial, :place]
   design.layout.check = :barcode
   expect described(design) == """
     Lost property codes at Lodge

@@ -42,7 +42,7 @@ fn model_check(method: Method, alphabet: Str, payload: Str) -> Text {
 }
 
 pub fn model_code(design: Design, tag: Tag) -> Text {
-  var parts = design.layout.order.map(part => model_part(design, tag, part))
+  var parts = design.layout.part_order.map(part => model_part(design, tag, part))
   if design.layout.check is some(method) {
     parts.push(model_check(method, design.layout.alphabet.characters, parts.join("")))
   }

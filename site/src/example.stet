@@ -16,7 +16,7 @@ pub const example = Design {
   ],
   layout: Layout {
     alphabet: Preset.crockford.alphabet(),
-    order: [:place, :date, :serial],
+    part_order: [:place, :date, :serial],
     place_width: 1,
     dating: :count(2),
     serial_width: 2,

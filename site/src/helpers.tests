@@ -9,7 +9,7 @@ import ./design { Design, Place }
 import ./desk { Desk }
 import ./example { example }
 import ./grouping { Grouping, Separator }
-import ./layout { Layout, Order, PlaceWidth, SerialWidth }
+import ./layout { Layout, PartOrder, PlaceWidth, SerialWidth }
 import ./marks { choose_marks }
 import ./scheme { Scheme }
 
@@ -24,7 +24,7 @@ pub const friday = day("2027-01-08")
 // Its codes can be worked out at a glance.
 pub const plain = Layout {
   alphabet: Preset.digits.alphabet(),
-  order: [:place, :date, :serial],
+  part_order: [:place, :date, :serial],
   place_width: 1,
   dating: :month_and_day,
   serial_width: 2,
@@ -59,7 +59,7 @@ pub data Choices {
   check: Method?,
 }
 
-const orders: List<Order> = [
+const part_orders: List<PartOrder> = [
   [:place, :date, :serial], [:place, :serial, :date], [:date, :place, :serial],
   [:date, :serial, :place], [:serial, :place, :date], [:serial, :date, :place],
 ]
@@ -72,7 +72,7 @@ pub fn Choices.layout(self) -> Layout {
 
   Layout {
     alphabet,
-    order: orders[@turn % 6],
+    part_order: part_orders[@turn % 6],
     place_width: @place_width,
     dating: @dating,
     serial_width: @serial_width,

@@ -13,7 +13,7 @@ pub table Part | title: Str {
 
 pub Part is Json
 
-pub type Order = List<Part>
+pub type PartOrder = List<Part>
   where it.size == 3 and it[0] != it[1] and it[0] != it[2] and it[1] != it[2]
 
 pub type PlaceWidth = Int where 1 <= it <= 2
@@ -21,14 +21,15 @@ pub type SerialWidth = Int where 1 <= it <= 4
 
 pub data Layout {
   alphabet: Alphabet,
-  order: Order,
+  part_order: PartOrder,
   place_width: PlaceWidth,
   dating: Dating,
   serial_width: SerialWidth,
   check: Method?,
 }
 
-pub Layout is Json
+// Elsewhere an order is for several days' tags, but this field has always been saved by that name.
+pub Layout is Json { part_order as "order" }
 
 // The number that each part holds.
 pub data Numbers { place: Int, stamp: Int, serial: Int }
@@ -54,8 +55,12 @@ fn Layout.radix(self, part: Part) -> Radix {
 pub fn Layout.room_in(self, part: Part) -> Int { room(@radix(part), @width(part)) }
 
 pub fn Layout.start(self, part: Part) -> Int {
-  if part == @order[0] { return 0 }
-  if part == @order[1] { @width(@order[0]) } else { @width(@order[0]) + @width(@order[1]) }
+  if part == @part_order[0] { return 0 }
+  if part == @part_order[1] {
+    @width(@part_order[0])
+  } else {
+    @width(@part_order[0]) + @width(@part_order[1])
+  }
 }
 
 pub fn Layout.payload_length(self) -> Int { @place_width + @dating.width() + @serial_width }
@@ -66,7 +71,7 @@ pub fn Layout.length(self) -> Int {
 
 // Returns none for the check character.
 pub fn Layout.part_at(self, position: Int) -> Part? {
-  @order.first_where(part => @start(part) <= position < @start(part) + @width(part))
+  @part_order.first_where(part => @start(part) <= position < @start(part) + @width(part))
 }
 
 pub fn Layout.checksum(self) -> Checksum? {
@@ -108,7 +113,9 @@ fn Layout.word(self, numbers: Numbers) -> List<Int> {
   claim every part: Part { @number_in(result, part) == numbers.of_part(part) }
   claim if @checksum() is some(checksum) { checksum.passes(result) }
 
-  payload = @digits(numbers, @order[0]) + @digits(numbers, @order[1]) + @digits(numbers, @order[2])
+  payload = @digits(numbers, @part_order[0])
+    + @digits(numbers, @part_order[1])
+    + @digits(numbers, @part_order[2])
   checksum = @checksum() else return payload
   payload + [checksum.check_value(payload)]
 }

@@ -5,7 +5,7 @@ const numbers = Numbers { place: 7, stamp: 108, serial: 42 }
 
 test "the parts are written in the chosen order" {
   expect plain.write(numbers) == "7010842".bytes
-  expect Layout { ..plain, order: [:serial, :place, :date] }.write(numbers) == "4270108".bytes
+  expect Layout { ..plain, part_order: [:serial, :place, :date] }.write(numbers) == "4270108".bytes
   expect Layout { ..plain, check: :sum }.write(numbers) == "70108428".bytes
 }
 
@@ -23,7 +23,7 @@ test "each fault is told apart" {
 }
 
 test "each position belongs to its part, and the last to the check" {
-  layout = Layout { ..plain, order: [:serial, :place, :date], check: :luhn }
+  layout = Layout { ..plain, part_order: [:serial, :place, :date], check: :luhn }
   parts = List.filled_by(8, at => layout.part_at(at)?.title else "Check")
   expect parts.join(" ") == "Serial Serial Place Date Date Date Date Check"
 }

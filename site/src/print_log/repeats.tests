@@ -8,7 +8,7 @@ test "a new tag can repeat one that was printed with its parts in another order"
   design.layout.dating = :day_of_month
   design.keep_days = 20
   log.record(design, spa_batch, friday)
-  design.layout.order = [:place, :serial, :date]
+  design.layout.part_order = [:place, :serial, :date]
   log.give_up_stranded_tags(design, friday)
   desk = Desk(Scheme.accept(design) else panic("refused"), friday)
 

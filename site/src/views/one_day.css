@@ -1,2 +1,2 @@
-.order label:has([inputmode]) { flex: 1 1 5rem }
-.order label.labels-used:has(input) { flex-basis: 8.5rem }
+.field-row label:has([inputmode]) { flex: 1 1 5rem }
+.field-row label.labels-used:has(input) { flex-basis: 8.5rem }

@@ -51,7 +51,7 @@ pub view OneDay(desk: Desk, edit used: Int?) {
     @count = one_sheet(@design, @first, @used)
   }
 
-  <div class="order screen-only">
+  <div class="field-row screen-only">
     <label>
       "Place"
       <select value={@place} on.change={choose(value)}>

@@ -1,6 +1,6 @@
 import extra/sortable { Move, Sortable }
 import ../dating { datings }
-import ../layout { Order, Part, PlaceWidth, SerialWidth }
+import ../layout { PartOrder, Part, PlaceWidth, SerialWidth }
 import ../workshop
 import ./segmented { Segmented }
 
@@ -11,7 +11,7 @@ const serial_widths: List<SerialWidth> = [1, 2, 3, 4]
 pub view Parts() {
   <Sortable
     class="parts"
-    items={workshop.design.layout.order}
+    items={workshop.design.layout.part_order}
     id={part => part}
     name={part => part.title}
     label="Order of the parts"
@@ -66,8 +66,8 @@ fn reach(part: Part) -> Text {
 
 fn reorder(move: Move<Part>) {
   workshop.change_layout(layout => {
-    var parts: List<Part> = copy layout.order
+    var parts: List<Part> = copy layout.part_order
     move.apply(edit parts, part => part)
-    layout.order = Order.of(parts) else panic("a move lost a part")
+    layout.part_order = PartOrder.of(parts) else panic("a move lost a part")
   })
 }

@@ -32,7 +32,7 @@ view Key(code: [u8]) {
   live layout = workshop.design.layout
 
   <dl class="key">
-    for part in @layout.order key part {
+    for part in @layout.part_order key part {
       start = @layout.start(part)
       <div class={part.name}>
         <dt>{code[start..start + @layout.width(part)].utf8_lossy()}</dt>

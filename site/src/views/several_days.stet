@@ -40,7 +40,7 @@ pub view SeveralDays(desk: Desk, edit used: Int?) {
         </label>
       }
     </fieldset>
-    <div class="order">
+    <div class="field-row">
       <label>
         "From"
         <DateField date={@dates.from} on.enter={set_dates(Dates { ..@dates, from: value })}/>
@@ -60,7 +60,7 @@ pub view SeveralDays(desk: Desk, edit used: Int?) {
     if @dates.days(desk) is some(days) and @design.places.any(it => ordering.form.is_ticked(it)) {
       <OrderTable desk={desk} days={days} batches={@batches}/>
     }
-    <div class="order">
+    <div class="field-row">
       <label>"Labels already used" <input inputmode="numeric" value={edit @used}/></label>
       <label class="by-place">
         <input

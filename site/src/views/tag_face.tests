@@ -19,7 +19,7 @@ test "in any design, a tag shows its own code, and the box reads that back" (
   tab = open_design(design)
   sample = Tag { place: 0, day: monday, serial: min(19, design.serials_a_day()) }
   expect sample_code(tab) == model_code(design, sample)
-  for part in design.layout.order {
+  for part in design.layout.part_order {
     expect tab.texts(css(".sample .code .{part.name}")).join("") == model_part(design, sample, part)
     expect tab.texts(css(".key .{part.name} dt")) == [model_part(design, sample, part)]
   }
