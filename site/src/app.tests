@@ -1,7 +1,10 @@
 // A page test begins on 1 March 2027. The codes that these tests expect were worked out apart from
 // the page.
 import test_tabs { css, open_tab, role, wait }
-import ./helpers { choose_check, choose_serial_width, open_tool, print, sample_code, show_tool }
+import ./helpers {
+  choose_check, choose_serial_width, first_code, open_tool, print, reading_of, sample_code,
+  show_tool,
+}
 
 with test_tabs
 
@@ -12,6 +15,26 @@ test "the sample tag shows its code, and what each part stands for" {
     == ["Pool", "No. 19", "1 Mar 2027", "Keep to 30 May 2027"]
   expect tab.texts(css(".key dt")) == ["P", "P1", "0K", "M"]
   expect tab.texts(css(".key dd")) == ["Pool", "1 Mar 2027", "Item 19", "Check"]
+}
+
+test "the README's example runs as it's shown" {
+  tab = open_tab("/")
+  expect sample_code(tab) == "P-P1-0K-M"
+  expect tab.is_visible("Scheme accepted") and tab.is_visible("Every slip is caught")
+  choose_serial_width(tab, 1)
+  expect tab.is_visible("Pool would have no code for 7 items on Saturday.")
+  tab.click("Give the serial 2 characters")
+
+  show_tool(tab, "Print tags")
+  expect tab.count(css(".label")) == 21 and first_code(tab) == ["P-P1-01-S"]
+  print(tab)
+  expect tab.is_visible("Go on from 22")
+
+  expect reading_of(tab, "p p1 01 s") == ["Pool", "1 Mar 2027", "1", "30 May 2027"]
+  expect tab.texts(css(".answer q")) == ["Papa, Papa one, zero one, Sierra"]
+  expect reading_of(tab, "p p1 01 f").is_empty()
+  expect tab.is_visible("The check character doesn't match the rest.")
+  expect tab.texts(css(".guesses .code")) == ["P-P1-01-S"]
 }
 
 test "another tag comes from another place" {
