@@ -7,14 +7,6 @@ import ./helpers { lodge }
 import ./layout { PartOrder }
 import ./period { KeepDays, Weekday }
 
-// A period is 1 to 9 days and a wait 0 to 5, so that tags leave the shelf within a few changes.
-// They're drawn as bytes, since a `where` on these types made the tests miss rare clashes.
-fn days_kept(drawn: u8) -> Int { (Int(drawn) - 1).floor_mod(9) + 1 }
-
-pub fn Change.days_waited(self) -> Int {
-  if self is :wait(drawn) { Int(drawn) % 6 } else { 0 }
-}
-
 pub table PoolName | text: Str {
   original         | "Pool"
   respelled        | " POOL"
@@ -32,6 +24,14 @@ pub type Change =
   | use_letters
   | swap_marks
   | rename(PoolName)
+
+// A period is 1 to 9 days and a wait 0 to 5, so that tags leave the shelf within a few changes.
+// They're drawn as bytes, since a `where` on these types made the tests miss rare clashes.
+fn days_kept(drawn: u8) -> Int { (Int(drawn) - 1).floor_mod(9) + 1 }
+
+pub fn Change.days_waited(self) -> Int {
+  if self is :wait(drawn) { Int(drawn) % 6 } else { 0 }
+}
 
 // The design is still accepted afterward.
 pub fn Change.apply(self, edit design: Design, edit today: Int) {

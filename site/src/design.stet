@@ -27,7 +27,8 @@ pub data Place {
 pub Place is Json
 
 // An item is kept on the day that it's found, for `keep_days` more, and then through `clear_out`,
-// which is none for "Every day". Those two are its `period()`, and are apart only as they're saved.
+// which is none for "Every day". Those two are its `period()`, and are two fields only because
+// they're saved that way.
 pub data Design {
   resort: Text,
   keep_days: KeepDays,

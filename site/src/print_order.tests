@@ -1,7 +1,7 @@
 import ./changes { Change, cramped }
 import ./example { example }
 import ./helpers { desk_for, monday }
-import ./period { Weekday, model_keep_to }
+import ./period { model_keep_to }
 import ./scheme { Scheme }
 
 fn pool(count: Int, date: DayNumber = monday) -> Need { Need { place: 0, day: date, count } }

@@ -1,6 +1,6 @@
 // The log on the page: which serials and codes it holds back, and how it outlasts a failed save.
 import json
-import test_tabs { BrowserTab, css, open_blank_tab, role }
+import test_tabs { BrowserTab, css, role }
 import ./example { example }
 import ./helpers {
   first_code, give_marks, keep_for, monday, open_tool, print, print_first_sheet, problem,

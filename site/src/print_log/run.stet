@@ -1,12 +1,12 @@
-// A run of printed tags, which is what the log keeps, and what can be asked of one.
+// The log keeps tags in runs. This part has what its other parts need to ask of one.
 part of print_log
 
 // The first version saved no period with a run. What's saved can't change, so this stands for it.
 const days_not_saved = 0
 
 // The serials from `first` to `last` were printed, at one place on one day, and those below count
-// as used too. `keep_days` and `clear_out` are its `period()`, and are apart only as they're
-// saved.
+// as used too. `keep_days` and `clear_out` are its `period()`, and are two fields only because
+// they're saved that way.
 pub data Run {
   layout: Layout,
   name: Text,

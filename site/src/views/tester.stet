@@ -1,5 +1,5 @@
 import icons { Icon }
-import ../design { Design, Tag }
+import ../design { Tag }
 import ../desk { Desk }
 import ../grouping { bare }
 import ../load { is_unusual }
