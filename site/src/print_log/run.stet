@@ -21,11 +21,13 @@ pub data Run {
 
 Run is Json
 
-// Whether the run stands for a tag that the design `printed_with` made.
+// Whether the run stands for a tag that the design `printed_with` made. It doesn't call
+// `period()`, so that a slip there can't change both the code and the claims about it.
 pub spec fn Run.has(self, printed_with: Design, tag: Tag) -> Bool {
   printed_with.places.get(tag.place) is some(place)
     and @layout == printed_with.layout
-    and @period() == printed_with.period()
+    and @keep_days == printed_with.keep_days
+    and @clear_out == printed_with.clear_out
     and @name == place.name
     and @mark == place.mark
     and @day == tag.day
